@@ -1,0 +1,44 @@
+// Attendance marks, and the CSV reports that schools send them in.
+import csv
+import time
+
+// Ids become parts of file names. So they have no dots, which separate those parts, and three of
+// them fit in one name.
+pub type Id = Text where is_id(it), "must be 1 to 64 letters, digits, hyphens or underscores"
+
+// A name is printed in letters, where a line break could pass for another child.
+pub type Name = Text where is_name(it), "must be one line of text, and not blank"
+
+pub type Status = absent | present | late | excused
+
+// Each school numbers its own students.
+pub data Pupil { school: Id, student: Id }
+
+// One household on one school day, which is what a notice covers.
+pub data Case { date: time.Date, household: Id }
+
+pub data Mark { pupil: Pupil, name: Name, status: Status }
+
+data Row { date: time.Date, household: Id, school: Id, student: Id, name: Name, mark: Status }
+Row is csv.Csv
+
+fn is_id(text: Str) -> Bool {
+  1 <= text.size <= 64 and text.bytes.all(b => b.is_letter() or b.is_digit() or b is '-' | '_')
+}
+
+fn is_name(text: Str) -> Bool {
+  not text.is_blank() and not text.char_list().any(c => c.is_unsafe_to_print())
+}
+
+// Returns a report's marks, grouped by case. One bad row fails the whole report, since it could be
+// the one that says that a child has turned up.
+pub fn read_report(report: Str) -> Map<Case, List<Mark>> {
+  var cases = Map<Case, List<Mark>>()
+  for row in csv.decode<Row>(report, ',', csv.RecordOptions { trim_cells: true }) {
+    pupil = Pupil { school: row.school, student: row.student }
+    edit marks = cases.get_or_insert(Case { date: row.date, household: row.household }, [])
+    marks.push(Mark { pupil, name: row.name, status: row.mark })
+  }
+
+  cases
+}

@@ -1,0 +1,55 @@
+const header = "date,household,school,student,name,mark\n"
+
+fn summary(report: Str) -> List<Text> {
+  read_report(report).map((case, marks) => {
+    described =
+      marks.map(mark => "{mark.pupil.school}/{mark.pupil.student} {mark.name} {mark.status}")
+    "{case.date} {case.household}: {described.join("; ")}"
+  })
+}
+
+test "marks are grouped by household and day" {
+  rows = """
+    2027-01-06,rivera,north,1,Ana,absent
+    2027-01-06,chen,north,2,Li,excused
+    2027-01-07,rivera,north,1,Ana,present
+    2027-01-06,rivera,south,1,Ben,late
+    """
+  expect summary(header + rows) == [
+    "2027-01-06 rivera: north/1 Ana absent; south/1 Ben late",
+    "2027-01-06 chen: north/2 Li excused",
+    "2027-01-07 rivera: north/1 Ana present",
+  ]
+}
+
+test "a spreadsheet's export is read, whatever its other columns" {
+  report = "\u{feff}mark,room,name,student,school,household,date\r\n"
+    + "absent,4B,\"Núñez, José\", 7 ,north,nunez,2027-01-06\r\n"
+  expect summary(report) == ["2027-01-06 nunez: north/7 Núñez, José absent"]
+}
+
+expect summary(header).is_empty()
+
+table BadRow    | row: Str                                | column: Str {
+  no_such_day   | "2027-02-30,rivera,north,1,Ana,absent"  | "date"
+  leaves_folder | "2027-01-06,../x,north,1,Ana,absent"    | "household"
+  dot_in_id     | "2027-01-06,rivera,no.rth,1,Ana,absent" | "school"
+  no_student    | "2027-01-06,rivera,north,,Ana,absent"   | "student"
+  blank_name    | "2027-01-06,rivera,north,1, ,absent"    | "name"
+  forged_line   | "2027-01-06,rivera,north,1,\"Ana\n- Ben\",absent" | "name"
+  unknown_mark  | "2027-01-06,rivera,north,1,Ana,here"    | "mark"
+}
+
+test "one bad row fails the report, and says where" {
+  bad = each(BadRow.all)
+  _ = read_report(
+    "{header}2027-01-06,chen,north,2,Li,absent\n{bad.row}\n"
+  ) catch csv.RecordError(e) {
+    expect e.line == 3 and e.column == bad.column
+    return
+  }
+
+  expect false
+}
+
+expect is_id("a".repeat(64)) and not is_id("a".repeat(65))
