@@ -1,0 +1,56 @@
+const ana = Pupil { school: "north", student: "1" }
+const ben = Pupil { school: "south", student: "1" }
+
+fn at(minute: Int) -> Moment { Moment.epoch() + 1m * minute }
+
+fn Day.mark(edit self, minute: Int, pupil: Pupil, status: Status) {
+  _ = @record(Mark { pupil, name: "A child", status }, at(minute))
+}
+
+// Returns all the letters that are due, with a settling period of ten minutes.
+fn Day.send(edit self, minute: Int) -> List<Letter> {
+  var letters = List<Letter>()
+  while @seal(at(minute), 10m) is some(letter) { letters.push(letter) }
+  letters
+}
+
+test "siblings share one notice, once the later absence has settled" {
+  var day = Day.new()
+  day.mark(0, ana, :absent)
+  day.mark(4, ben, :absent)
+  expect day.send(13) == []
+  expect day.send(14) == [:notice([ana, ben])]
+  expect day.send(60) == []
+}
+
+test "a child who turns up drops out of the draft, and doesn't hold it up" {
+  var day = Day.new()
+  day.mark(0, ana, :absent)
+  day.mark(4, ben, :absent)
+  day.mark(9, ben, each(Status.present, :late, :excused))
+  expect day.send(10) == [:notice([ana])]
+}
+
+test "the notice is canceled if everyone turns up, whichever mark came first" {
+  var day = Day.new()
+  for status in each([Status.absent, :present], [Status.present, :absent]) {
+    day.mark(0, ana, status)
+  }
+
+  expect day.draft() is none
+  expect day.send(60) == []
+}
+
+test "a repeated mark doesn't restart the settling period" {
+  var day = Day.new()
+  day.mark(0, ana, :absent)
+  day.mark(9, ana, :absent)
+  expect day.send(10) == [:notice([ana])]
+}
+
+test "a clock that's set back doesn't strand a notice, or rush one" {
+  var day = Day.new()
+  day.mark(5_000_000, ana, :absent)
+  expect day.send(4_999_999) == []
+  expect day.send(0) == [:notice([ana])]
+}
