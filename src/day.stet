@@ -5,11 +5,19 @@ import ./marks { Mark, Name, Pupil, Status }
 // `statuses` has each status that was reported, once. `since` is when the first one came in.
 pub data Child { name: Name, statuses: List<Status>, since: Moment }
 
-pub type Letter = notice(List<Pupil>)
+pub type Letter =
+  | notice(List<Pupil>)  // To the household: these children are absent.
+  | correction(Pupil)    // To the officer: a child in the notice has turned up.
+  | follow_up(Pupil)     // To the officer: a child was marked absent too late for the notice.
+  | all_clear(Pupil)     // To the officer: the child in a follow-up has turned up.
 
 pub type Day { pub readonly children: Map<Pupil, Child>, pub readonly sent: List<Letter> }
   // A household gets at most one notice.
   claim @sent.count(letter => letter is :notice(_)) <= 1
+  // The officer hears nothing until that has gone.
+  claim @sent.is_empty() or @sent[0] is :notice(_)
+  // No letter is sent twice.
+  claim every letter in @sent { @sent.count(other => other == letter) == 1 }
 
 pub fn Day.new() -> Day {
   claim result.children.is_empty() and result.sent.is_empty()
@@ -29,6 +37,30 @@ spec fn Day.turned_up(self, pupil: Pupil) -> Bool {
 
 spec fn Day.is_missing(self, pupil: Pupil) -> Bool {
   @was_marked(pupil, :absent) and not @turned_up(pupil)
+}
+
+spec fn Day.was_announced(self, pupil: Pupil) -> Bool {
+  any letter in @sent { letter is :notice(listed) and listed.has(pupil) }
+}
+
+// What the letter says is true, and its reader has reason to hear it.
+spec fn Day.is_warranted(self, letter: Letter) -> Bool {
+  match letter {
+    // A notice lists the children who are missing, and so nobody who has turned up.
+    :notice(listed) => not listed.is_empty()
+      and every pupil: Pupil { listed.has(pupil) == @is_missing(pupil) }
+    :correction(pupil) => @was_announced(pupil) and @turned_up(pupil)
+    :follow_up(pupil) => @is_missing(pupil) and not @was_announced(pupil)
+    :all_clear(pupil) => @sent.has(:follow_up(pupil)) and @turned_up(pupil)
+  }
+}
+
+// Nothing is left to say about this child.
+spec fn Day.is_dealt_with(self, pupil: Pupil) -> Bool {
+  if @is_missing(pupil) { return @was_announced(pupil) or @sent.has(:follow_up(pupil)) }
+  if not @turned_up(pupil) { return true }
+  if @was_announced(pupil) { return @sent.has(:correction(pupil)) }
+  @sent.has(:all_clear(pupil)) or not @sent.has(:follow_up(pupil))
 }
 
 // Adds a mark, and returns whether it was new. No mark replaces another, so the order that reports
@@ -67,29 +99,77 @@ fn Child.is_absent(self) -> Bool { @statuses.has(:absent) and @reversal() is non
 // years ahead would wait for years.
 fn Child.has_settled(self, now: Moment, settle: Duration) -> Bool { (now - @since).abs() >= settle }
 
-fn Day.absent(self) -> List<Pupil> {
-  @children.keys().filter(pupil => @children[pupil].is_absent())
+// Says whether the letter has to wait. Good news never does.
+fn Day.is_settling(self, letter: Letter, now: Moment, settle: Duration) -> Bool {
+  match letter {
+    :notice(listed) => listed.any(pupil => not @children[pupil].has_settled(now, settle))
+    :follow_up(pupil) => not @children[pupil].has_settled(now, settle)
+    :correction(_) | :all_clear(_) => false
+  }
 }
 
-// Returns the letter that's owed next, whether or not it has settled.
-pub fn Day.draft(self) -> Letter? {
-  absent = @absent()
-  if @sent.is_empty() and not absent.is_empty() { :notice(absent) } else { none }
+fn Day.has_notice(self) -> Bool { @sent.any(letter => letter is :notice(_)) }
+
+fn Day.is_in_notice(self, pupil: Pupil) -> Bool {
+  @sent.any(letter => letter is :notice(listed) and listed.has(pupil))
 }
 
-// Adds the draft to the letters that were sent and returns it, unless it's still settling.
+// Returns what the officer has yet to be told about a child, now that the notice has gone.
+fn Day.officer_draft(self, pupil: Pupil) -> Letter? {
+  claim if result is some(letter) { @is_warranted(letter) } else { @is_dealt_with(pupil) }
+
+  child = try @children.get(pupil)
+  letter: Letter = if child.is_absent() {
+    if @is_in_notice(pupil) { return none }
+    :follow_up(pupil)
+  } else if child.reversal() is none {
+    return none
+  } else if @is_in_notice(pupil) {
+    :correction(pupil)
+  } else if @sent.has(:follow_up(pupil)) {
+    :all_clear(pupil)
+  } else {
+    return none
+  }
+
+  if @sent.has(letter) { none } else { letter }
+}
+
+// Returns the letters that are owed, whether or not they've settled.
+pub fn Day.drafts(self) -> List<Letter> {
+  claim every letter in result { @is_warranted(letter) }
+
+  // When there are none, every absence has been reported, and every reversal corrected.
+  claim if result.is_empty() {
+    every pupil: Pupil { @is_dealt_with(pupil) }
+  }
+
+  pupils = @children.keys()
+  if @has_notice() { return pupils.filter_map(pupil => @officer_draft(pupil)) }
+  absent = pupils.filter(pupil => @children[pupil].is_absent())
+  if absent.is_empty() { [] } else { [:notice(absent)] }
+}
+
+// Adds a draft to the letters that were sent and returns it, unless they're all still settling.
 pub fn Day.seal(edit self, now: Moment, settle: Duration) -> Letter? {
   claim identical(@children, old @children)
   claim @sent == if result is some(letter) { old @sent + [letter] } else { old @sent }
+  claim if result is some(letter) { (old self).is_warranted(letter) }
 
-  // A notice lists the children who are missing, and so nobody who has turned up.
-  claim if result is some(:notice(listed)) {
-    not listed.is_empty() and every pupil: Pupil { listed.has(pupil) == @is_missing(pupil) }
+  // No absence is reported before it has settled.
+  claim every pupil, child in @children {
+    if result == :follow_up(pupil) or (result is some(:notice(listed)) and listed.has(pupil)) {
+      now - child.since >= settle or child.since - now >= settle
+    }
   }
 
-  letter = try @draft()
-  :notice(listed) = letter
-  if not listed.all(pupil => @children[pupil].has_settled(now, settle)) { return none }
+  // Nothing is held back once the marks have all settled.
+  claim if result is none and (every _, child in @children { now - child.since >= settle }) {
+    every pupil: Pupil { @is_dealt_with(pupil) }
+  }
+
+  drafts = @drafts()
+  letter = try drafts.first_where(draft => not @is_settling(draft, now, settle))
   @sent.push(letter)
   letter
 }

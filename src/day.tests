@@ -37,7 +37,7 @@ test "the notice is canceled if everyone turns up, whichever mark came first" {
     day.mark(0, ana, status)
   }
 
-  expect day.draft() is none
+  expect day.drafts().is_empty()
   expect day.send(60) == []
 }
 
@@ -53,4 +53,45 @@ test "a clock that's set back doesn't strand a notice, or rush one" {
   day.mark(5_000_000, ana, :absent)
   expect day.send(4_999_999) == []
   expect day.send(0) == [:notice([ana])]
+}
+
+test "a child who turns up after the notice gets one correction, at once" {
+  var day = Day.new()
+  day.mark(0, ana, :absent)
+  day.mark(0, ben, :absent)
+  expect day.send(10) == [:notice([ana, ben])]
+  day.mark(11, ben, :late)
+  expect day.send(11) == [:correction(ben)]
+  for status in Status.all { day.mark(12, ben, status) }
+  expect day.send(60) == []
+}
+
+test "a child who was never announced gets no correction" {
+  var day = Day.new()
+  day.mark(0, ana, :absent)
+  expect day.send(10) == [:notice([ana])]
+  day.mark(11, ben, :absent)
+  day.mark(12, ben, :present)
+  expect day.send(60) == []
+}
+
+test "an absence that misses the notice goes to the officer, and so does its reversal" {
+  var day = Day.new()
+  day.mark(0, ana, :absent)
+  expect day.send(10) == [:notice([ana])]
+  day.mark(15, ben, :absent)
+  expect day.send(24) == []
+  expect day.send(25) == [:follow_up(ben)]
+  day.mark(26, ben, :excused)
+  expect day.send(26) == [:all_clear(ben)]
+  expect day.send(60) == []
+}
+
+test "a follow-up that's settling doesn't hold up a correction" {
+  var day = Day.new()
+  day.mark(0, ana, :absent)
+  expect day.send(10) == [:notice([ana])]
+  day.mark(15, ben, :absent)
+  day.mark(16, ana, :present)
+  expect day.send(16) == [:correction(ana)]
 }
