@@ -1,5 +1,6 @@
 // One household's school day: the marks that have come in, and the letters that have gone out.
 // This module decides what's sent. It knows nothing of files or clocks, so its rules can be proved.
+import json { Json }
 import ./marks { Mark, Name, Pupil, Status }
 
 // `statuses` has each status that was reported, once. `since` is when the first one came in.
@@ -17,7 +18,10 @@ pub type Day { pub readonly children: Map<Pupil, Child>, pub readonly sent: List
   // The officer hears nothing until that has gone.
   claim @sent.is_empty() or @sent[0] is :notice(_)
   // No letter is sent twice.
+  // allow(slow-guard): there are at most two letters for each child in one household.
   claim every letter in @sent { @sent.count(other => other == letter) == 1 }
+
+pub Day is Json { is_saved = true }
 
 pub fn Day.new() -> Day {
   claim result.children.is_empty() and result.sent.is_empty()
