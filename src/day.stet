@@ -12,6 +12,14 @@ pub type Letter =
   | follow_up(Pupil)     // To the officer: a child was marked absent too late for the notice.
   | all_clear(Pupil)     // To the officer: the child in a follow-up has turned up.
 
+// Returns the children that a letter is about.
+pub fn Letter.pupils(self) -> List<Pupil> {
+  match self {
+    :notice(listed) => listed
+    :correction(pupil) | :follow_up(pupil) | :all_clear(pupil) => [pupil]
+  }
+}
+
 pub type Day { pub readonly children: Map<Pupil, Child>, pub readonly sent: List<Letter> }
   // A household gets at most one notice.
   claim @sent.count(letter => letter is :notice(_)) <= 1
@@ -20,6 +28,10 @@ pub type Day { pub readonly children: Map<Pupil, Child>, pub readonly sent: List
   // No letter is sent twice.
   // allow(slow-guard): there are at most two letters for each child in one household.
   claim every letter in @sent { @sent.count(other => other == letter) == 1 }
+  // Letters are only about this household's children.
+  claim every letter in @sent {
+    every pupil in letter.pupils() { @children.has(pupil) }
+  }
 
 pub Day is Json { is_saved = true }
 

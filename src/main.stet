@@ -1,4 +1,5 @@
 // absence import FOLDER REPORT
+// absence send FOLDER [--settle DURATION]
 // absence show FOLDER HOUSEHOLD DATE
 import cli
 import io
@@ -7,21 +8,27 @@ import tasks
 import time
 import ./marks { Case, Id }
 import ./office { Office }
+import ./sender
 import ./wording
 
 // Gathers schools' attendance reports into one absence notice per household.
 type Command =
   | add(folder: cli.File, report: cli.FileOrDash)  // add the marks in a school's CSV report
+  | send(folder: cli.File, Sending)  // post the letters that are due
   | show(folder: cli.File, household: Id, date: time.Date)  // print a household's day
 
+data Sending {
+  settle: Settle = 10m,  // how long an absence waits before it's reported
+}
+
+type Settle = Duration where it >= 0s, "can't be negative"
+
 Command is cli.Cli { add as "import" }
+Sending is cli.Cli { settle as "--settle DURATION" }
 
 // Exit codes.
 const work_failed: u8 = 1
 const bad_input: u8 = 2
-
-// Most of the time goes in waiting for syncs, and those of different households can overlap.
-const cases_at_once = 16
 
 fn import_report(shared_folder: Office, report: cli.FileOrDash) -> u8 {
   contents = io.reader_or_stdin(report.path()).read_all() catch e {
@@ -32,7 +39,7 @@ fn import_report(shared_folder: Office, report: cli.FileOrDash) -> u8 {
   cases = marks.read_report(text) catch e { return io.report(bad_input, "absence: {report}: {e}") }
 
   // A household that fails doesn't keep the others' marks out.
-  counts = tasks.map(cases.keys(), max_tasks: cases_at_once, case => {
+  counts = tasks.map(cases.keys(), max_tasks: sender.cases_at_once, case => {
     added: Int? = shared_folder.add_marks(case, cases[case]) catch e {
       Log.line("absence: {case.household} on {case.date}: {e}")
       return none
@@ -56,6 +63,9 @@ fn import_report(shared_folder: Office, report: cli.FileOrDash) -> u8 {
 fn run(command: Command) -> u8 {
   match command {
     :add(folder, report) => import_report(Office.prepare(folder.path()), report)
+    :send(folder, sending) => {
+      if sender.send_due(Office.prepare(folder.path()), sending.settle) { 0 } else { work_failed }
+    }
     :show(folder, household, date) => {
       io.write_stdout(wording.summary(Office.open(folder.path()).look_up(Case { date, household })))
       0

@@ -1,12 +1,21 @@
 // The folder that all imports and senders share.
 //
-//   households/HOUSEHOLD/            is locked by whoever works on that household
-//   households/HOUSEHOLD/DATE.json   is the Day
+//   households/HOUSEHOLD/             is locked by whoever works on that household
+//   households/HOUSEHOLD/DATE.json    is the Day
+//   households/HOUSEHOLD/DATE.draft   is a letter that's about to go
+//   households/HOUSEHOLD/DATE.next    is the Day as it will be once that letter has gone
+//   waiting/DATE.HOUSEHOLD            is an empty file, there whenever the Day owes a letter
+//   outbox/, officer/                 have the letters, until somebody takes them
+//
+// A letter is sealed by one rename, of the draft into outbox/ or officer/. So after a crash, a
+// DATE.next without its draft means that the letter went, even if it has since been taken.
 import io
 import json
 import system
+import time
 import ./day { Day }
-import ./marks { Case, Mark }
+import ./marks { Case, Id, Mark }
+import ./wording
 
 pub type Office { top: Path }
 
@@ -28,28 +37,41 @@ pub fn Office.open(top: Path) -> Office {
 // `make_folders` syncs only the deepest of those that an interrupted run has left.
 pub fn Office.prepare(top: Path) -> Office {
   opened = Office.open(top)
-  io.make_folders("{top}/households")
+  for name in ["households", "waiting", "outbox", "officer"] { io.make_folders("{top}/{name}") }
   opened
 }
 
-fn Office.household(self, case: Case) -> Path { "{@top}/households/{case.household}/" }
+fn Office.household(self, case: Case) -> Path { "{@top}/households/{case.household}" }
+fn Office.day_file(self, case: Case) -> Path { "{@household(case)}/{case.date}.json" }
+fn Office.draft_file(self, case: Case) -> Path { "{@household(case)}/{case.date}.draft" }
+fn Office.next_file(self, case: Case) -> Path { "{@household(case)}/{case.date}.next" }
+fn Office.flag(self, case: Case) -> Path { "{@top}/waiting/{case.date}.{case.household}" }
 
-fn Office.day_file(self, case: Case) -> Path {
-  "{@top}/households/{case.household}/{case.date}.json"
+fn flagged_case(name: Str) -> Case? {
+  (date, household) = name.cut('.')
+  Case { date: try time.Date.read(date), household: try Id.of(try household) }
+}
+
+// Returns the cases that may owe a letter.
+pub fn Office.waiting_cases(self) -> List<Case> {
+  io.list_names("{@top}/waiting").filter_map(name => flagged_case(name))
 }
 
 // Saves a case's marks, all or none, and returns how many were new.
 pub fn Office.add_marks(self, case: Case, reported: [Mark]) -> Int {
   io.make_folders(@household(case))
-  _lock = io.lock(@household(case))
-  var saved = load(@day_file(case)), added = 0
+  _lock = io.lock("{@household(case)}/")
+  @recover(case)
+  var state = load(@day_file(case)), added = 0
   now = Clock.now()
   for mark in reported {
-    if saved.record(mark, now) { added += 1 }
+    if state.record(mark, now) { added += 1 }
   }
 
+  // The flag comes first, so that a crash can't leave a letter that no sender will look for.
+  if not state.drafts().is_empty() { io.open_to_write(@flag(case)).close() }
   if added > 0 {
-    io.save(@day_file(case), encode(saved))
+    io.save(@day_file(case), encode(state))
   } else {
     io.sync(@household(case))  // Whoever saved these marks may have been killed before its sync.
   }
@@ -57,11 +79,56 @@ pub fn Office.add_marks(self, case: Case, reported: [Mark]) -> Int {
   added
 }
 
+pub type Outcome =
+  | posted(Text)  // A letter is now at this place, and there may be more to send.
+  | settling
+  | finished
+  | busy  // Another process held the household for all of the wait.
+
+// Claims a household, and posts the case's next letter if one is due. The lock lasts from reading
+// the marks until the letter has gone, so no mark can come in between.
+pub fn Office.post_next(self, case: Case, settle: Duration, wait: Duration) -> Outcome {
+  _lock = io.lock("{@household(case)}/", wait) catch io.Error { reason: :busy, .. } { return :busy }
+  @recover(case)
+  var state = load(@day_file(case))
+  letter = state.seal(Clock.now(), settle) else {
+    if not state.drafts().is_empty() { return :settling }
+    io.sync(@household(case))  // A power cut mustn't bring back a Day that needs its flag.
+    io.remove(@flag(case), durable: false)
+    return :finished
+  }
+
+  place = wording.place(case, letter)
+  io.save(@draft_file(case), wording.letter_text(case, state, letter))
+  io.save(@next_file(case), encode(state))
+  io.rename(@draft_file(case), @top.inside(place) else panic("ids are plain names"))
+  io.rename(@next_file(case), @day_file(case))
+  :posted(place)
+}
+
+// Says whether a sender posted a letter, and was stopped before it could update the Day.
+fn Office.has_unrecorded_letter(self, case: Case) -> Bool {
+  io.exists(@next_file(case)) and not io.exists(@draft_file(case))
+}
+
+// Tidies up after a sender that was stopped. A draft that never went is thrown away, since the
+// child may turn up before the next sender comes.
+fn Office.recover(self, case: Case) {
+  if @has_unrecorded_letter(case) {
+    // The letter has to be on the disk before the Day says that it went.
+    for name in ["outbox", "officer"] { io.sync("{@top}/{name}") }
+    io.rename(@next_file(case), @day_file(case))
+  } else if io.exists(@draft_file(case)) {
+    io.remove(@next_file(case))  // In the other order, a crash would make the letter look sent.
+    io.remove(@draft_file(case))
+  }
+}
+
 // Returns a case as it stands, and changes nothing.
 pub fn Office.look_up(self, case: Case) -> Day {
   if not io.exists(@household(case)) { return Day.new() }
-  _lock = io.lock(@household(case), shared: true)
-  load(@day_file(case))
+  _lock = io.lock("{@household(case)}/", shared: true)
+  load(if @has_unrecorded_letter(case) { @next_file(case) } else { @day_file(case) })
 }
 
 fn load(file: Path) -> Day {

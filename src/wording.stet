@@ -1,12 +1,64 @@
 // The text that people read.
-import ./day { Day }
-import ./marks { Pupil }
+import ./day { Day, Letter }
+import ./marks { Case, Pupil }
+
+fn kind(letter: Letter) -> Str {
+  match letter {
+    :notice(_) => "notice"
+    :correction(_) => "correction"
+    :follow_up(_) => "follow-up"
+    :all_clear(_) => "all-clear"
+  }
+}
+
+// Returns where a letter goes, within the office. No two letters have the same place.
+pub fn place(case: Case, letter: Letter) -> Text {
+  match letter {
+    :notice(_) => "outbox/{case.date}.{case.household}.notice.txt"
+    :correction(pupil) | :follow_up(pupil) | :all_clear(pupil) =>
+      "officer/{case.date}.{case.household}.{pupil.school}.{pupil.student}.{kind(letter)}.txt"
+  }
+}
 
 fn describe(state: Day, pupil: Pupil) -> Text {
   "{state.children[pupil].name} ({pupil.school}, student {pupil.student})"
 }
 
-// Returns a line for each child.
+fn reversal(state: Day, pupil: Pupil) -> Str {
+  status = state.children[pupil].reversal() else panic("the letter is about a child who turned up")
+  status.name
+}
+
+pub fn letter_text(case: Case, state: Day, letter: Letter) -> Text {
+  body = match letter {
+    :notice(listed) => """
+      Marked absent from school, with no excuse on record:
+      {listed.map(pupil => "- {describe(state, pupil)}").join("\n")}
+
+      Please contact the attendance office.
+      """
+    :correction(pupil) => """
+      {describe(state, pupil)} is now marked {reversal(state, pupil)}.
+      The notice listed this child as absent. Please tell the household.
+      """
+    :follow_up(pupil) => """
+      {describe(state, pupil)} is marked absent.
+      The notice had already gone without this child. Please tell the household.
+      """
+    :all_clear(pupil) => """
+      {describe(state, pupil)} is now marked {reversal(state, pupil)}.
+      The follow-up about this child no longer stands.
+      """
+  }
+
+  "Attendance {kind(letter)}\nHousehold: {case.household}\nDate: {case.date}\n\n{body}\n"
+}
+
+fn headline(state: Day, letter: Letter) -> Text {
+  "{kind(letter)} about {letter.pupils().map(pupil => state.children[pupil].name).join("; ")}"
+}
+
+// Returns a line for each child, and for each letter that has been sent or is owed.
 pub fn summary(state: Day) -> Text {
   if state.children.is_empty() { return "no marks\n" }
   var lines = ""
@@ -14,5 +66,7 @@ pub fn summary(state: Day) -> Text {
     lines.add("{describe(state, pupil)}: {child.statuses.map(status => status.name).join(", ")}\n")
   }
 
+  for letter in state.sent { lines.add("sent: {headline(state, letter)}\n") }
+  for letter in state.drafts() { lines.add("draft: {headline(state, letter)}\n") }
   lines
 }
