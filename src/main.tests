@@ -1,12 +1,18 @@
 // These tests run the real main on a simulated machine.
+import tasks
 import server/scenarios {
   CommandResult, check_all_or_nothing, check_concurrent, read_file, run_command, wait, write_file,
+  power_loss, remove_file,
 }
 
 const header = "date,household,school,student,name,mark\n"
 const show = "show office rivera 2027-01-06"
+const send_now = "send office --settle 0s"
 const notice = "outbox/2027-01-06.rivera.notice.txt"
 const ana_correction = "officer/2027-01-06.rivera.north.1.correction.txt"
+const ben_correction = "officer/2027-01-06.rivera.south.1.correction.txt"
+const ana_follow_up = "officer/2027-01-06.rivera.north.1.follow-up.txt"
+const ana_all_clear = "officer/2027-01-06.rivera.north.1.all-clear.txt"
 const ben_follow_up = "officer/2027-01-06.rivera.south.1.follow-up.txt"
 const ben_all_clear = "officer/2027-01-06.rivera.south.1.all-clear.txt"
 
@@ -122,7 +128,7 @@ test "siblings get one notice after ten minutes, and a late arrival one correcti
       """
 
     for report in ["ana-absent", "ben-absent", "ana-late", "ana-present"] { add(report) }
-    expect output("send office --settle 0s") == ""
+    expect output(send_now) == ""
     expect read_file("office/waiting/2027-01-06.rivera") is none
   })
 }
@@ -130,9 +136,9 @@ test "siblings get one notice after ten minutes, and a late arrival one correcti
 test "the officer hears of an absence that missed the notice, and of its end" with scenarios {
   with_office(() => {
     add("ana-absent")
-    expect output("send office --settle 0s") == "{notice}\n"
+    expect output(send_now) == "{notice}\n"
     add("ben-absent")
-    expect output("send office --settle 0s") == "{ben_follow_up}\n"
+    expect output(send_now) == "{ben_follow_up}\n"
     expect read_file("office/{ben_follow_up}")?.contains("Ben (south, student 1) is marked absent.")
       == true
     add("ben-excused")
@@ -140,5 +146,199 @@ test "the officer hears of an absence that missed the notice, and of its end" wi
     expect read_file("office/{ben_all_clear}")?.contains("is now marked excused.") == true
     expect output(show)
       .ends_with("sent: notice about Ana\nsent: follow-up about Ben\nsent: all-clear about Ben\n")
+  })
+}
+
+// Takes the letters away, as a mailer would, so that one that's posted again is seen again. Returns
+// their places, with the names that a notice lists.
+fn collect() -> List<Text> {
+  var taken = List<Text>()
+  for place in [
+    notice,
+    ana_correction,
+    ana_follow_up,
+    ana_all_clear,
+    ben_correction,
+    ben_follow_up,
+    ben_all_clear,
+  ] {
+    text = read_file("office/{place}") else continue
+    remove_file("office/{place}")
+    taken.push(
+      if place == notice {
+        notice_for(["Ana", "Ben"].filter(name => text.contains(name)))
+      } else {
+        place
+      }
+    )
+  }
+
+  taken
+}
+
+fn notice_for(names: [Str]) -> Text { "notice for {names.join(" and ")}" }
+
+fn send_and_collect() -> List<Text> {
+  _ = output(send_now)
+  collect()
+}
+
+test "a late arrival that races a sender changes the draft or is corrected" with scenarios {
+  with_office(() => {
+    add("ana-absent")
+    add("ben-absent")
+    commands = [send_now, "import office ana-late.csv", send_now, "import office ana-excused.csv"]
+    printed = simulate(only: [], () => tasks.map(commands, command => output(command)))
+    expect printed.count(text => text.contains(notice)) == 1
+    letters = collect() + send_and_collect()
+    expect letters == ["notice for Ben"] or letters == ["notice for Ana and Ben", ana_correction]
+  })
+}
+
+test "an import and a sender act as if one ran after the other" with scenarios {
+  with_office(() => {
+    add("ana-absent")
+    add("ben-absent")
+    late = "import office ana-late.csv"
+    (first, second) = each((late, send_now), (send_now, send_now))
+    check_concurrent(first, second, reads: [show])
+  })
+}
+
+test "whatever stops a sender, the household gets one notice" with scenarios {
+  with_office(() => {
+    add("ana-absent")
+    _ = simulate(() => run_command(send_now))
+    var letters = collect() + send_and_collect()
+    power_loss()
+    add("ana-absent")
+    expect letters + send_and_collect() == ["notice for Ana"]
+  })
+}
+
+test "a notice that has been posted outlasts a power cut" with scenarios {
+  with_office(() => {
+    add("ana-absent")
+    _ = simulate(() => run_command(send_now))
+    _ = output(send_now)
+    power_loss()
+    expect collect() == ["notice for Ana"]
+  })
+}
+
+test "whatever stops a sender, a child who then turns up is left out or corrected" with scenarios {
+  with_office(() => {
+    add("ana-absent")
+    add("ben-absent")
+    _ = simulate(() => run_command(send_now))
+    early = collect()
+    add("ana-late")
+    if early.is_empty() {
+      expect send_and_collect() == ["notice for Ben"]
+    } else {
+      expect early == ["notice for Ana and Ben"] and send_and_collect() == [ana_correction]
+    }
+  })
+}
+
+test "whatever stops an import or a sender, a reversal gets one correction" with scenarios {
+  with_office(() => {
+    add("ana-absent")
+    expect send_and_collect() == ["notice for Ana"]
+    _ = simulate(() => {
+      _ = run_command("import office ana-late.csv")
+      run_command(send_now)
+    })
+
+    // If the mark was saved, it's acted on without being imported again.
+    was_saved = output(show).contains("late")
+    letters = collect() + send_and_collect()
+    expect letters.size == if was_saved { 1 } else { 0 }
+    add("ana-late")
+    expect letters + send_and_collect() == [ana_correction]
+  })
+}
+
+test "a power cut while a notice is being sealed can't send it twice" with scenarios {
+  with_office(() => {
+    add("ana-absent")
+    _ = simulate(only: [:crash, :power_loss, :torn_power_loss], () => run_command(send_now))
+    power_loss()
+    letters = collect()
+    expect letters + send_and_collect() == ["notice for Ana"]
+  })
+}
+
+test "a mark that has been shown outlasts a power cut" with scenarios {
+  with_office(() => {
+    _ = simulate(only: [:crash, :error], () => run_command("import office ana-absent.csv"))
+    shown = output(show)
+    power_loss()
+    expect output(show) == shown
+    expect send_and_collect().size == if shown.contains("absent") { 1 } else { 0 }
+  })
+}
+
+type Sibling = ana | ben
+type Step = report(Sibling, marks.Status) | pass_six_minutes | send
+
+// Works out the letters from the spec's words and NOTES.md, with a list for each fact.
+type Model {
+  minute: Int = 0,
+  absent_since: Map<Sibling, Int> = Map(),
+  turned_up: Set<Sibling> = Set(),
+  announced: List<Sibling> = [],
+  sent: Set<Text> = Set(),
+}
+
+fn Model.send(edit self) -> List<Text> {
+  missing = Sibling.all.filter(child => @absent_since.has(child) and not @turned_up.has(child))
+  settled = missing.filter(child => @minute - @absent_since[child] >= 10)
+  if @announced.is_empty() {
+    if missing.is_empty() or settled != missing { return [] }
+    @announced = missing
+    return [notice_for(missing.map(child => if child is :ana { "Ana" } else { "Ben" }))]
+  }
+
+  var letters = List<Text>()
+  for child in Sibling.all {
+    (correction, follow_up, all_clear) = match child {
+      :ana => (ana_correction, ana_follow_up, ana_all_clear)
+      :ben => (ben_correction, ben_follow_up, ben_all_clear)
+    }
+
+    if @announced.has(child) and @turned_up.has(child) { letters.push(correction) }
+    if settled.has(child) and not @announced.has(child) { letters.push(follow_up) }
+    if @sent.has(follow_up) and @turned_up.has(child) { letters.push(all_clear) }
+  }
+
+  letters.retain(letter => not @sent.has(letter))
+  @sent.extend(letters)
+  letters
+}
+
+test "any morning's letters match a simple model" (steps: List<Step>) with scenarios {
+  with_office(() => {
+    var model = Model {}
+    for step in steps + [:pass_six_minutes, :pass_six_minutes, :send] {
+      match step {
+        :report(child, status) => {
+          add("{child.name}-{status.name}")
+          if status is :absent {
+            _ = model.absent_since.get_or_insert(child, model.minute)
+          } else {
+            model.turned_up.add(child)
+          }
+        }
+        :pass_six_minutes => {
+          wait(6m)
+          model.minute += 6
+        }
+        :send => {
+          _ = output("send office")
+          expect collect() == model.send()
+        }
+      }
+    }
   })
 }

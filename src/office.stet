@@ -1,23 +1,31 @@
 // The folder that all imports and senders share.
 //
-//   households/HOUSEHOLD/             is locked by whoever works on that household
-//   households/HOUSEHOLD/DATE.json    is the Day
-//   households/HOUSEHOLD/DATE.draft   is a letter that's about to go
-//   households/HOUSEHOLD/DATE.next    is the Day as it will be once that letter has gone
-//   waiting/DATE.HOUSEHOLD            is an empty file, there whenever the Day owes a letter
-//   outbox/, officer/                 have the letters, until somebody takes them
+//   households/HOUSEHOLD/            is locked by whoever works on that household
+//   households/HOUSEHOLD/DATE.json   is the Day
+//   households/HOUSEHOLD/DATE.next   is the Day as it will be once a draft has gone
+//   waiting/DATE.HOUSEHOLD           is an empty file, there whenever the Day owes a letter
+//   TRAY/                            has the letters, until somebody takes them
+//   TRAY/.DATE.HOUSEHOLD.draft       is a letter that's about to go
 //
-// A letter is sealed by one rename, of the draft into outbox/ or officer/. So after a crash, a
-// DATE.next without its draft means that the letter went, even if it has since been taken.
+// A letter is sealed by one rename, which gives the draft its real name. So after a crash, a
+// DATE.next without its draft means that the letter went, even if it has since been taken. The
+// draft has to be in the tray already, since a power cut can leave a move between folders with both
+// names.
 import io
 import json
 import system
 import time
-import ./day { Day }
+import ./day { Day, Letter }
 import ./marks { Case, Id, Mark }
 import ./wording
 
 pub type Office { top: Path }
+
+type Tray = outbox | officer
+
+fn tray_for(letter: Letter) -> Tray {
+  if letter is :notice(_) { :outbox } else { :officer }
+}
 
 // A saved Day can't be read. It's left as it is, since starting afresh could repeat a notice.
 pub data Damaged { file: Text, problem: Text }
@@ -37,15 +45,20 @@ pub fn Office.open(top: Path) -> Office {
 // `make_folders` syncs only the deepest of those that an interrupted run has left.
 pub fn Office.prepare(top: Path) -> Office {
   opened = Office.open(top)
-  for name in ["households", "waiting", "outbox", "officer"] { io.make_folders("{top}/{name}") }
+  for name in ["households", "waiting"] { io.make_folders("{top}/{name}") }
+  for tray in Tray.all { io.make_folders(opened.tray(tray)) }
   opened
 }
 
 fn Office.household(self, case: Case) -> Path { "{@top}/households/{case.household}" }
 fn Office.day_file(self, case: Case) -> Path { "{@household(case)}/{case.date}.json" }
-fn Office.draft_file(self, case: Case) -> Path { "{@household(case)}/{case.date}.draft" }
 fn Office.next_file(self, case: Case) -> Path { "{@household(case)}/{case.date}.next" }
 fn Office.flag(self, case: Case) -> Path { "{@top}/waiting/{case.date}.{case.household}" }
+fn Office.tray(self, tray: Tray) -> Path { "{@top}/{tray.name}" }
+
+fn Office.draft_file(self, tray: Tray, case: Case) -> Path {
+  "{@tray(tray)}/.{case.date}.{case.household}.draft"
+}
 
 fn flagged_case(name: Str) -> Case? {
   (date, household) = name.cut('.')
@@ -98,29 +111,34 @@ pub fn Office.post_next(self, case: Case, settle: Duration, wait: Duration) -> O
     return :finished
   }
 
-  place = wording.place(case, letter)
-  io.save(@draft_file(case), wording.letter_text(case, state, letter))
+  (tray, name) = (tray_for(letter), wording.file_name(case, letter))
+  posted: Path = "{@tray(tray)}/{name}"
+  io.stage(posted, wording.letter_text(case, state, letter), at: @draft_file(tray, case))
   io.save(@next_file(case), encode(state))
-  io.rename(@draft_file(case), @top.inside(place) else panic("ids are plain names"))
+  io.rename(@draft_file(tray, case), posted)
   io.rename(@next_file(case), @day_file(case))
-  :posted(place)
+  :posted("{tray.name}/{name}")
+}
+
+fn Office.has_draft(self, case: Case) -> Bool {
+  Tray.all.any(tray => io.exists(@draft_file(tray, case)))
 }
 
 // Says whether a sender posted a letter, and was stopped before it could update the Day.
 fn Office.has_unrecorded_letter(self, case: Case) -> Bool {
-  io.exists(@next_file(case)) and not io.exists(@draft_file(case))
+  io.exists(@next_file(case)) and not @has_draft(case)
 }
 
 // Tidies up after a sender that was stopped. A draft that never went is thrown away, since the
 // child may turn up before the next sender comes.
 fn Office.recover(self, case: Case) {
-  if @has_unrecorded_letter(case) {
-    // The letter has to be on the disk before the Day says that it went.
-    for name in ["outbox", "officer"] { io.sync("{@top}/{name}") }
-    io.rename(@next_file(case), @day_file(case))
-  } else if io.exists(@draft_file(case)) {
+  if @has_draft(case) {
     io.remove(@next_file(case))  // In the other order, a crash would make the letter look sent.
-    io.remove(@draft_file(case))
+    for tray in Tray.all { io.remove(@draft_file(tray, case)) }
+  } else if io.exists(@next_file(case)) {
+    // The letter has to be on the disk before the Day says that it went.
+    for tray in Tray.all { io.sync(@tray(tray)) }
+    io.rename(@next_file(case), @day_file(case))
   }
 }
 
@@ -128,6 +146,7 @@ fn Office.recover(self, case: Case) {
 pub fn Office.look_up(self, case: Case) -> Day {
   if not io.exists(@household(case)) { return Day.new() }
   _lock = io.lock("{@household(case)}/", shared: true)
+  io.sync(@household(case))  // It mustn't show a mark that a power cut could still take back.
   load(if @has_unrecorded_letter(case) { @next_file(case) } else { @day_file(case) })
 }
 

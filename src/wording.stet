@@ -11,13 +11,14 @@ fn kind(letter: Letter) -> Str {
   }
 }
 
-// Returns where a letter goes, within the office. No two letters have the same place.
-pub fn place(case: Case, letter: Letter) -> Text {
-  match letter {
-    :notice(_) => "outbox/{case.date}.{case.household}.notice.txt"
-    :correction(pupil) | :follow_up(pupil) | :all_clear(pupil) =>
-      "officer/{case.date}.{case.household}.{pupil.school}.{pupil.student}.{kind(letter)}.txt"
+// No two letters have the same name.
+pub fn file_name(case: Case, letter: Letter) -> Text {
+  child = match letter {
+    :notice(_) => ""
+    :correction(pupil) | :follow_up(pupil) | :all_clear(pupil) => "{pupil.school}.{pupil.student}."
   }
+
+  "{case.date}.{case.household}.{child}{kind(letter)}.txt"
 }
 
 fn describe(state: Day, pupil: Pupil) -> Text {
