@@ -115,6 +115,12 @@ fn Child.is_absent(self) -> Bool { @statuses.has(:absent) and @reversal() is non
 // years ahead would wait for years.
 fn Child.has_settled(self, now: Moment, settle: Duration) -> Bool { (now - @since).abs() >= settle }
 
+// Returns how long it is until another child's marks settle, or none if they all have.
+pub fn Day.time_to_settle(self, now: Moment, settle: Duration) -> Duration? {
+  unsettled = @children.values().filter(child => not child.has_settled(now, settle))
+  unsettled.map(child => settle - (now - child.since)).min()
+}
+
 // Says whether the letter has to wait. Good news never does.
 fn Day.is_settling(self, letter: Letter, now: Moment, settle: Duration) -> Bool {
   match letter {

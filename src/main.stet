@@ -1,5 +1,5 @@
 // absence import FOLDER REPORT
-// absence send FOLDER [--settle DURATION]
+// absence send FOLDER [--settle DURATION] [--watch]
 // absence show FOLDER HOUSEHOLD DATE
 import cli
 import io
@@ -19,6 +19,7 @@ type Command =
 
 data Sending {
   settle: Settle = 10m,  // how long an absence waits before it's reported
+  watch: Bool,           // keep running, and post letters as they fall due
 }
 
 type Settle = Duration where it >= 0s, "can't be negative"
@@ -64,7 +65,14 @@ fn run(command: Command) -> u8 {
   match command {
     :add(folder, report) => import_report(Office.prepare(folder.path()), report)
     :send(folder, sending) => {
-      if sender.send_due(Office.prepare(folder.path()), sending.settle) { 0 } else { work_failed }
+      shared_folder = Office.prepare(folder.path())
+      if sending.watch {
+        sender.watch(shared_folder, sending.settle)
+      } else if not sender.send_due(shared_folder, sending.settle) {
+        return work_failed
+      }
+
+      0
     }
     :show(folder, household, date) => {
       io.write_stdout(wording.summary(Office.open(folder.path()).look_up(Case { date, household })))

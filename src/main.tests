@@ -1,8 +1,8 @@
 // These tests run the real main on a simulated machine.
 import tasks
 import server/scenarios {
-  CommandResult, check_all_or_nothing, check_concurrent, read_file, run_command, wait, write_file,
-  power_loss, remove_file,
+  CommandResult, check_all_or_nothing, check_concurrent, read_file, run_command, start_command,
+  wait, write_file, power_loss, remove_file,
 }
 
 const header = "date,household,school,student,name,mark\n"
@@ -276,6 +276,43 @@ test "a mark that has been shown outlasts a power cut" with scenarios {
     power_loss()
     expect output(show) == shown
     expect send_and_collect().size == if shown.contains("absent") { 1 } else { 0 }
+  })
+}
+
+test "watching senders post a notice when it settles, and a correction at once" with scenarios {
+  with_office(() => {
+    add("ana-absent")
+    senders = [start_command("send office --watch"), start_command("send office --watch")]
+    wait(90s)
+    add("ben-absent")
+    wait(598s)
+    expect collect() == []
+    wait(4s)
+    expect collect() == ["notice for Ana and Ben"]
+    add("ana-late")
+    wait(2s)
+    expect collect() == [ana_correction]
+    wait(20m)
+    expect collect() == []
+    expect senders.flat_map(sender => sender.stdout().lines().map(line => copy line)).sorted()
+      == [ana_correction, notice]
+    expect senders.all(sender => sender.exit_code() is none and sender.stderr() == "")
+  })
+}
+
+test "a watching sender reports a damaged day, and sends it once it's mended" with scenarios {
+  with_office(() => {
+    add("ana-absent")
+    file = "office/households/rivera/2027-01-06.json"
+    saved = read_file(file) else panic("the import saved it")
+    write_file(file, "oops")
+    expect run_command(send_now).exit_code == 1
+    sender = start_command("{send_now} --watch")
+    wait(10s)
+    expect sender.stderr().contains("is damaged") and collect() == []
+    write_file(file, saved)
+    wait(1m)
+    expect collect() == ["notice for Ana"]
   })
 }
 

@@ -11,9 +11,11 @@
 // DATE.next without its draft means that the letter went, even if it has since been taken. The
 // draft has to be in the tray already, since a power cut can leave a move between folders with both
 // names.
+import file_watch
 import io
 import json
 import system
+import tasks
 import time
 import ./day { Day, Letter }
 import ./marks { Case, Id, Mark }
@@ -53,7 +55,8 @@ pub fn Office.prepare(top: Path) -> Office {
 fn Office.household(self, case: Case) -> Path { "{@top}/households/{case.household}" }
 fn Office.day_file(self, case: Case) -> Path { "{@household(case)}/{case.date}.json" }
 fn Office.next_file(self, case: Case) -> Path { "{@household(case)}/{case.date}.next" }
-fn Office.flag(self, case: Case) -> Path { "{@top}/waiting/{case.date}.{case.household}" }
+fn Office.waiting(self) -> Path { "{@top}/waiting" }
+fn Office.flag(self, case: Case) -> Path { "{@waiting()}/{case.date}.{case.household}" }
 fn Office.tray(self, tray: Tray) -> Path { "{@top}/{tray.name}" }
 
 fn Office.draft_file(self, tray: Tray, case: Case) -> Path {
@@ -65,9 +68,29 @@ fn flagged_case(name: Str) -> Case? {
   Case { date: try time.Date.read(date), household: try Id.of(try household) }
 }
 
+fn flagged_cases(folder: Path) -> List<Case> {
+  io.list_names(folder).filter_map(name => flagged_case(name))
+}
+
 // Returns the cases that may owe a letter.
-pub fn Office.waiting_cases(self) -> List<Case> {
-  io.list_names("{@top}/waiting").filter_map(name => flagged_case(name))
+pub fn Office.waiting_cases(self) -> List<Case> { flagged_cases(@waiting()) }
+
+// Tells a sender of the cases that imports flag. An import opens and closes the flag even if it's
+// there already, since a new mark may make a letter due sooner.
+pub type FlagWatch { folder: Path, changes: file_watch.TreeWatch }
+
+pub fn Office.watch_flags(self) -> FlagWatch {
+  FlagWatch { folder: @waiting(), changes: file_watch.watch_tree(@waiting(), []) }
+}
+
+// Waits up to `limit` for cases to be flagged. If the system has dropped some changes, it returns
+// every case that has a flag.
+pub fn FlagWatch.next(edit self, limit: Duration) -> List<Case> {
+  changes = tasks.limit_waits(limit, () => @changes.next()) else return []
+  if changes.any(change => change.kind is :watch_ended) { fail io.error(@folder, :missing) }
+  if changes.any(change => change.kind is :events_lost) { return flagged_cases(@folder) }
+  closed = changes.filter(change => change.kind is :closed_after_write)
+  closed.filter_map(change => flagged_case(system.decode_file_name(change.name)))
 }
 
 // Saves a case's marks, all or none, and returns how many were new.
@@ -93,8 +116,8 @@ pub fn Office.add_marks(self, case: Case, reported: [Mark]) -> Int {
 }
 
 pub type Outcome =
-  | posted(Text)  // A letter is now at this place, and there may be more to send.
-  | settling
+  | posted(Text)        // A letter is now at this place, and there may be more to send.
+  | settling(Duration)  // Nothing will be due sooner than this, unless a mark comes in.
   | finished
   | busy  // Another process held the household for all of the wait.
 
@@ -104,8 +127,12 @@ pub fn Office.post_next(self, case: Case, settle: Duration, wait: Duration) -> O
   _lock = io.lock("{@household(case)}/", wait) catch io.Error { reason: :busy, .. } { return :busy }
   @recover(case)
   var state = load(@day_file(case))
-  letter = state.seal(Clock.now(), settle) else {
-    if not state.drafts().is_empty() { return :settling }
+  now = Clock.now()
+  letter = state.seal(now, settle) else {
+    if not state.drafts().is_empty() {
+      return :settling(state.time_to_settle(now, settle) else panic("a draft is still settling"))
+    }
+
     io.sync(@household(case))  // A power cut mustn't bring back a Day that needs its flag.
     io.remove(@flag(case), durable: false)
     return :finished

@@ -6,7 +6,17 @@ import ./office { Office }
 // Most of the time goes in waiting for syncs, and those of different households can overlap.
 pub const cases_at_once = 16
 
-type Visit = settling | finished | busy | failed
+// A watching sender also looks at every waiting case this often. That retries the ones that failed,
+// and catches up after the clock has been set or the machine has slept.
+const sweep_interval = 1m
+
+// Most claims last for a few syncs.
+const busy_retry = 250ms
+
+// A wait of no time would read no changes.
+const shortest_wait = 10ms
+
+type Visit = settling(Duration) | finished | busy | failed
 
 // Posts all of a case's letters that are due, and prints where each went. A failure is only logged,
 // so that one household's trouble doesn't hold up the others.
@@ -19,7 +29,7 @@ fn visit(shared_folder: Office, case: Case, settle: Duration, wait: Duration) ->
 
     match outcome {
       :posted(place) => Console.print(place)
-      :settling => return :settling
+      :settling(left) => return :settling(left)
       :finished => return :finished
       :busy => return :busy
     }
@@ -47,4 +57,31 @@ pub fn send_due(shared_folder: Office, settle: Duration) -> Bool {
   retries = visit_all(shared_folder, claimed, settle, forever)
   not visits.any(((_, ending)) => ending is :failed)
     and not retries.any(((_, ending)) => ending is :failed | :busy)
+}
+
+// Posts letters as they fall due, until the process is stopped. A kill is safe at any point, so
+// signals need no handling.
+pub fn watch(shared_folder: Office, settle: Duration) {
+  // The watch begins before the first sweep, so that no flag can come unseen between the two.
+  var flags = shared_folder.watch_flags()
+  var next_visits = Map<Case, MonotonicTime>(), next_sweep = Clock.monotonic()
+  while not tasks.is_canceled() {
+    now = Clock.monotonic()
+    if now >= next_sweep {
+      for case in shared_folder.waiting_cases() { next_visits[case] = now }
+      next_sweep = now + sweep_interval
+    }
+
+    due = next_visits.keys().filter(case => next_visits[case] <= now)
+    for (case, ending) in visit_all(shared_folder, due, settle, 0s) {
+      match ending {
+        :settling(left) => next_visits[case] = now + left
+        :busy => next_visits[case] = Clock.monotonic() + busy_retry
+        :finished | :failed => next_visits.swap_remove(case)
+      }
+    }
+
+    wake = min(next_visits.values().min() else next_sweep, next_sweep)
+    for case in flags.next(max(wake - Clock.monotonic(), shortest_wait)) { next_visits[case] = now }
+  }
 }
