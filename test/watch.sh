@@ -1,0 +1,51 @@
+#!/bin/sh
+# Runs the built program against the real inotify, flock and signals.
+set -eu
+
+# Waits up to 30 s for a command to succeed.
+eventually() {
+  for _ in $(seq 300); do
+    if "$@"; then return; fi
+    sleep 0.1
+  done
+  echo "never true: $*"
+  exit 1
+}
+
+mark() {
+  printf 'date,household,school,student,name,mark\n2027-01-06,%s\n' "$1" |
+    "$PROGRAM" import office - > /dev/null
+}
+
+mkdir office
+mark rivera,north,1,Ana,absent
+
+# Stand in for a process that has claimed the Riveras, and is stuck.
+exec 9< office/households/rivera
+flock 9
+
+"$PROGRAM" send office --settle 1s --watch > posted 2> errors 9<&- &
+sender=$!
+trap 'kill $sender 2> /dev/null || true' EXIT
+
+# The other households go on. The sender sweeps only once a minute, so it's inotify that finds Li.
+mark chen,south,2,Li,absent
+eventually test -e office/outbox/2027-01-06.chen.notice.txt
+mark chen,south,2,Li,late
+eventually test -e office/officer/2027-01-06.chen.south.2.correction.txt
+test ! -e office/outbox/2027-01-06.rivera.notice.txt
+
+exec 9<&-
+eventually grep -q rivera posted
+eventually test ! -e office/waiting/2027-01-06.rivera
+diff - posted <<END
+outbox/2027-01-06.chen.notice.txt
+officer/2027-01-06.chen.south.2.correction.txt
+outbox/2027-01-06.rivera.notice.txt
+END
+
+kill -TERM $sender
+code=0
+wait $sender 2> /dev/null || code=$?
+test $code = 143
+test ! -s errors
