@@ -3,9 +3,8 @@
 // absence show FOLDER HOUSEHOLD DATE
 import cli
 import io
-import system
-import tasks
 import time
+import ./importer
 import ./marks { Case, Id }
 import ./office { Office }
 import ./sender
@@ -38,26 +37,11 @@ fn import_report(shared_folder: Office, report: cli.FileOrDash) -> u8 {
 
   text = contents.utf8() else return io.report(bad_input, "absence: {report} isn't UTF-8")
   cases = marks.read_report(text) catch e { return io.report(bad_input, "absence: {report}: {e}") }
-
-  // A household that fails doesn't keep the others' marks out.
-  counts = tasks.map(cases.keys(), max_tasks: sender.cases_at_once, case => {
-    added: Int? = shared_folder.add_marks(case, cases[case]) catch e {
-      Log.line("absence: {case.household} on {case.date}: {e}")
-      return none
-    }
-
-    added
-  })
-
-  if counts.has(none) {
-    return io.report(
-      work_failed,
-      "absence: some marks may not be saved, so import this report again",
-    )
-  }
+  added = importer.add_all(shared_folder, cases)
+    else return io.report(work_failed, "absence: some marks may not be saved, so import this again")
 
   total = cases.values().sum(reported => reported.size)
-  Console.print("{total.with_noun("mark", "marks")}, {counts.filter_map(count => count).sum()} new")
+  Console.print("{total.with_noun("mark", "marks")}, {added} new")
   0
 }
 

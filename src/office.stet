@@ -21,6 +21,10 @@ import ./day { Day, Letter }
 import ./marks { Case, Id, Mark }
 import ./wording
 
+// How many cases a process works on at once. Most of the time goes in waiting for syncs, and those
+// of different households can overlap.
+pub const cases_at_once = 16
+
 pub type Office { top: Path }
 
 type Tray = outbox | officer
@@ -93,10 +97,11 @@ pub fn FlagWatch.next(edit self, limit: Duration) -> List<Case> {
   closed.filter_map(change => flagged_case(system.decode_file_name(change.name)))
 }
 
-// Saves a case's marks, all or none, and returns how many were new.
-pub fn Office.add_marks(self, case: Case, reported: [Mark]) -> Int {
+// Saves a case's marks, all or none, and returns how many were new. Returns none if another process
+// held the household for all of the wait.
+pub fn Office.add_marks(self, case: Case, reported: [Mark], wait: Duration) -> Int? {
   io.make_folders(@household(case))
-  _lock = io.lock("{@household(case)}/")
+  _lock = io.lock("{@household(case)}/", wait) catch io.Error { reason: :busy, .. } { return none }
   @recover(case)
   var state = load(@day_file(case)), added = 0
   now = Clock.now()

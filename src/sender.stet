@@ -1,10 +1,8 @@
 // Goes through the cases that are waiting, and posts the letters that are due.
+import io
 import tasks
 import ./marks { Case }
-import ./office { Office }
-
-// Most of the time goes in waiting for syncs, and those of different households can overlap.
-pub const cases_at_once = 16
+import ./office { Office, cases_at_once }
 
 // A watching sender also looks at every waiting case this often. That retries the ones that failed,
 // and catches up after the clock has been set or the machine has slept.
@@ -18,17 +16,12 @@ const shortest_wait = 10ms
 
 type Visit = settling(Duration) | finished | busy | failed
 
-// Posts all of a case's letters that are due, and prints where each went. A failure is only logged,
-// so that one household's trouble doesn't hold up the others.
+// Posts all of a case's letters that are due, and prints where each went.
 fn visit(shared_folder: Office, case: Case, settle: Duration, wait: Duration) -> Visit {
   loop {
-    outcome = shared_folder.post_next(case, settle, wait) catch e {
-      Log.line("absence: {case.household} on {case.date}: {e}")
-      return :failed
-    }
-
-    match outcome {
-      :posted(place) => Console.print(place)
+    match shared_folder.post_next(case, settle, wait) {
+      // A plain print would stop every task for a slow reader, while they hold their households.
+      :posted(place) => io.write_stdout("{place}\n")
       :settling(left) => return :settling(left)
       :finished => return :finished
       :busy => return :busy
@@ -36,17 +29,21 @@ fn visit(shared_folder: Office, case: Case, settle: Duration, wait: Duration) ->
   }
 }
 
+// A failure is only logged, so that one household's trouble doesn't hold up the others.
 fn visit_all(
   shared_folder: Office,
   cases: [Case],
   settle: Duration,
   wait: Duration,
 ) -> List<(Case, Visit)> {
-  tasks.map(
-    cases,
-    max_tasks: cases_at_once,
-    case => (copy case, visit(shared_folder, case, settle, wait)),
-  )
+  tasks.map(cases, max_tasks: cases_at_once, case => {
+    ending = visit(shared_folder, case, settle, wait) catch e {
+      Log.line("absence: {case.household} on {case.date}: {e}")
+      :failed
+    }
+
+    (copy case, ending)
+  })
 }
 
 // Posts every letter that's due now, and returns false if some case failed.

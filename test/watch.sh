@@ -35,7 +35,19 @@ mark chen,south,2,Li,late
 eventually test -e office/officer/2027-01-06.chen.south.2.correction.txt
 test ! -e office/outbox/2027-01-06.rivera.notice.txt
 
+# An import waits for the Riveras, but first saves what it can, however many cases are held up.
+{
+  echo date,household,school,student,name,mark
+  seq -f '2027-02-%02g,rivera,north,1,Ana,present' 28
+  echo 2027-01-06,okafor,north,3,Obi,late
+} > report.csv
+"$PROGRAM" import office report.csv > imported 9<&- &
+importer=$!
+eventually test -e office/households/okafor/2027-01-06.json
+
 exec 9<&-
+wait $importer
+test "$(cat imported)" = "29 marks, 29 new"
 eventually grep -q rivera posted
 eventually test ! -e office/waiting/2027-01-06.rivera
 diff - posted <<END
