@@ -3,6 +3,7 @@
 // absence show FOLDER HOUSEHOLD DATE
 import cli
 import io
+import system
 import time
 import ./importer
 import ./marks { Case, Id }
@@ -36,12 +37,16 @@ fn import_report(shared_folder: Office, report: cli.FileOrDash) -> u8 {
   }
 
   text = contents.utf8() else return io.report(bad_input, "absence: {report} isn't UTF-8")
-  cases = marks.read_report(text) catch e { return io.report(bad_input, "absence: {report}: {e}") }
+  cases = marks.read_report(text) catch e {
+    problem = "{e}"
+    return io.report(bad_input, "absence: {report}: {system.unquoted_line(problem)}")
+  }
+
   added = importer.add_all(shared_folder, cases)
     else return io.report(work_failed, "absence: some marks may not be saved, so import this again")
 
   total = cases.values().sum(reported => reported.size)
-  Console.print("{total.with_noun("mark", "marks")}, {added} new")
+  Console.print("{total.with_noun("mark", "marks")}, {added.with_commas()} new")
   0
 }
 

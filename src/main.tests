@@ -54,7 +54,8 @@ test "a report with a bad row adds nothing" with scenarios {
   with_office(() => {
     rows = "2027-01-06,rivera,north,1,Ana,absent\n2027-01-06,rivera,north,1,Ana,here\n"
     outcome = run_command("import office -", input: header + rows)
-    expect outcome.exit_code == 2 and outcome.stderr.contains("line 3")
+    problem = "mark: must be one of the allowed values (absent, present, late, excused), on line 3"
+    expect outcome == CommandResult { exit_code: 2, stderr: "absence: -: {problem}\n" }
     expect output(show) == "no marks\n"
   })
 }
