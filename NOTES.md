@@ -13,3 +13,19 @@
 4. Importing the same marks again sends nothing new.
 5. No absence is reported before it has had time to settle, and none that still stands goes unreported.
 6. All of that holds however many imports and senders run at once, and if any is killed or the power fails.
+
+## Other rules
+- A notice waits until the latest absence in it has settled. Each child's period begins when their first mark of the day is imported, and repeats don't restart it.
+- A follow-up settles as a notice does. Corrections and all-clears go at once, and give the first mark that accounted for the child.
+- Each sender applies its own `--settle`, so the shortest one wins.
+- If the clock is set back by more than the settling period, marks from before that count as settled.
+- A report's date only names the school day. It's never compared with the clock, so an old or a future absence is reported like any other.
+- A report is UTF-8. Its columns may be in any order, others are ignored, and spaces around a cell are dropped. One bad row refuses all of it.
+- Household, school and student ids are 1 to 64 ASCII letters, digits, hyphens or underscores, and are compared exactly, so `North` isn't `north`. A name is one line, and the day's first spelling is kept.
+- A child with two homes needs a row for each household, for every mark.
+- An import saves each household's day whole, but one that's interrupted may have reached only some households.
+- An import, or a sender without `--watch`, does the free households first, and then waits for those that another process has claimed.
+- A watching sender logs a household that fails, and tries it again within a minute. It exits with 1 if it can't read waiting/.
+- A draft that a crash left unsealed is thrown away and made afresh, so it takes in any marks that came meanwhile.
+- The office folder has to exist already. New files follow the umask, so that folder's permissions decide who can read about the children.
+- Nothing in households/ is ever purged. If a day's file is removed and its marks are imported again, they're sent again.
