@@ -32,6 +32,9 @@ pub type Day { pub readonly children: Map<Pupil, Child>, pub readonly sent: List
   claim every letter in @sent {
     every pupil in letter.pupils() { @children.has(pupil) }
   }
+  // Whatever marks come later, each letter that has gone still has its grounds.
+  // allow(slow-guard): it only goes through one household's children and letters.
+  claim every letter in @sent { has_grounds(letter, @children, @sent) }
 
 pub Day is Json { is_saved = true }
 
@@ -43,13 +46,34 @@ pub fn Day.new() -> Day {
 
 // The terms that the claims use. The code has its own, so that one slip can't change both.
 
-spec fn Day.was_marked(self, pupil: Pupil, status: Status) -> Bool {
-  @children.get(pupil) is some(child) and child.statuses.has(status)
+// What stays true of a letter for the rest of the day. So no child gets both a correction and an
+// all-clear, or is in both the notice and a follow-up. This also runs on each Day that's read.
+fn has_grounds(letter: Letter, children: Map<Pupil, Child>, sent: [Letter]) -> Bool {
+  some(:notice(announced)) = sent.first() else return false
+  match letter {
+    :notice(listed) =>
+      not listed.is_empty() and listed.all(pupil => has_status(children, pupil, :absent))
+    :correction(pupil) => announced.has(pupil) and is_accounted_for(children, pupil)
+    :follow_up(pupil) => not announced.has(pupil) and has_status(children, pupil, :absent)
+    :all_clear(pupil) => sent.has(:follow_up(pupil)) and is_accounted_for(children, pupil)
+  }
 }
 
-spec fn Day.turned_up(self, pupil: Pupil) -> Bool {
-  @was_marked(pupil, :present) or @was_marked(pupil, :late) or @was_marked(pupil, :excused)
+fn has_status(children: Map<Pupil, Child>, pupil: Pupil, status: Status) -> Bool {
+  children.get(pupil) is some(child) and child.statuses.has(status)
 }
+
+fn is_accounted_for(children: Map<Pupil, Child>, pupil: Pupil) -> Bool {
+  has_status(children, pupil, :present)
+    or has_status(children, pupil, :late)
+    or has_status(children, pupil, :excused)
+}
+
+spec fn Day.was_marked(self, pupil: Pupil, status: Status) -> Bool {
+  has_status(@children, pupil, status)
+}
+
+spec fn Day.turned_up(self, pupil: Pupil) -> Bool { is_accounted_for(@children, pupil) }
 
 spec fn Day.is_missing(self, pupil: Pupil) -> Bool {
   @was_marked(pupil, :absent) and not @turned_up(pupil)
@@ -62,8 +86,9 @@ spec fn Day.was_announced(self, pupil: Pupil) -> Bool {
 // What the letter says is true, and its reader has reason to hear it.
 spec fn Day.is_warranted(self, letter: Letter) -> Bool {
   match letter {
-    // A notice lists the children who are missing, and so nobody who has turned up.
+    // A notice lists each child who is missing once, and so nobody who has turned up.
     :notice(listed) => not listed.is_empty()
+      and listed.all_distinct(pupil => pupil)
       and every pupil: Pupil { listed.has(pupil) == @is_missing(pupil) }
     :correction(pupil) => @was_announced(pupil) and @turned_up(pupil)
     :follow_up(pupil) => @is_missing(pupil) and not @was_announced(pupil)

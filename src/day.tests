@@ -95,3 +95,48 @@ test "a follow-up that's settling doesn't hold up a correction" {
   day.mark(16, ana, :present)
   expect day.send(16) == [:correction(ana)]
 }
+
+// Reads a saved day on which Ana and Ben have these statuses.
+fn read_day(ana_has: Str, ben_has: Str, sent: Str) -> Day {
+  since = `"since":"2027-01-06T08:19:09.810535Z"`
+  saved = `{"children":[[ANA,{"name":"Ana","statuses":[`
+    + ana_has
+    + `],`
+    + since
+    + `}],`
+    + `[BEN,{"name":"Ben","statuses":[`
+    + ben_has
+    + `],`
+    + since
+    + `}]],"sent":[`
+    + sent
+    + `]}`
+  json.decode_saved<Day>(
+    saved
+      .replace("ANA", `{"school":"north","student":"1"}`)
+      .replace("BEN", `{"school":"south","student":"1"}`)
+  )
+}
+
+test "a day is read as the first version saved it" {
+  sent = `{"notice":[ANA]},{"follow_up":BEN},{"correction":ANA},{"all_clear":BEN}`
+  day = read_day(`"absent","late"`, `"absent","excused"`, sent)
+  expect day.sent == [:notice([ana]), :follow_up(ben), :correction(ana), :all_clear(ben)]
+  expect day.drafts().is_empty()
+}
+
+// Days that can't have happened, where Ana was absent and then late.
+table Groundless | ben_has: Str      | sent: Str {
+  empty_notice   | `"absent"`        | `{"notice":[]}`
+  never_absent   | `"present"`       | `{"notice":[ANA,BEN]}`
+  not_announced  | `"absent","late"` | `{"notice":[ANA]},{"correction":BEN}`
+  still_missing  | `"absent"`        | `{"notice":[ANA,BEN]},{"correction":BEN}`
+  reported_twice | `"absent"`        | `{"notice":[ANA,BEN]},{"follow_up":BEN}`
+  no_follow_up   | `"absent","late"` | `{"notice":[ANA]},{"all_clear":BEN}`
+}
+
+test "a saved day is refused if one of its letters has no grounds" {
+  bad = each(Groundless.all)
+  expect read_day(`"absent","late"`, bad.ben_has, `{"notice":[ANA]}`) succeeds
+  expect read_day(`"absent","late"`, bad.ben_has, bad.sent) fails _
+}
