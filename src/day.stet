@@ -104,6 +104,17 @@ spec fn Day.is_dealt_with(self, pupil: Pupil) -> Bool {
   @sent.has(:all_clear(pupil)) or not @sent.has(:follow_up(pupil))
 }
 
+// The clock is less than the settling period from the child's first mark.
+spec fn is_fresh(child: Child, now: Moment, settle: Duration) -> Bool {
+  now - child.since < settle and child.since - now < settle
+}
+
+// The notice hasn't gone, and has to wait for an absence that would be in it.
+spec fn Day.notice_must_wait(self, now: Moment, settle: Duration) -> Bool {
+  @sent.is_empty()
+    and any pupil, child in @children { @is_missing(pupil) and is_fresh(child, now, settle) }
+}
+
 // Adds a mark, and returns whether it was new. No mark replaces another, so the order that reports
 // arrive in can't bring back an absence.
 pub fn Day.record(edit self, mark: Mark, now: Moment) -> Bool {
@@ -208,6 +219,18 @@ pub fn Day.seal(edit self, now: Moment, settle: Duration) -> Letter? {
     if result == :follow_up(pupil) or (result is some(:notice(listed)) and listed.has(pupil)) {
       now - child.since >= settle or child.since - now >= settle
     }
+  }
+
+  // A correction or an all-clear is never held back.
+  claim if result is none {
+    every pupil: Pupil {
+      if @turned_up(pupil) { @is_dealt_with(pupil) }
+    }
+  }
+
+  // An absence that has settled waits only to share the notice with one that hasn't.
+  claim if result is none and not @notice_must_wait(now, settle) {
+    every pupil, child in @children { is_fresh(child, now, settle) or @is_dealt_with(pupil) }
   }
 
   // Nothing is held back once the marks have all settled.
