@@ -153,6 +153,24 @@ fn Child.has_settled(self, now: Moment, settle: Duration) -> Bool { (now - @sinc
 
 // Returns how long it is until another child's marks settle, or none if they all have.
 pub fn Day.time_to_settle(self, now: Moment, settle: Duration) -> Duration? {
+  claim (result is none) == every _, child in @children { not is_fresh(child, now, settle) }
+
+  // A sender that sleeps for this long doesn't spin, and wakes just as somebody's period ends.
+  claim if result is some(left) {
+    left > 0s and any _, child in @children {
+      is_fresh(child, now, settle) and left == (child.since - now) + settle
+    }
+  }
+
+  // Nobody's period ends while it sleeps.
+  claim every later: Moment {
+    if result is some(left) and 0s <= later - now < left {
+      every _, child in @children {
+        if is_fresh(child, now, settle) { is_fresh(child, later, settle) }
+      }
+    }
+  }
+
   unsettled = @children.values().filter(child => not child.has_settled(now, settle))
   unsettled.map(child => settle - (now - child.since)).min()
 }
@@ -236,6 +254,11 @@ pub fn Day.seal(edit self, now: Moment, settle: Duration) -> Letter? {
   // Nothing is held back once the marks have all settled.
   claim if result is none and (every _, child in @children { now - child.since >= settle }) {
     every pupil: Pupil { @is_dealt_with(pupil) }
+  }
+
+  // A draft that's held back has a time to be tried again.
+  claim if result is none {
+    @drafts().is_empty() or @time_to_settle(now, settle) is not none
   }
 
   drafts = @drafts()

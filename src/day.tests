@@ -140,3 +140,15 @@ test "a saved day is refused if one of its letters has no grounds" {
   expect read_day(`"absent","late"`, bad.ben_has, `{"notice":[ANA]}`) succeeds
   expect read_day(`"absent","late"`, bad.ben_has, bad.sent) fails _
 }
+
+test "the time to settle is until the next period ends" {
+  var day = Day.new()
+  expect day.time_to_settle(at(0), 10m) is none
+  day.mark(4, ana, :absent)
+  day.mark(0, ben, :absent)
+  expect day.time_to_settle(at(-1), 10m) == 11m
+  expect day.time_to_settle(at(5), 10m) == 5m
+  expect day.time_to_settle(at(10), 10m) == 4m
+  expect day.time_to_settle(at(14), 10m) is none
+  expect day.time_to_settle(at(4), 0s) is none
+}

@@ -129,6 +129,9 @@ pub type Outcome =
 // Claims a household, and posts the case's next letter if one is due. The lock lasts from reading
 // the marks until the letter has gone, so no mark can come in between.
 pub fn Office.post_next(self, case: Case, settle: Duration, wait: Duration) -> Outcome {
+  // A panic would stop the sender for every household, and again each time that it was started.
+  claim never panics
+
   _lock = io.lock("{@household(case)}/", wait) catch io.Error { reason: :busy, .. } { return :busy }
   @recover(case)
   var state = load(@day_file(case))
