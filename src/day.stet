@@ -3,7 +3,7 @@
 import json { Json }
 import ./marks { Mark, Name, Pupil, Status }
 
-// `statuses` has each status that was reported, once. `since` is when the first one came in.
+// `statuses` has each status that was reported, once and in order. `since` is when the first came.
 pub data Child { name: Name, statuses: List<Status>, since: Moment }
 
 pub type Letter =
@@ -135,6 +135,16 @@ pub fn Day.record(edit self, mark: Mark, now: Moment) -> Bool {
     child.since == ((old @children).get(pupil)?.since else now)
   }
 
+  // The first spelling of a name is kept.
+  claim every pupil, child in @children {
+    child.name == ((old @children).get(pupil)?.name else mark.name)
+  }
+
+  // So is the first mark that accounted for a child.
+  claim every pupil, child in old @children {
+    child.reversal() is none or @children[pupil].reversal() == child.reversal()
+  }
+
   edit child =
     @children.get_or_insert(mark.pupil, Child { name: mark.name, statuses: [], since: now })
   if child.statuses.has(mark.status) { return false }
@@ -143,7 +153,16 @@ pub fn Day.record(edit self, mark: Mark, now: Moment) -> Bool {
 }
 
 // Returns the first status that accounts for the child.
-pub fn Child.reversal(self) -> Status? { @statuses.first_where(status => status != :absent) }
+pub fn Child.reversal(self) -> Status? {
+  claim (result is none) == every status in @statuses { status == :absent }
+  claim every at, status in @statuses {
+    if status != :absent and (every earlier in 0..at { @statuses[earlier] == :absent }) {
+      result == status
+    }
+  }
+
+  @statuses.first_where(status => status != :absent)
+}
 
 fn Child.is_absent(self) -> Bool { @statuses.has(:absent) and @reversal() is none }
 

@@ -150,6 +150,54 @@ test "the officer hears of an absence that missed the notice, and of its end" wi
   })
 }
 
+test "the officer is given the first mark that accounted for a child" with scenarios {
+  with_office(() => {
+    add("ana-absent")
+    expect output(send_now) == "{notice}\n"
+    add("ben-absent")
+    expect output(send_now) == "{ben_follow_up}\n"
+    statuses = each(
+      ["present", "late", "excused"],
+      ["late", "excused", "present"],
+      ["excused", "present", "late"],
+    )
+    for status in statuses {
+      add("ana-{status}")
+      add("ben-{status}")
+    }
+
+    expect output("send office") == "{ana_correction}\n{ben_all_clear}\n"
+    expect read_file("office/{ana_correction}")
+        ?.contains("\nAna (north, student 1) is now marked {statuses[0]}.\n")
+      == true
+    expect read_file("office/{ben_all_clear}") == """
+      Attendance all-clear
+      Household: rivera
+      Date: 2027-01-06
+
+      Ben (south, student 1) is now marked {statuses[0]}.
+      The follow-up about this child no longer stands.
+
+      """
+  })
+}
+
+test "a child keeps the day's first spelling of their name" with scenarios {
+  with_office(() => {
+    add("ana-absent")
+    write_file(
+      "respelled.csv",
+      "{header}2027-01-06,rivera,north,1,Anna,absent\n2027-01-06,rivera,south,1,Ben,present\n",
+    )
+    expect output("import office respelled.csv") == "2 marks, 1 new\n"
+    expect send_and_collect() == ["notice for Ana"]
+    write_file("respelled.csv", "{header}2027-01-06,rivera,north,1,Annie,late\n")
+    add("respelled")
+    expect output(send_now) == "{ana_correction}\n"
+    expect read_file("office/{ana_correction}")?.contains("\nAna (north, student 1)") == true
+  })
+}
+
 // Takes the letters away, as a mailer would, so that one that's posted again is seen again. Returns
 // their places, with the names that a notice lists.
 fn collect() -> List<Text> {
