@@ -328,6 +328,53 @@ test "a mark that has been shown outlasts a power cut" with scenarios {
   })
 }
 
+// Takes one kind of letter about Ana for each date and household, and returns whose it found.
+fn collect_cases(cases: [(Text, Text)], ending: Str) -> List<(Text, Text)> {
+  var taken = List<(Text, Text)>()
+  for (date, household) in cases {
+    tray = if ending == "notice" { "outbox" } else { "officer" }
+    file = "office/{tray}/{date}.{household}.{ending}.txt"
+    text = read_file(file) else continue
+    expect text.contains("Household: {household}\nDate: {date}\n")
+    remove_file(file)
+    taken.push((date, household))
+  }
+
+  taken
+}
+
+fn mark_ana(case: (Text, Text), status: Str) {
+  write_file("case.csv", "{header}{case.0},{case.1},north,1,Ana,{status}\n")
+  add("case")
+}
+
+// Stops a sender that owes a letter for each case, and expects each letter to go exactly once.
+fn check_cases_stay_apart(cases: [(Text, Text)], status: Str, ending: Str) {
+  for case in cases { mark_ana(case, status) }
+  _ = simulate(only: [:crash, :power_loss], () => run_command(send_now))
+  early = collect_cases(cases, ending)
+
+  // An import tidies up its own case, and mustn't touch the other's draft.
+  mark_ana(cases[each(0, 1)], status)
+  _ = output(send_now)
+  expect (early + collect_cases(cases, ending)).sorted() == cases
+}
+
+const two_days: List<(Text, Text)> = [("2027-01-06", "rivera"), ("2027-01-07", "rivera")]
+const two_homes: List<(Text, Text)> = [("2027-01-06", "chen"), ("2027-01-06", "rivera")]
+
+test "after a crash, no notice passes for another day's or another home's" with scenarios {
+  with_office(() => check_cases_stay_apart(each(two_days, two_homes), "absent", "notice"))
+}
+
+test "after a crash, no correction passes for another day's" with scenarios {
+  with_office(() => {
+    for case in two_days { mark_ana(case, "absent") }
+    _ = output(send_now)
+    check_cases_stay_apart(two_days, "late", "north.1.correction")
+  })
+}
+
 test "watching senders post a notice when it settles, and a correction at once" with scenarios {
   with_office(() => {
     add("ana-absent")
