@@ -1,7 +1,6 @@
 // Drops a report's marks into their households' folders.
-import tasks
 import ./marks { Case, Mark }
-import ./office { Office, cases_at_once }
+import ./office { Office, map_cases }
 
 // Returns how many marks were new, or none if some may not have been saved. A household that fails,
 // or that a stuck process has claimed, doesn't keep the others' marks out.
@@ -23,16 +22,12 @@ fn add_each(
   cases: [Case],
   wait: Duration,
 ) -> Tally {
-  attempts = tasks.map(
-    cases,
-    max_tasks: cases_at_once,
-    case => attempt(shared_folder, case, report[case], wait),
-  )
+  attempts = map_cases(cases, case => attempt(shared_folder, case, report[case], wait))
   var tally = Tally {}
-  for index, outcome in attempts {
+  for (case, outcome) in attempts {
     match outcome {
       :added(count) => tally.added += count
-      :busy => tally.claimed.push(cases[index])
+      :busy => tally.claimed.push(case)
       :failed => tally.has_failed = true
     }
   }

@@ -1,8 +1,9 @@
 // These tests run the real main on a simulated machine.
+import io
 import tasks
 import server/scenarios {
   CommandResult, check_all_or_nothing, check_concurrent, read_file, run_command, start_command,
-  wait, write_file, power_loss, remove_file,
+  wait, write_file, power_loss, remove_file, main_host,
 }
 
 const header = "date,household,school,student,name,mark\n"
@@ -372,6 +373,59 @@ test "after a crash, no correction passes for another day's" with scenarios {
     for case in two_days { mark_ana(case, "absent") }
     _ = output(send_now)
     check_cases_stay_apart(two_days, "late", "north.1.correction")
+  })
+}
+
+// Claims a household, as a process that's stuck would, until the result is dropped.
+fn hold(household: Str) -> io.Lock {
+  main_host().run_function(() => {
+    io.lock("office/households/{household}/") catch _ { panic("the household is there, and free") }
+  })
+}
+
+// Writes backlog.csv, with more of the Chens' days than a process works on at once, and then two of
+// the Riveras'.
+fn write_backlog() {
+  var report = copy header
+  for year in 1900..=1900 + office.cases_at_once {
+    report.add("{year}-01-06,chen,north,2,Li,absent\n")
+  }
+
+  for (date, _) in two_days { report.add("{date},rivera,north,1,Ana,absent\n") }
+  write_file("backlog.csv", report)
+}
+
+test "a stuck household doesn't hold up the import of another's second day" with scenarios {
+  with_office(() => {
+    write_backlog()
+    mark_ana(("2027-01-06", "chen"), "present")
+    stuck = hold("chen")
+    importing = start_command("import office backlog.csv")
+    wait(5s)
+    for (date, _) in two_days {
+      expect output("show office rivera {date}").contains(": absent")
+    }
+
+    expect importing.exit_code() is none
+    _ = take stuck
+    expect importing.wait_for_exit(5s) == 0
+    marks_added = office.cases_at_once + 3
+    expect importing.stdout() == "{marks_added} marks, {marks_added} new\n"
+  })
+}
+
+test "a stuck household doesn't hold up the notice for another's second day" with scenarios {
+  with_office(() => {
+    write_backlog()
+    add("backlog")
+    stuck = hold("chen")
+    sending = start_command(send_now)
+    wait(5s)
+    expect collect_cases(two_days, "notice") == two_days
+    expect sending.exit_code() is none and not sending.stdout().contains("chen")
+    _ = take stuck
+    expect sending.wait_for_exit(5s) == 0
+    expect sending.stdout().count("chen") == office.cases_at_once + 1
   })
 }
 

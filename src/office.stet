@@ -25,6 +25,20 @@ import ./wording
 // of different households can overlap.
 pub const cases_at_once = 16
 
+// Works on several households at once, and on each one's days in turn. They share a lock, so side
+// by side they'd find their own household claimed, and queue behind those that really are.
+pub fn map_cases<T: Owned>(cases: [Case], work: concurrent fn(Case) -> T) -> List<(Case, T)> {
+  households = cases.group_by(case => case.household).values()
+  done = tasks.map(
+    households,
+    max_tasks: cases_at_once,
+    days => days.map(case => (copy case, work(case))),
+  )
+  var results = List<(Case, T)>()
+  for days in take done { results.append(days) }
+  results
+}
+
 pub type Office { top: Path }
 
 type Tray = outbox | officer

@@ -2,7 +2,7 @@
 import io
 import tasks
 import ./marks { Case }
-import ./office { Office, cases_at_once }
+import ./office { Office, map_cases }
 
 // A watching sender also looks at every waiting case this often. That retries the ones that failed,
 // and catches up after the clock has been set or the machine has slept.
@@ -36,13 +36,11 @@ fn visit_all(
   settle: Duration,
   wait: Duration,
 ) -> List<(Case, Visit)> {
-  tasks.map(cases, max_tasks: cases_at_once, case => {
-    ending = visit(shared_folder, case, settle, wait) catch e {
+  map_cases(cases, case => {
+    visit(shared_folder, case, settle, wait) catch e {
       Log.line("absence: {case.household} on {case.date}: {e}")
       :failed
     }
-
-    (copy case, ending)
   })
 }
 

@@ -40,14 +40,16 @@ test ! -e office/outbox/2027-01-06.rivera.notice.txt
   echo date,household,school,student,name,mark
   seq -f '2027-02-%02g,rivera,north,1,Ana,present' 28
   echo 2027-01-06,okafor,north,3,Obi,late
+  echo 2027-01-07,okafor,north,3,Obi,late
 } > report.csv
 "$PROGRAM" import office report.csv > imported 9<&- &
 importer=$!
 eventually test -e office/households/okafor/2027-01-06.json
+eventually test -e office/households/okafor/2027-01-07.json
 
 exec 9<&-
 wait $importer
-test "$(cat imported)" = "29 marks, 29 new"
+test "$(cat imported)" = "30 marks, 30 new"
 eventually grep -q rivera posted
 eventually test ! -e office/waiting/2027-01-06.rivera
 diff - posted <<END
