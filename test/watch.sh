@@ -2,20 +2,7 @@
 # Runs the built program against the real inotify, flock and signals.
 set -eu
 
-# Waits up to 30 s for a command to succeed.
-eventually() {
-  for _ in $(seq 300); do
-    if "$@"; then return; fi
-    sleep 0.1
-  done
-  echo "never true: $*"
-  exit 1
-}
-
-mark() {
-  printf 'date,household,school,student,name,mark\n2027-01-06,%s\n' "$1" |
-    "$PROGRAM" import office - > /dev/null
-}
+. "$(dirname "$0")/helpers.sh"
 
 mkdir office
 mark rivera,north,1,Ana,absent

@@ -1,0 +1,66 @@
+import system { Disks, FakeDisk }
+import unix { FakeWatch }
+
+with Fs, Disk, Disks, FileInfo, FileControl = FakeDisk.new(), Watch = FakeWatch.new()
+
+fn new_office() -> Office {
+  io.make_folders("office")
+  Office.prepare("office")
+}
+
+fn case_of(household: Id) -> Case {
+  Case { date: time.Date.read("2027-01-06") else panic("it's a date"), household }
+}
+
+fn Office.mark(self, case: Case, status: marks.Status) {
+  pupil = marks.Pupil { school: "north", student: "1" }
+  expect @add_marks(case, [Mark { pupil, name: "Ana", status }], 0s) is not none
+}
+
+test "a watch tells of each import that leaves a letter owed, and of no other" {
+  shared_folder = new_office()
+  shared_folder.mark(case_of("chen"), :absent)
+  var flags = shared_folder.watch_flags()
+  expect flags.next(1s) == []
+  shared_folder.mark(case_of("okafor"), :present)
+  shared_folder.mark(case_of("rivera"), :absent)
+  expect flags.next(1s) == [case_of("rivera")]
+  shared_folder.mark(case_of("chen"), :absent)  // Its flag is there already.
+  expect flags.next(1s) == [case_of("chen")]
+  expect flags.next(1s) == []
+}
+
+test "a watch that has lost events tells of every waiting case, and carries on" {
+  shared_folder = new_office()
+  waiting = [case_of("chen"), case_of("rivera")]
+  for case in waiting { shared_folder.mark(case, :absent) }
+  var flags = shared_folder.watch_flags()
+  Watch.emit(-1, :events_lost, false, 0, "")
+  expect flags.next(1s) == waiting
+  shared_folder.mark(case_of("okafor"), :absent)
+  expect flags.next(1s) == [case_of("okafor")]
+}
+
+test "a watch fails once its folder has gone, even if another has taken its place" {
+  var flags = new_office().watch_flags()
+  if each(true, false) {
+    io.remove("office/waiting")
+  } else {
+    io.rename("office/waiting", "office/aside")
+  }
+
+  if each(true, false) { _ = new_office() }
+  expect flags.next(1s) fails io.Error { reason: :missing, .. }
+}
+
+test "a case is found by its flag, whatever its date and household" {
+  shared_folder = new_office()
+  date = time.Date.read(each("0000-01-01", "2028-02-29", "9999-12-31")) else panic("it's a date")
+  case = Case { date, household: each("-", "2027-01-06", "Ab_9".repeat(16)) }
+  shared_folder.mark(case, :absent)
+  for stray in ["notes", "2027-01-06", "2027-01-06.", "2027-01-06.a.b", "2027-02-30.a"] {
+    io.save("office/waiting/{stray}", "")
+  }
+
+  expect shared_folder.waiting_cases() == [case]
+}
