@@ -27,6 +27,15 @@ type Settle = Duration where it >= 0s, "can't be negative"
 Command is cli.Cli { add as "import" }
 Sending is cli.Cli { settle as "--settle DURATION" }
 
+// No command changes a file except through the office, which takes the locks.
+claim never uses files except [
+  files.read,
+  Office.prepare,
+  Office.add_marks,
+  Office.post_next,
+  Office.look_up,
+]
+
 // Exit codes.
 const work_failed: u8 = 1
 const bad_input: u8 = 2

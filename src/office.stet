@@ -114,6 +114,23 @@ pub fn FlagWatch.next(edit self, limit: Duration) -> List<Case> {
 // Saves a case's marks, all or none, and returns how many were new. Returns none if another process
 // held the household for all of the wait.
 pub fn Office.add_marks(self, case: Case, reported: [Mark], wait: Duration) -> Int? {
+  // The Day is read only after its household has been claimed, and a stopped sender's work tidied.
+  claim before Office.recover(_, _) { io.lock(shared: false) returned _ }
+  claim before load(_) { Office.recover(case: case) returned _ }
+
+  // A Day that owes a letter is never saved before its flag.
+  claim before io.save(_, _, _) {
+    last Day.drafts returned owed
+      and (owed.is_empty() or io.open_to_write(durable: true) returned _)
+  }
+
+  // It doesn't say that the marks are in if their save or sync has failed.
+  claim if succeeds and result is not none {
+    io.save(durable: true) returned _ or last io.sync returned _
+  }
+
+  claim if succeeds { io.save never failed and io.open_to_write never failed }
+
   io.make_folders(@household(case))
   _lock = io.lock("{@household(case)}/", wait) catch io.Error { reason: :busy, .. } { return none }
   @recover(case)
@@ -145,6 +162,23 @@ pub type Outcome =
 pub fn Office.post_next(self, case: Case, settle: Duration, wait: Duration) -> Outcome {
   // A panic would stop the sender for every household, and again each time that it was started.
   claim never panics
+
+  // The Day is read only after its household has been claimed, and a stopped sender's work tidied.
+  claim before Office.recover(_, _) { io.lock(shared: false) returned _ }
+  claim before load(_) { Office.recover(case: case) returned _ }
+
+  // What's written is the text of the letter that the Day sealed.
+  claim before io.stage(_, written, _, _) {
+    last Day.seal(settle: settle) returned some(sealed)
+      and last wording.letter_text(case: case, letter: sealed) returned text
+      and written == text.bytes
+  }
+
+  // `recover` relies on this order: the draft, then DATE.next, and only then the renames.
+  claim before io.save(_, _, _) { io.stage(durable: true) returned _ }
+  claim before io.rename(_, _, durable) {
+    durable and (if Office.recover returned _ { io.save(durable: true) returned _ })
+  }
 
   _lock = io.lock("{@household(case)}/", wait) catch io.Error { reason: :busy, .. } { return :busy }
   @recover(case)
@@ -193,6 +227,9 @@ fn Office.recover(self, case: Case) {
 
 // Returns a case as it stands, and changes nothing.
 pub fn Office.look_up(self, case: Case) -> Day {
+  claim never uses files except [files.read, io.lock, io.sync]
+  claim before load(_) { io.lock returned _ }
+
   if not io.exists(@household(case)) { return Day.new() }
   _lock = io.lock("{@household(case)}/", shared: true)
   io.sync(@household(case))  // It mustn't show a mark that a power cut could still take back.
