@@ -329,6 +329,27 @@ test "a mark that has been shown outlasts a power cut" with scenarios {
   })
 }
 
+test "whatever stops a sender, a notice is shown as sent only if it went" with scenarios {
+  with_office(() => {
+    add("ana-absent")
+    _ = simulate(() => run_command(send_now))
+    stage = if collect().is_empty() { "draft" } else { "sent" }
+    expect output(show) == "Ana (north, student 1): absent\n{stage}: notice about Ana\n"
+  })
+}
+
+test "an absence is reported if a power cut takes back the mark that canceled it" with scenarios {
+  with_office(() => {
+    add("ana-absent")
+    _ = simulate(only: [:crash], () => run_command("import office ana-present.csv"))
+    letters = send_and_collect()
+    mark_ana(("2027-01-06", "chen"), "absent")  // This syncs waiting/, with the Riveras' flag gone.
+    power_loss()
+    owed = if output(show).contains("present") { 0 } else { 1 }
+    expect (letters + send_and_collect()).size == owed
+  })
+}
+
 // Takes one kind of letter about Ana for each date and household, and returns whose it found.
 fn collect_cases(cases: [(Text, Text)], ending: Str) -> List<(Text, Text)> {
   var taken = List<(Text, Text)>()

@@ -64,3 +64,41 @@ test "a case is found by its flag, whatever its date and household" {
 
   expect shared_folder.waiting_cases() == [case]
 }
+
+// Posts a letter with the power set to fail after that many changes to the disk. `loss` picks which
+// unsynced changes are gone when it comes back.
+fn Office.post_until_power_cut(self, case: Case, changes: Int, loss: Int) {
+  Disk.power_loss_after = changes
+  _ = @post_next(case, 0s, 0s) catch _ { expect changes < enough_changes }
+  Disk.restart(loss)
+  Disk.power_loss_after = -1
+}
+
+// With this many, a sender can recover and post a letter. So the cuts reach every point in its
+// work.
+const enough_changes = 30
+
+// Takes the Riveras' notice, as a mailer would, and returns how many it found.
+fn take_notice() -> Int {
+  file: Path = "office/outbox/2027-01-06.rivera.notice.txt"
+  if not io.exists(file) { return 0 }
+  expect io.read_text(file).ends_with("Please contact the attendance office.\n")
+  io.remove(file)
+  1
+}
+
+test "a second power cut, while the first is being tidied up, loses or repeats no notice" {
+  (shared_folder, case) = (new_office(), case_of("rivera"))
+  shared_folder.mark(case, :absent)
+  loss = each(0..4)
+  var notices = 0
+  for _ in 0..2 {
+    shared_folder.post_until_power_cut(case, each(0..=enough_changes), loss)
+    notices += take_notice()
+  }
+
+  _ = shared_folder.post_next(case, 0s, 0s)
+  expect notices + take_notice() == 1
+  expect shared_folder.post_next(case, 0s, 0s) == :finished
+  expect io.list_names("office/outbox") == []
+}
