@@ -5,6 +5,7 @@
 - **A brother or sister is marked absent after the notice has gone.** The spec allows one notice, but a missing child mustn't go unreported. So the attendance officer gets a *follow-up*, and an *all-clear* if that child then turns up. Neither is a correction, since the household was told nothing.
 - **How long does "one notice per household" last?** It's taken to mean one for each school day.
 - **Do schools share student numbers?** They're taken not to. A child is known by school and student number within a household, so one school's mark never cancels another's.
+- **Can the mailer be asked to sync?** A letter can be seen just before its sender syncs the folder. If it's mailed then and the power fails, the disk can't show that it went. It's then taken as unsent, since a repeat is safer than a lost absence, though a child who turns up meanwhile gets no correction. README.md asks the mailer to sync first, which closes the gap, and rule 6 relies on that.
 
 ## Rules that must always hold
 1. We get at most one notice a day, and it names all of our children who are missing when it's sealed.

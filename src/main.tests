@@ -3,7 +3,7 @@ import io
 import tasks
 import server/scenarios {
   CommandResult, check_all_or_nothing, check_concurrent, read_file, run_command, start_command,
-  wait, write_file, power_loss, remove_file, main_host,
+  wait, write_file, power_loss, remove_file, main_host, move_clock,
 }
 
 const header = "date,household,school,student,name,mark\n"
@@ -58,6 +58,29 @@ test "a report with a bad row adds nothing" with scenarios {
     problem = "mark: must be one of the allowed values (absent, present, late, excused), on line 3"
     expect outcome == CommandResult { exit_code: 2, stderr: "absence: -: {problem}\n" }
     expect output(show) == "no marks\n"
+  })
+}
+
+test "a report that isn't UTF-8 adds nothing" with scenarios {
+  with_office(() => {
+    write_file("latin.csv", concat([
+      "{header}2027-01-06,rivera,north,1,Jos",
+      [u8(0xe9)],
+      ",absent\n",
+    ]))
+    expect run_command("import office latin.csv")
+      == CommandResult { exit_code: 2, stderr: "absence: latin.csv isn't UTF-8\n" }
+    expect output(show) == "no marks\n"
+  })
+}
+
+test "a negative settling period is refused" with scenarios {
+  with_office(() => {
+    add("ana-absent")
+    problem = "--settle has to be a length of time, such as 250ms, 30s or 1h30m (see --help)"
+    expect run_command("send office --settle=-10m")
+      == CommandResult { exit_code: 2, stderr: "absence: {problem}\n" }
+    expect collect() == []
   })
 }
 
@@ -141,8 +164,16 @@ test "the officer hears of an absence that missed the notice, and of its end" wi
     expect output(send_now) == "{notice}\n"
     add("ben-absent")
     expect output(send_now) == "{ben_follow_up}\n"
-    expect read_file("office/{ben_follow_up}")?.contains("Ben (south, student 1) is marked absent.")
-      == true
+    expect read_file("office/{ben_follow_up}") == """
+      Attendance follow-up
+      Household: rivera
+      Date: 2027-01-06
+
+      Ben (south, student 1) is marked absent.
+      The notice had already gone without this child. Please tell the household.
+
+      """
+
     add("ben-excused")
     expect output("send office") == "{ben_all_clear}\n"
     expect read_file("office/{ben_all_clear}")?.contains("is now marked excused.") == true
@@ -196,6 +227,21 @@ test "a child keeps the day's first spelling of their name" with scenarios {
     add("respelled")
     expect output(send_now) == "{ana_correction}\n"
     expect read_file("office/{ana_correction}")?.contains("\nAna (north, student 1)") == true
+  })
+}
+
+test "siblings at one school each get their own correction" with scenarios {
+  with_office(() => {
+    for status in ["absent", "late"] {
+      write_file("eva.csv", "{header}2027-01-06,rivera,north,2,Eva,{status}\n")
+      add("ana-{status}")
+      add("eva")
+      _ = output(send_now)
+    }
+
+    expect read_file("office/{ana_correction}")?.contains("\nAna (north, student 1)") == true
+    eva_correction = read_file("office/officer/2027-01-06.rivera.north.2.correction.txt")
+    expect eva_correction?.contains("\nEva (north, student 2)") == true
   })
 }
 
@@ -316,6 +362,25 @@ test "a power cut while a notice is being sealed can't send it twice" with scena
     power_loss()
     letters = collect()
     expect letters + send_and_collect() == ["notice for Ana"]
+  })
+}
+
+// Does what README.md asks of a mailer, and returns how many letters it took.
+fn mail_outbox() -> Int {
+  names = io.list_names("office/outbox").filter(name => not name.starts_with("."))
+
+  io.sync("office/outbox")  // The sender may have been stopped between its rename and its sync.
+  for name in names { io.remove("office/outbox/{name}", durable: false) }
+  names.size
+}
+
+test "a notice that a mailer has taken isn't posted again after a power cut" with scenarios {
+  with_office(() => {
+    add("ana-absent")
+    _ = simulate(only: [:crash, :error], () => run_command(send_now))
+    mailed = main_host().run_function(() => mail_outbox() catch _ { panic("the disk works") })
+    power_loss()
+    expect mailed + output(send_now).count(notice) == 1
   })
 }
 
@@ -447,6 +512,31 @@ test "a stuck household doesn't hold up the notice for another's second day" wit
     _ = take stuck
     expect sending.wait_for_exit(5s) == 0
     expect sending.stdout().count("chen") == office.cases_at_once + 1
+  })
+}
+
+test "a command fails if a household that it had to wait for does" with scenarios {
+  with_office(() => {
+    add("ana-absent")
+    write_file("office/households/rivera/2027-01-06.json", "oops")
+    stuck = hold("rivera")
+    command = start_command(each("import office ana-late.csv", send_now))
+    expect command.wait_for_exit(5s) is none
+    _ = take stuck
+    expect command.wait_for_exit(5s) == 1
+    expect command.stdout() == "" and command.stderr().contains("is damaged")
+  })
+}
+
+test "a watching sender catches up within a minute when the clock is set" with scenarios {
+  with_office(() => {
+    add("ana-absent")
+    _ = start_command("send office --watch")
+    wait(10s)
+    expect collect() == []
+    move_clock(each(1h, -1h))
+    wait(1m)
+    expect collect() == ["notice for Ana"]
   })
 }
 
