@@ -403,6 +403,16 @@ test "whatever stops a sender, a notice is shown as sent only if it went" with s
   })
 }
 
+test "a notice that has been shown as sent outlasts a power cut" with scenarios {
+  with_office(() => {
+    add("ana-absent")
+    _ = simulate(only: [:crash, :error], () => run_command(send_now))
+    shown = output(show)
+    power_loss()
+    expect output(show) == shown
+  })
+}
+
 test "an absence is reported if a power cut takes back the mark that canceled it" with scenarios {
   with_office(() => {
     add("ana-absent")

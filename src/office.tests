@@ -102,3 +102,47 @@ test "a second power cut, while the first is being tidied up, loses or repeats n
   expect shared_folder.post_next(case, 0s, 0s) == :finished
   expect io.list_names("office/outbox") == []
 }
+
+// Takes every letter from both trays, as README.md asks a mailer to, and returns their names.
+fn take_letters() -> List<Text> {
+  var taken = List<Text>()
+  for tray in Tray.all {
+    names = io.list_names("office/{tray.name}").filter(name => not name.starts_with("."))
+    if not names.is_empty() { io.sync("office/{tray.name}") }
+    for name in names {
+      io.remove("office/{tray.name}/{name}")
+      taken.push(name.trim_prefix("2027-01-06.rivera.").trim_suffix(".txt"))
+    }
+  }
+
+  taken
+}
+
+fn Office.post_all(self, case: Case) -> List<Text> {
+  while @post_next(case, 0s, 0s) is :posted(_) {}
+  take_letters()
+}
+
+fn Office.mark_twins(self, case: Case, status: marks.Status) {
+  twins: List<Id> = ["1", "2"]
+  reported = twins.map(student => {
+    Mark { pupil: marks.Pupil { school: "north", student }, name: "A twin", status }
+  })
+
+  expect @add_marks(case, reported, 0s) is not none
+}
+
+test "a sender that's stopped before its last sync, and then a power cut, repeat no letter" {
+  (shared_folder, case) = (new_office(), case_of("rivera"))
+  shared_folder.mark_twins(case, :absent)
+  changes_before = Disk.changes_tried
+  _ = shared_folder.post_next(case, 0s, 0s)
+  changes_per_letter = Disk.changes_tried - changes_before
+  shared_folder.mark_twins(case, :late)
+
+  Disk.failing_changes = [changes_per_letter - 1]
+  expect shared_folder.post_next(case, 0s, 0s) fails _
+  expect take_letters() == ["notice", "north.1.correction"]
+  shared_folder.post_until_power_cut(case, each(0..=enough_changes), 0)
+  expect shared_folder.post_all(case) == ["north.2.correction"]
+}
