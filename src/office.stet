@@ -111,12 +111,19 @@ pub fn FlagWatch.next(edit self, limit: Duration) -> List<Case> {
   closed.filter_map(change => flagged_case(system.decode_file_name(change.name)))
 }
 
+// Whoever last held the household may have been stopped before a sync. Nothing may be decided or
+// shown from what it left until a power cut can no longer take that back.
+spec fn has_synced_household(case: Case) -> Bool {
+  any Office.household(_, asked) returned folder { asked == case and io.sync(folder) returned _ }
+}
+
 // Saves a case's marks, all or none, and returns how many were new. Returns none if another process
 // held the household for all of the wait.
 pub fn Office.add_marks(self, case: Case, reported: [Mark], wait: Duration) -> Int? {
   // The Day is read only after its household has been claimed, and a stopped sender's work tidied.
   claim before Office.recover(_, _) { io.lock(shared: false) returned _ }
   claim before load(_) { Office.recover(case: case) returned _ }
+  claim before load(_) { has_synced_household(case) }
 
   // A Day that owes a letter is never saved before its flag.
   claim before io.save(_, _, _) {
@@ -166,6 +173,7 @@ pub fn Office.post_next(self, case: Case, settle: Duration, wait: Duration) -> O
   // The Day is read only after its household has been claimed, and a stopped sender's work tidied.
   claim before Office.recover(_, _) { io.lock(shared: false) returned _ }
   claim before load(_) { Office.recover(case: case) returned _ }
+  claim before load(_) { has_synced_household(case) }
 
   // What's written is the text of the letter that the Day sealed.
   claim before io.stage(_, written, _, _) {
@@ -229,6 +237,7 @@ fn Office.recover(self, case: Case) {
 pub fn Office.look_up(self, case: Case) -> Day {
   claim never uses files except [files.read, io.lock, io.sync]
   claim before load(_) { io.lock returned _ }
+  claim before load(_) { has_synced_household(case) }
 
   if not io.exists(@household(case)) { return Day.new() }
   _lock = io.lock("{@household(case)}/", shared: true)

@@ -14,7 +14,8 @@ fn case_of(household: Id) -> Case {
 
 fn Office.mark(self, case: Case, status: marks.Status) {
   pupil = marks.Pupil { school: "north", student: "1" }
-  expect @add_marks(case, [Mark { pupil, name: "Ana", status }], 0s) is not none
+  added = @add_marks(case, [Mark { pupil, name: "Ana", status }], 0s)
+  expect added is not none
 }
 
 test "a watch tells of each import that leaves a letter owed, and of no other" {
@@ -145,4 +146,35 @@ test "a sender that's stopped before its last sync, and then a power cut, repeat
   expect take_letters() == ["notice", "north.1.correction"]
   shared_folder.post_until_power_cut(case, each(0..=enough_changes), 0)
   expect shared_folder.post_all(case) == ["north.2.correction"]
+}
+
+// Does some work, unless it's killed after that many changes to the disk. Unlike a power cut, that
+// leaves changes that the next process can see, and that a power cut could still take back.
+fn until_killed<E>(changes: Int, work: fn() fails E) {
+  Disk.failing_changes = [changes] + List.filled(enough_changes, 0)
+  work() catch _ { expect changes < enough_changes }
+  Disk.failing_changes = []
+}
+
+test "a kill and then a power cut, wherever they fall, lose or repeat no correction" {
+  (shared_folder, case) = (new_office(), case_of("rivera"))
+  shared_folder.mark_twins(case, :absent)
+  expect shared_folder.post_all(case) == ["notice"]
+  shared_folder.mark_twins(case, :late)
+
+  until_killed(each(0..=enough_changes), () => { _ = shared_folder.post_next(case, 0s, 0s) })
+  var letters = take_letters()
+  shared_folder.post_until_power_cut(case, each(0..=enough_changes), each(0..4))
+  letters += take_letters()
+  expect letters + shared_folder.post_all(case) == ["north.1.correction", "north.2.correction"]
+}
+
+test "a power cut takes back nothing that was looked up, wherever earlier work was killed" {
+  (shared_folder, case) = (new_office(), case_of("rivera"))
+  shared_folder.mark(case, :absent)
+  until_killed(each(0..=enough_changes), () => { _ = shared_folder.post_next(case, 0s, 0s) })
+  until_killed(each(0..=enough_changes), () => shared_folder.mark(case, :late))
+  shown = wording.summary(shared_folder.look_up(case))
+  Disk.restart(each(0..4))
+  expect wording.summary(shared_folder.look_up(case)) == shown
 }
