@@ -149,12 +149,7 @@ pub fn Office.add_marks(self, case: Case, reported: [Mark], wait: Duration) -> I
 
   // The flag comes first, so that a crash can't leave a letter that no sender will look for.
   if not state.drafts().is_empty() { io.open_to_write(@flag(case)).close() }
-  if added > 0 {
-    io.save(@day_file(case), encode(state))
-  } else {
-    io.sync(@household(case))  // Whoever saved these marks may have been killed before its sync.
-  }
-
+  if added > 0 { io.save(@day_file(case), encode(state)) }
   added
 }
 
@@ -197,7 +192,6 @@ pub fn Office.post_next(self, case: Case, settle: Duration, wait: Duration) -> O
       return :settling(state.time_to_settle(now, settle) else panic("a draft is still settling"))
     }
 
-    io.sync(@household(case))  // A power cut mustn't bring back a Day that needs its flag.
     io.remove(@flag(case), durable: false)
     return :finished
   }
@@ -220,15 +214,23 @@ fn Office.has_unrecorded_letter(self, case: Case) -> Bool {
   io.exists(@next_file(case)) and not @has_draft(case)
 }
 
+// Makes the syncs that a stopped process may have left out. Otherwise a power cut could undo a mark
+// that has been acted on, or bring back an old DATE.next, which a new draft would make look unsent.
+fn Office.finish_syncs(self, case: Case) {
+  io.sync(@household(case))
+  if @has_unrecorded_letter(case) {
+    for tray in Tray.all { io.sync(@tray(tray)) }
+  }
+}
+
 // Tidies up after a sender that was stopped. A draft that never went is thrown away, since the
 // child may turn up before the next sender comes.
 fn Office.recover(self, case: Case) {
+  @finish_syncs(case)
   if @has_draft(case) {
     io.remove(@next_file(case))  // In the other order, a crash would make the letter look sent.
     for tray in Tray.all { io.remove(@draft_file(tray, case)) }
   } else if io.exists(@next_file(case)) {
-    // The letter has to be on the disk before the Day says that it went.
-    for tray in Tray.all { io.sync(@tray(tray)) }
     io.rename(@next_file(case), @day_file(case))
   }
 }
@@ -241,7 +243,7 @@ pub fn Office.look_up(self, case: Case) -> Day {
 
   if not io.exists(@household(case)) { return Day.new() }
   _lock = io.lock("{@household(case)}/", shared: true)
-  io.sync(@household(case))  // It mustn't show a mark that a power cut could still take back.
+  @finish_syncs(case)
   load(if @has_unrecorded_letter(case) { @next_file(case) } else { @day_file(case) })
 }
 
