@@ -525,6 +525,29 @@ test "a stuck household doesn't hold up the notice for another's second day" wit
   })
 }
 
+// Writes district.csv, with a mark for Ana in each of that many households, and returns their ids.
+fn write_district(households: Int, status: Str) -> List<Text> {
+  ids = List.filled_by(households, number => "h{number.zero_pad(3)}")
+  rows = ids.map(id => "2027-01-06,{id},north,1,Ana,{status}\n")
+  write_file("district.csv", header + rows.join(""))
+  ids
+}
+
+test "a stuck process doesn't keep a mark from a household that was only busy" with scenarios {
+  with_office(() => {
+    _ = write_district(office.cases_at_once + 1, "absent")
+    add("district")
+    ids = write_district(office.cases_at_once + 1, "present")
+    var held = ids.map(id => hold(id))
+    _ = start_command("import office district.csv")
+    wait(1s)
+    _ = held.pop()
+    wait(5s)
+    expect output("show office {ids[office.cases_at_once]} 2027-01-06")
+      == "Ana (north, student 1): absent, present\n"
+  })
+}
+
 test "a command fails if a household that it had to wait for does" with scenarios {
   with_office(() => {
     add("ana-absent")
