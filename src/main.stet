@@ -36,6 +36,10 @@ claim never uses files except [
   Office.look_up,
 ]
 
+// An import or a sender never waits inside a lock. It has only so many tasks, and one that waited
+// for a stuck household would be kept from the free ones.
+claim before io.lock(_, wait, is_shared) { is_shared or wait == 0s }
+
 // Exit codes.
 const work_failed: u8 = 1
 const bad_input: u8 = 2

@@ -548,6 +548,29 @@ test "a stuck process doesn't keep a mark from a household that was only busy" w
   })
 }
 
+test "each household is served once it's let go, however many others are held" with scenarios {
+  with_office(() => {
+    ids = write_district(office.cases_at_once + 3, "absent")
+    add("district")
+    _ = write_district(ids.size, "late")
+    (arguments, served) = each(
+      ("import office district.csv", "absent, late"),
+      (send_now, "sent: notice"),
+      ("send office --settle 0s --watch", "sent: notice"),
+    )
+
+    order = each(ids, ids.reversed())
+    var held = order.map(id => hold(id))
+    _ = start_command(arguments)
+    wait(each(1s, 15s))
+    for id in reverse order {
+      _ = held.pop()
+      wait(500ms)
+      expect output("show office {id} 2027-01-06").contains(served)
+    }
+  })
+}
+
 test "a command fails if a household that it had to wait for does" with scenarios {
   with_office(() => {
     add("ana-absent")
