@@ -571,6 +571,19 @@ test "each household is served once it's let go, however many others are held" w
   })
 }
 
+test "a command that's kept waiting says for whom, once" with scenarios {
+  with_office(() => {
+    for case in two_days { mark_ana(case, "absent") }
+    stuck = hold("rivera")
+    command = start_command(each("import office ana-late.csv", send_now))
+    expect command.wait_for_exit(9s) is none and command.stderr() == ""
+    expect command.wait_for_exit(30s) is none
+    _ = take stuck
+    expect command.wait_for_exit(1s) == 0
+    expect command.stderr() == "absence: waiting for rivera, which another process has claimed\n"
+  })
+}
+
 test "a command fails if a household that it had to wait for does" with scenarios {
   with_office(() => {
     add("ana-absent")

@@ -11,6 +11,7 @@
 // DATE.next without its draft means that the letter went, even if it has since been taken. The
 // draft has to be in the tray already, since a power cut can leave a move between folders with both
 // names.
+import backoff
 import file_watch
 import io
 import json
@@ -37,6 +38,29 @@ pub fn map_cases<T: Owned>(cases: [Case], work: concurrent fn(Case) -> T) -> Lis
   var results = List<(Case, T)>()
   for days in take done { results.append(days) }
   results
+}
+
+// Most claims last for a few syncs, so one that lasts this long is worth a line in the log.
+const stuck_after = 10s
+
+// Goes round the cases until none is left. `try_each` returns those that another process has
+// claimed. They're all tried in every round, so one that's let go never queues behind a stuck one.
+pub fn retry_claimed(cases: [Case], try_each: fn([Case]) -> List<Case>) {
+  var claimed = try_each(cases), rounds = 1, has_warned = false
+  began = Clock.monotonic()
+  while not claimed.is_empty() {
+    if not has_warned and Clock.monotonic() - began >= stuck_after {
+      for household in Set.of(claimed.map(case => case.household)) {
+        Log.line("absence: waiting for {household}, which another process has claimed")
+      }
+
+      has_warned = true
+    }
+
+    :woke = tasks.sleep(backoff.delay_after(rounds, 2ms, 100ms)) else fail NoAnswer {}
+    claimed = try_each(claimed)
+    rounds += 1
+  }
 }
 
 pub type Office { top: Path }
@@ -118,8 +142,8 @@ spec fn has_synced_household(case: Case) -> Bool {
 }
 
 // Saves a case's marks, all or none, and returns how many were new. Returns none if another process
-// held the household for all of the wait.
-pub fn Office.add_marks(self, case: Case, reported: [Mark], wait: Duration) -> Int? {
+// has claimed the household.
+pub fn Office.add_marks(self, case: Case, reported: [Mark]) -> Int? {
   // The Day is read only after its household has been claimed, and a stopped sender's work tidied.
   claim before Office.recover(_, _) { io.lock(shared: false) returned _ }
   claim before load(_) { Office.recover(case: case) returned _ }
@@ -138,8 +162,9 @@ pub fn Office.add_marks(self, case: Case, reported: [Mark], wait: Duration) -> I
 
   claim if succeeds { io.save never failed and io.open_to_write never failed }
 
-  io.make_folders(@household(case))
-  _lock = io.lock("{@household(case)}/", wait) catch io.Error { reason: :busy, .. } { return none }
+  io.make_folders(@household(case), durable: false)
+  _lock = io.lock("{@household(case)}/", 0s) catch io.Error { reason: :busy, .. } { return none }
+  io.sync_parent(@household(case))  // After the lock, so that a busy household costs no sync.
   @recover(case)
   var state = load(@day_file(case)), added = 0
   now = Clock.now()
@@ -157,11 +182,11 @@ pub type Outcome =
   | posted(Text)        // A letter is now at this place, and there may be more to send.
   | settling(Duration)  // Nothing will be due sooner than this, unless a mark comes in.
   | finished
-  | busy  // Another process held the household for all of the wait.
+  | busy  // Another process has claimed the household.
 
 // Claims a household, and posts the case's next letter if one is due. The lock lasts from reading
 // the marks until the letter has gone, so no mark can come in between.
-pub fn Office.post_next(self, case: Case, settle: Duration, wait: Duration) -> Outcome {
+pub fn Office.post_next(self, case: Case, settle: Duration) -> Outcome {
   // A panic would stop the sender for every household, and again each time that it was started.
   claim never panics
 
@@ -183,7 +208,7 @@ pub fn Office.post_next(self, case: Case, settle: Duration, wait: Duration) -> O
     durable and (if Office.recover returned _ { io.save(durable: true) returned _ })
   }
 
-  _lock = io.lock("{@household(case)}/", wait) catch io.Error { reason: :busy, .. } { return :busy }
+  _lock = io.lock("{@household(case)}/", 0s) catch io.Error { reason: :busy, .. } { return :busy }
   @recover(case)
   var state = load(@day_file(case))
   now = Clock.now()

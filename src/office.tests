@@ -14,7 +14,7 @@ fn case_of(household: Id) -> Case {
 
 fn Office.mark(self, case: Case, status: marks.Status) {
   pupil = marks.Pupil { school: "north", student: "1" }
-  added = @add_marks(case, [Mark { pupil, name: "Ana", status }], 0s)
+  added = @add_marks(case, [Mark { pupil, name: "Ana", status }])
   expect added is not none
 }
 
@@ -70,7 +70,7 @@ test "a case is found by its flag, whatever its date and household" {
 // unsynced changes are gone when it comes back.
 fn Office.post_until_power_cut(self, case: Case, changes: Int, loss: Int) {
   Disk.power_loss_after = changes
-  _ = @post_next(case, 0s, 0s) catch _ { expect changes < enough_changes }
+  _ = @post_next(case, 0s) catch _ { expect changes < enough_changes }
   Disk.restart(loss)
   Disk.power_loss_after = -1
 }
@@ -98,9 +98,9 @@ test "a second power cut, while the first is being tidied up, loses or repeats n
     notices += take_notice()
   }
 
-  _ = shared_folder.post_next(case, 0s, 0s)
+  _ = shared_folder.post_next(case, 0s)
   expect notices + take_notice() == 1
-  expect shared_folder.post_next(case, 0s, 0s) == :finished
+  expect shared_folder.post_next(case, 0s) == :finished
   expect io.list_names("office/outbox") == []
 }
 
@@ -120,7 +120,7 @@ fn take_letters() -> List<Text> {
 }
 
 fn Office.post_all(self, case: Case) -> List<Text> {
-  while @post_next(case, 0s, 0s) is :posted(_) {}
+  while @post_next(case, 0s) is :posted(_) {}
   take_letters()
 }
 
@@ -130,19 +130,19 @@ fn Office.mark_twins(self, case: Case, status: marks.Status) {
     Mark { pupil: marks.Pupil { school: "north", student }, name: "A twin", status }
   })
 
-  expect @add_marks(case, reported, 0s) is not none
+  expect @add_marks(case, reported) is not none
 }
 
 test "a sender that's stopped before its last sync, and then a power cut, repeat no letter" {
   (shared_folder, case) = (new_office(), case_of("rivera"))
   shared_folder.mark_twins(case, :absent)
   changes_before = Disk.changes_tried
-  _ = shared_folder.post_next(case, 0s, 0s)
+  _ = shared_folder.post_next(case, 0s)
   changes_per_letter = Disk.changes_tried - changes_before
   shared_folder.mark_twins(case, :late)
 
   Disk.failing_changes = [changes_per_letter - 1]
-  expect shared_folder.post_next(case, 0s, 0s) fails _
+  expect shared_folder.post_next(case, 0s) fails _
   expect take_letters() == ["notice", "north.1.correction"]
   shared_folder.post_until_power_cut(case, each(0..=enough_changes), 0)
   expect shared_folder.post_all(case) == ["north.2.correction"]
@@ -162,7 +162,7 @@ test "a kill and then a power cut, wherever they fall, lose or repeat no correct
   expect shared_folder.post_all(case) == ["notice"]
   shared_folder.mark_twins(case, :late)
 
-  until_killed(each(0..=enough_changes), () => { _ = shared_folder.post_next(case, 0s, 0s) })
+  until_killed(each(0..=enough_changes), () => { _ = shared_folder.post_next(case, 0s) })
   var letters = take_letters()
   shared_folder.post_until_power_cut(case, each(0..=enough_changes), each(0..4))
   letters += take_letters()
@@ -172,7 +172,7 @@ test "a kill and then a power cut, wherever they fall, lose or repeat no correct
 test "a power cut takes back nothing that was looked up, wherever earlier work was killed" {
   (shared_folder, case) = (new_office(), case_of("rivera"))
   shared_folder.mark(case, :absent)
-  until_killed(each(0..=enough_changes), () => { _ = shared_folder.post_next(case, 0s, 0s) })
+  until_killed(each(0..=enough_changes), () => { _ = shared_folder.post_next(case, 0s) })
   until_killed(each(0..=enough_changes), () => shared_folder.mark(case, :late))
   shown = wording.summary(shared_folder.look_up(case))
   Disk.restart(each(0..4))

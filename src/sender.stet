@@ -2,7 +2,7 @@
 import io
 import tasks
 import ./marks { Case }
-import ./office { Office, map_cases }
+import ./office { Office, map_cases, retry_claimed }
 
 // A watching sender also looks at every waiting case this often. That retries the ones that failed,
 // and catches up after the clock has been set or the machine has slept.
@@ -17,9 +17,9 @@ const shortest_wait = 10ms
 type Visit = settling(Duration) | finished | busy | failed
 
 // Posts all of a case's letters that are due, and prints where each went.
-fn visit(shared_folder: Office, case: Case, settle: Duration, wait: Duration) -> Visit {
+fn visit(shared_folder: Office, case: Case, settle: Duration) -> Visit {
   loop {
-    match shared_folder.post_next(case, settle, wait) {
+    match shared_folder.post_next(case, settle) {
       // A plain print would stop every task for a slow reader, while they hold their households.
       :posted(place) => io.write_stdout("{place}\n")
       :settling(left) => return :settling(left)
@@ -30,14 +30,9 @@ fn visit(shared_folder: Office, case: Case, settle: Duration, wait: Duration) ->
 }
 
 // A failure is only logged, so that one household's trouble doesn't hold up the others.
-fn visit_all(
-  shared_folder: Office,
-  cases: [Case],
-  settle: Duration,
-  wait: Duration,
-) -> List<(Case, Visit)> {
+fn visit_all(shared_folder: Office, cases: [Case], settle: Duration) -> List<(Case, Visit)> {
   map_cases(cases, case => {
-    visit(shared_folder, case, settle, wait) catch e {
+    visit(shared_folder, case, settle) catch e {
       Log.line("absence: {case.household} on {case.date}: {e}")
       :failed
     }
@@ -47,11 +42,14 @@ fn visit_all(
 // Posts every letter that's due now, and returns false if some case failed.
 pub fn send_due(shared_folder: Office, settle: Duration) -> Bool {
   // Households that others have claimed are left for last, so that senders spread out.
-  visits = visit_all(shared_folder, shared_folder.waiting_cases(), settle, 0s)
-  claimed = visits.filter(((_, ending)) => ending is :busy).map(((case, _)) => case)
-  retries = visit_all(shared_folder, claimed, settle, forever)
-  not visits.any(((_, ending)) => ending is :failed)
-    and not retries.any(((_, ending)) => ending is :failed | :busy)
+  var has_failed = false
+  retry_claimed(shared_folder.waiting_cases(), cases => {
+    visits = visit_all(shared_folder, cases, settle)
+    if visits.any(((_, ending)) => ending is :failed) { has_failed = true }
+    visits.filter(((_, ending)) => ending is :busy).map(((case, _)) => case)
+  })
+
+  not has_failed
 }
 
 // Posts letters as they fall due, until the process is stopped. A kill is safe at any point, so
@@ -68,7 +66,7 @@ pub fn watch(shared_folder: Office, settle: Duration) {
     }
 
     due = next_visits.keys().filter(case => next_visits[case] <= now)
-    for (case, ending) in visit_all(shared_folder, due, settle, 0s) {
+    for (case, ending) in visit_all(shared_folder, due, settle) {
       match ending {
         :settling(left) => next_visits[case] = now + left
         :busy => next_visits[case] = Clock.monotonic() + busy_retry
