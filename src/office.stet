@@ -29,6 +29,11 @@ pub const cases_at_once = 16
 // Works on several households at once, and on each one's days in turn. They share a lock, so side
 // by side they'd find their own household claimed, and queue behind those that really are.
 pub fn map_cases<T: Owned>(cases: [Case], work: concurrent fn(Case) -> T) -> List<(Case, T)> {
+  // A log that nobody reads would stop every task, while they hold their households. `io.lock` logs
+  // only when it waits, which main rules out.
+  claim never uses Log except [io.lock]
+  claim never uses Console except [io.write_stdout]
+
   households = cases.group_by(case => case.household).values()
   done = tasks.map(
     households,
