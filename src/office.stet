@@ -27,8 +27,8 @@ import ./wording
 pub const cases_at_once = 16
 
 // Works on several households at once, and on each one's days in turn. They share a lock, so side
-// by side they'd find their own household claimed, and queue behind those that really are.
-pub fn map_cases<T: Owned>(cases: [Case], work: concurrent fn(Case) -> T) -> List<(Case, T)> {
+// by side they'd find their own household claimed.
+fn map_cases<T: Owned>(cases: [Case], work: concurrent fn(Case) -> T) -> List<(Case, T)> {
   // A log that nobody reads would stop every task, while they hold their households. `io.lock` logs
   // only when it waits, which main rules out.
   claim never uses Log except [io.lock]
@@ -43,6 +43,29 @@ pub fn map_cases<T: Owned>(cases: [Case], work: concurrent fn(Case) -> T) -> Lis
   var results = List<(Case, T)>()
   for days in take done { results.append(days) }
   results
+}
+
+// Returns each case's outcome. `work` puts any problems in a list, and they're logged afterward.
+pub fn work_on_cases<T: Owned>(
+  cases: [Case],
+  work: concurrent fn(Case, edit List<LogLine>) -> T,
+) -> List<(Case, T)> {
+  done = map_cases(cases, case => {
+    var problems = List<LogLine>()
+    outcome = work(case, edit problems)
+    (outcome, problems)
+  })
+
+  var outcomes = List<(Case, T)>()
+  for (case, (outcome, problems)) in take done {
+    for problem in problems {
+      Log.line("absence: {case.household} on {case.date}: {problem}")
+    }
+
+    outcomes.push((case, outcome))
+  }
+
+  outcomes
 }
 
 // Most claims last for a few syncs, so one that lasts this long is worth a line in the log.

@@ -2,7 +2,7 @@
 import io
 import tasks
 import ./marks { Case }
-import ./office { Office, map_cases, retry_claimed }
+import ./office { Office, retry_claimed, work_on_cases }
 
 // A watching sender also looks at every waiting case this often. That retries the ones that failed,
 // and catches up after the clock has been set or the machine has slept.
@@ -31,9 +31,9 @@ fn visit(shared_folder: Office, case: Case, settle: Duration) -> Visit {
 
 // A failure is only logged, so that one household's trouble doesn't hold up the others.
 fn visit_all(shared_folder: Office, cases: [Case], settle: Duration) -> List<(Case, Visit)> {
-  map_cases(cases, case => {
+  work_on_cases(cases, (case, edit problems) => {
     visit(shared_folder, case, settle) catch e {
-      Log.line("absence: {case.household} on {case.date}: {e}")
+      problems.push("{e}")
       :failed
     }
   })
