@@ -597,6 +597,20 @@ test "a command fails if a household that it had to wait for does" with scenario
   })
 }
 
+test "a sender whose output is lost still posts every correction, and says so" with scenarios {
+  with_office(() => {
+    for report in ["ana-absent", "ben-absent"] { add(report) }
+    expect send_and_collect() == ["notice for Ana and Ben"]
+    for report in ["ana-late", "ben-late"] { add(report) }
+    is_watching = each(false, true)
+    sender = start_command(if is_watching { "send office --watch" } else { "send office" })
+    sender.close_output()
+    expect sender.wait_for_exit(2s) == if is_watching { none } else { 1 }
+    expect collect() == [ana_correction, ben_correction]
+    expect sender.stderr().contains(ana_correction) and sender.stderr().contains(ben_correction)
+  })
+}
+
 test "a watching sender catches up within a minute when the clock is set" with scenarios {
   with_office(() => {
     add("ana-absent")
