@@ -661,7 +661,7 @@ test "a watching sender reports a damaged day, and sends it once it's mended" wi
 }
 
 type Sibling = ana | ben
-type Step = report(Sibling, marks.Status) | pass_six_minutes | send
+type Step = report(Sibling, marks.Status) | pass_six_minutes | send | send_to_closed_pipe
 
 // Works out the letters from the spec's words and NOTES.md, with a list for each fact.
 type Model {
@@ -701,7 +701,12 @@ fn Model.send(edit self) -> List<Text> {
 test "any morning's letters match a simple model" (steps: List<Step>) with scenarios {
   with_office(() => {
     var model = Model {}
-    for step in steps + [:pass_six_minutes, :pass_six_minutes, :send] {
+    settle_and_send: List<Step> = [:pass_six_minutes, :pass_six_minutes, :send]
+    both_absent: List<Step> = [:report(:ana, :absent), :report(:ben, :absent)]
+
+    // Few drawn mornings get as far as a notice, so some begin with one.
+    opening = each(List<Step>(), both_absent[..1] + settle_and_send, both_absent + settle_and_send)
+    for step in opening + steps + settle_and_send {
       match step {
         :report(child, status) => {
           add("{child.name}-{status.name}")
@@ -718,6 +723,13 @@ test "any morning's letters match a simple model" (steps: List<Step>) with scena
         :send => {
           _ = output("send office")
           expect collect() == model.send()
+        }
+        :send_to_closed_pipe => {
+          sender = start_command("send office")
+          sender.close_output()
+          due = model.send()
+          expect sender.wait_for_exit(5s) == if due.is_empty() { 0 } else { 1 }
+          expect collect() == due
         }
       }
     }

@@ -18,6 +18,10 @@ type Visit = settling(Duration) | finished | busy | failed
 
 // Posts all of a case's letters that are due, and prints where each went.
 fn visit(shared_folder: Office, case: Case, settle: Duration) -> Visit {
+  // Only the office ends a visit, by failing or by having no more to post.
+  claim fails == Office.post_next failed _
+  claim not last Office.post_next returned :posted(_)
+
   loop {
     match shared_folder.post_next(case, settle) {
       // A plain print would stop every task for a slow reader, while they hold their households.
