@@ -12,7 +12,7 @@ pub fn add_all(shared_folder: Office, report: Map<Case, List<Mark>>) -> Int? {
     })
 
     var claimed = List<Case>()
-    for (case, outcome) in attempts {
+    for (case, outcome) in attempts.outcomes {
       match outcome {
         :added(count) => added += count
         :busy => claimed.push(case)

@@ -45,27 +45,30 @@ fn map_cases<T: Owned>(cases: [Case], work: concurrent fn(Case) -> T) -> List<(C
   results
 }
 
-// Returns each case's outcome. `work` puts any problems in a list, and they're logged afterward.
+pub data Round<T> { outcomes: List<(Case, T)>, has_problems: Bool }
+
+// Tries each case once. `work` puts any problems in a list, and they're logged afterward.
 pub fn work_on_cases<T: Owned>(
   cases: [Case],
   work: concurrent fn(Case, edit List<LogLine>) -> T,
-) -> List<(Case, T)> {
+) -> Round<T> {
   done = map_cases(cases, case => {
     var problems = List<LogLine>()
     outcome = work(case, edit problems)
     (outcome, problems)
   })
 
-  var outcomes = List<(Case, T)>()
+  var outcomes = List<(Case, T)>(), has_problems = false
   for (case, (outcome, problems)) in take done {
     for problem in problems {
       Log.line("absence: {case.household} on {case.date}: {problem}")
     }
 
+    if not problems.is_empty() { has_problems = true }
     outcomes.push((case, outcome))
   }
 
-  outcomes
+  Round { outcomes, has_problems }
 }
 
 // Most claims last for a few syncs, so one that lasts this long is worth a line in the log.

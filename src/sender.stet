@@ -2,7 +2,7 @@
 import io
 import tasks
 import ./marks { Case }
-import ./office { Office, retry_claimed, work_on_cases }
+import ./office { Office, Round, retry_claimed, work_on_cases }
 
 // A watching sender also looks at every waiting case this often. That retries the ones that failed,
 // and catches up after the clock has been set or the machine has slept.
@@ -17,7 +17,12 @@ const shortest_wait = 10ms
 type Visit = settling(Duration) | finished | busy | failed
 
 // Posts all of a case's letters that are due, and prints where each went.
-fn visit(shared_folder: Office, case: Case, settle: Duration) -> Visit {
+fn visit(
+  shared_folder: Office,
+  case: Case,
+  settle: Duration,
+  edit problems: List<LogLine>,
+) -> Visit {
   // Only the office ends a visit, by failing or by having no more to post.
   claim fails == Office.post_next failed _
   claim not last Office.post_next returned :posted(_)
@@ -25,7 +30,9 @@ fn visit(shared_folder: Office, case: Case, settle: Duration) -> Visit {
   loop {
     match shared_folder.post_next(case, settle) {
       // A plain print would stop every task for a slow reader, while they hold their households.
-      :posted(place) => io.write_stdout("{place}\n")
+      :posted(place) => io.write_stdout("{place}\n") catch e {
+        problems.push("posted {place}, but couldn't print that: {e}")
+      }
       :settling(left) => return :settling(left)
       :finished => return :finished
       :busy => return :busy
@@ -34,23 +41,23 @@ fn visit(shared_folder: Office, case: Case, settle: Duration) -> Visit {
 }
 
 // A failure is only logged, so that one household's trouble doesn't hold up the others.
-fn visit_all(shared_folder: Office, cases: [Case], settle: Duration) -> List<(Case, Visit)> {
+fn visit_all(shared_folder: Office, cases: [Case], settle: Duration) -> Round<Visit> {
   work_on_cases(cases, (case, edit problems) => {
-    visit(shared_folder, case, settle) catch e {
+    visit(shared_folder, case, settle, edit problems) catch e {
       problems.push("{e}")
       :failed
     }
   })
 }
 
-// Posts every letter that's due now, and returns false if some case failed.
+// Posts every letter that's due now, and returns false if some case had a problem.
 pub fn send_due(shared_folder: Office, settle: Duration) -> Bool {
   // Households that others have claimed are left for last, so that senders spread out.
   var has_failed = false
   retry_claimed(shared_folder.waiting_cases(), cases => {
     visits = visit_all(shared_folder, cases, settle)
-    if visits.any(((_, ending)) => ending is :failed) { has_failed = true }
-    visits.filter(((_, ending)) => ending is :busy).map(((case, _)) => case)
+    if visits.has_problems { has_failed = true }
+    visits.outcomes.filter(((_, ending)) => ending is :busy).map(((case, _)) => case)
   })
 
   not has_failed
@@ -70,7 +77,7 @@ pub fn watch(shared_folder: Office, settle: Duration) {
     }
 
     due = next_visits.keys().filter(case => next_visits[case] <= now)
-    for (case, ending) in visit_all(shared_folder, due, settle) {
+    for (case, ending) in visit_all(shared_folder, due, settle).outcomes {
       match ending {
         :settling(left) => next_visits[case] = now + left
         :busy => next_visits[case] = Clock.monotonic() + busy_retry
