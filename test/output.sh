@@ -21,3 +21,15 @@ eventually flock -n office/households/rivera true
 kill -KILL $sender
 wait $sender 2> /dev/null || true
 trap - EXIT
+
+# Each command exits with 1 if what it prints is lost.
+rm office/households/chen/2027-01-06.json
+printf 'date,household,school,student,name,mark\n2027-01-06,rivera,north,1,Ana,late\n' > late.csv
+for command in "import office late.csv" "send office" "show office rivera 2027-01-06"; do
+  code=0
+  "$PROGRAM" $command > /dev/full 2> errors || code=$?
+  echo "$command exited with $code"
+  test $code = 1
+  grep -q '^absence: .*"standard output": the disk is full$' errors
+done
+test -e office/officer/2027-01-06.rivera.north.1.correction.txt
