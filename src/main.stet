@@ -59,7 +59,7 @@ fn import_report(shared_folder: Office, report: cli.FileOrDash) -> u8 {
     else return io.report(work_failed, "absence: some marks may not be saved, so import this again")
 
   total = cases.values().sum(reported => reported.size)
-  Console.print("{total.with_noun("mark", "marks")}, {added.with_commas()} new")
+  io.write_stdout("{total.with_noun("mark", "marks")}, {added.with_commas()} new\n")
   0
 }
 
