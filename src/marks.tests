@@ -28,6 +28,16 @@ test "a spreadsheet's export is read, whatever its other columns" {
   expect summary(report) == ["2027-01-06 nunez: north/7 Núñez, José absent"]
 }
 
+test "columns that are ignored may share a name" {
+  report = "note,note,{header}bus,rain,2027-01-06,rivera,north,1,Ana,late\n"
+  expect summary(report) == ["2027-01-06 rivera: north/1 Ana late"]
+}
+
+test "spaces are dropped around a quoted cell too" {
+  report = "{header}2027-01-06, rivera, north, 1, \"Rivera, Ana\" , late\n"
+  expect summary(report) == ["2027-01-06 rivera: north/1 Rivera, Ana late"]
+}
+
 expect summary(header).is_empty()
 
 table BadRow    | row: Str                                | column: Str {
