@@ -38,6 +38,48 @@ test "spaces are dropped around a quoted cell too" {
   expect summary(report) == ["2027-01-06 rivera: north/1 Rivera, Ana late"]
 }
 
+// How a school writes a column. The columns go in order of rank.
+type Layout { rank: u8, is_quoted: Bool, space_before: Bool, space_after: Bool }
+type Ignored = note | room
+
+fn Layout.cell(self, text: Str) -> Text {
+  (before, after) = (if @space_before { " " } else { "" }, if @space_after { " " } else { "" })
+  needs_quotes = text.bytes.any(byte => byte is ',' | '"' | '\n' | '\r')
+  if not @is_quoted and not needs_quotes { return "{before}{text}{after}" }
+  "{before}\"{text.replace(`"`, `""`)}\"{after}"
+}
+
+const ana_late: List<(Text, Text)> = [
+  ("date", "2027-01-06"),
+  ("household", "rivera"),
+  ("school", "north"),
+  ("student", "1"),
+  ("name", `Rivera, Ana "Nita"`),
+  ("mark", "late"),
+]
+
+// Writes a report with the row `ana_late`, and these other headings and cells.
+fn lay_out(layouts: [Layout; 6], others: [(Layout, Text, Text)]) -> Text {
+  needed = List.filled_by(6, at => (layouts[at], copy ana_late[at].0, copy ana_late[at].1))
+  columns = (needed + others).sorted_by(column => column.0.rank)
+  headings = columns.map(((layout, heading, _)) => layout.cell(heading))
+  cells = columns.map(((layout, _, text)) => layout.cell(text))
+  "{each("", "\u{feff}")}{headings.join(",")}\n{cells.join(",")}{each("", "\n", "\r\n")}"
+}
+
+test "a report's layout doesn't change its marks" (
+  layouts: [Layout; 6],
+  ignored: List<(Layout, Ignored, Text)>,
+) {
+  others = ignored.map(((layout, heading, text)) => (layout, "{heading.name}", copy text))
+  expect summary(lay_out(layouts, others)) == [`2027-01-06 rivera: north/1 Rivera, Ana "Nita" late`]
+}
+
+test "a column that's read can't come twice" (layouts: [Layout; 6], repeat: Layout) {
+  (heading, text) = each(ana_late)
+  expect read_report(lay_out(layouts, [(repeat, heading, text)])) fails _
+}
+
 expect summary(header).is_empty()
 
 table BadRow    | row: Str                                | column: Str {
