@@ -30,11 +30,30 @@ fn is_name(text: Str) -> Bool {
   not text.is_blank() and not text.char_list().any(c => c.is_unsafe_to_print())
 }
 
+// Ignored columns may share a name. One that's read can't, since the two could disagree.
+fn read_rows(report: Str) -> List<Row> {
+  strict = csv.repair(report, ',', csv.Leniency { trim_around_quotes: true })
+  var headings = csv.reader(strict, ',')
+  _ = headings.next()
+  for name in csv.column_names<Row>() {
+    if headings.row.count(heading => heading.trim() == name) > 1 {
+      fail csv.ParseError { line: headings.line, kind: :duplicate_column }
+    }
+  }
+
+  options = csv.Options {
+    header_rules: csv.HeaderRules { duplicate_names: :first },
+    max_row_bytes: strict.size,
+  }
+
+  csv.decode_with<Row>(strict, options, records: csv.RecordOptions { trim_cells: true })
+}
+
 // Returns a report's marks, grouped by case. One bad row fails the whole report, since it could be
 // the one that says that a child has turned up.
 pub fn read_report(report: Str) -> Map<Case, List<Mark>> {
   var cases = Map<Case, List<Mark>>()
-  for row in csv.decode<Row>(report, ',', csv.RecordOptions { trim_cells: true }) {
+  for row in read_rows(report) {
     pupil = Pupil { school: row.school, student: row.student }
     edit marks = cases.get_or_insert(Case { date: row.date, household: row.household }, [])
     marks.push(Mark { pupil, name: row.name, status: row.mark })

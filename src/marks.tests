@@ -80,6 +80,11 @@ test "a column that's read can't come twice" (layouts: [Layout; 6], repeat: Layo
   expect read_report(lay_out(layouts, [(repeat, heading, text)])) fails _
 }
 
+test "an ignored cell may be of any length" {
+  report = "note,{header}{"a".repeat(2_000_000)},2027-01-06,rivera,north,1,Ana,late"
+  expect summary(report) == ["2027-01-06 rivera: north/1 Ana late"]
+}
+
 expect summary(header).is_empty()
 
 table BadRow    | row: Str                                | column: Str {
