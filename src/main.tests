@@ -51,6 +51,17 @@ test "marks from several schools gather in one household, once each" with scenar
   })
 }
 
+test "a report that has grown since its last import adds its new marks" with scenarios {
+  with_office(() => {
+    add("ana-absent")
+    rows = "2027-01-06,rivera,north,1,Ana,absent\n2027-01-06,rivera,north,1,Ana,late\n"
+    write_file("so-far.csv", header + rows)
+    expect output("import office so-far.csv") == "2 marks, 1 new\n"
+    expect output(show) == "Ana (north, student 1): absent, late\n"
+    expect send_and_collect() == []
+  })
+}
+
 test "a report with a bad row adds nothing" with scenarios {
   with_office(() => {
     rows = "2027-01-06,rivera,north,1,Ana,absent\n2027-01-06,rivera,north,1,Ana,here\n"

@@ -186,6 +186,12 @@ pub fn Office.add_marks(self, case: Case, reported: [Mark]) -> Int? {
       and (owed.is_empty() or io.open_to_write(durable: true) returned _)
   }
 
+  // What's owed is worked out from all of the marks.
+  claim before Day.record(_, _, _) { Day.drafts never called }
+
+  // A mark that's counted as new has been saved, even among others that aren't.
+  claim if succeeds and result is some(count) and count > 0 { io.save(durable: true) returned _ }
+
   // It doesn't say that the marks are in if their save or sync has failed.
   claim if succeeds and result is not none {
     io.save(durable: true) returned _ or last io.sync returned _
@@ -225,6 +231,9 @@ pub fn Office.post_next(self, case: Case, settle: Duration) -> Outcome {
   claim before Office.recover(_, _) { io.lock(shared: false) returned _ }
   claim before load(_) { Office.recover(case: case) returned _ }
   claim before load(_) { has_synced_household(case) }
+
+  // A case is finished only once it owes nothing.
+  claim if succeeds and result is :finished { last Day.drafts returned owed and owed.is_empty() }
 
   // What's written is the text of the letter that the Day sealed.
   claim before io.stage(_, written, _, _) {

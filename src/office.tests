@@ -157,19 +157,23 @@ fn until_killed<E>(changes: Int, work: fn() fails E) {
 }
 
 test "a kill and then a power cut, wherever they fall, lose or repeat no correction" {
+  set_time_limit(120s)
   (shared_folder, case) = (new_office(), case_of("rivera"))
   shared_folder.mark_twins(case, :absent)
   expect shared_folder.post_all(case) == ["notice"]
   shared_folder.mark_twins(case, :late)
 
   until_killed(each(0..=enough_changes), () => { _ = shared_folder.post_next(case, 0s) })
-  var letters = take_letters()
+
+  // A mailer's sync could hide one that the next sender left out.
+  var letters = if each(true, false) { take_letters() } else { List<Text>() }
   shared_folder.post_until_power_cut(case, each(0..=enough_changes), each(0..4))
   letters += take_letters()
   expect letters + shared_folder.post_all(case) == ["north.1.correction", "north.2.correction"]
 }
 
 test "a power cut takes back nothing that was looked up, wherever earlier work was killed" {
+  set_time_limit(120s)
   (shared_folder, case) = (new_office(), case_of("rivera"))
   shared_folder.mark(case, :absent)
   until_killed(each(0..=enough_changes), () => { _ = shared_folder.post_next(case, 0s) })
