@@ -1,16 +1,10 @@
 # Notes
 
 ## Open questions about the spec
-- **A child is marked present, and then absent.** The spec says that a child who was marked present is never listed, so the earlier mark wins. The cost is that a mistaken "present", or a child who leaves at noon, sends nothing home.
-- **A brother or sister is marked absent after the notice has gone.** The spec allows one notice, but a missing child mustn't go unreported. So the attendance officer gets a *follow-up*, and an *all-clear* if that child then turns up. Neither is a correction, since the household was told nothing.
-- **How long does "one notice per household" last?** It's taken to mean one for each school day.
-- **Do schools share student numbers?** They're taken not to. A child is known by school and student number within a household, so one school's mark never cancels another's.
-- **Can the mailer be asked to sync?** A letter can be seen just before its sender syncs the folder. If it's mailed then and the power fails, the disk can't show that it went. It's then taken as unsent, since a repeat is safer than a lost absence, though a child who turns up meanwhile gets no correction. README.md asks the mailer to sync first, which closes the gap, and rule 6 relies on that. The alternative is to seal a letter in the household's folder first. A repeat would then be identical and get its correction, but after a crash a notice could go out for a child who has since turned up.
-- **Will the mailer leave the trays in place?** It's taken to. If it renames outbox/ or officer/ while a draft is there, that letter counts as sent and never appears. The alternative is to post again whenever in doubt, which repeats letters after a kill.
 - **Should a mark reach both of a child's homes?** It reaches only the household in its row, so a child with two homes needs a row for each, for every mark. Otherwise the other home is told of an absence that has been reversed. The alternative is an index of each child's households.
 
 ## Rules that must always hold
-1. We get at most one notice a day, and it names all of our children who are missing when it's sealed.
+1. We get at most one notice for each school day, and it names all of our children who are missing when it's sealed.
 2. A child who was marked present, late or excused before the notice was sealed is never listed as absent.
 3. A child who turns up after being listed gets exactly one correction. No other child gets one.
 4. Importing the same marks again sends nothing new.
@@ -18,6 +12,10 @@
 6. All of that holds however many imports and senders run at once, and if any is killed or the power fails.
 
 ## Other rules
+- A child who's marked present, late or excused, and then absent, is never listed.
+- An absence that misses the notice brings the officer a *follow-up*, and then an *all-clear* if the child turns up. Neither is a correction, since the household was told nothing.
+- Schools don't share student numbers, so one school's mark never cancels another's.
+- The mailer has to sync a tray before it sends, and has to leave the trays in place. Rule 6 relies on both.
 - A notice waits until the latest absence in it has settled. Each child's period begins when their first mark of the day is imported, and repeats don't restart it.
 - A follow-up settles as a notice does. Corrections and all-clears go at once, and give the first mark that accounted for the child.
 - Each sender applies its own `--settle`, so the shortest one wins.
