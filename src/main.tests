@@ -671,6 +671,87 @@ test "a watching sender reports a damaged day, and sends it once it's mended" wi
   })
 }
 
+// Imports rows for 2027-01-06, and returns the summary.
+fn import_rows(rows: [Str]) -> Text {
+  write_rows("rows.csv", rows)
+  output("import office rows.csv")
+}
+
+fn write_rows(file: Str, rows: [Str]) {
+  write_file(file, header + rows.map(row => "2027-01-06,{row}\n").join(""))
+}
+
+fn show_home(household: Str) -> Text { output("show office {household} 2027-01-06") }
+
+// Posts what's due, and returns the letters' places in order of name.
+fn send_sorted() -> List<Text> { output(send_now).lines().map(line => copy line).sorted() }
+
+const ana_absent_twice: [Str] = [
+  "rivera,north,1,Ana Rivera,absent",
+  "stone,north,1,Ana Stone,absent",
+]
+
+const ana_late = "rivera,north,1,Ana Rivera,late"
+const stone_notice = "outbox/2027-01-06.stone.notice.txt"
+const stone_correction = "officer/2027-01-06.stone.north.1.correction.txt"
+
+test "a child who turns up under one home isn't announced to the other" with scenarios {
+  with_office(() => {
+    expect import_rows(ana_absent_twice + [ana_late]) == "3 marks, 3 new\n"
+    expect output(send_now) == ""
+    expect show_home("stone") == "Ana Stone (north, student 1): absent, late\n"
+  })
+}
+
+test "each home that was told gets its own correction" with scenarios {
+  with_office(() => {
+    _ = import_rows(ana_absent_twice)
+    expect send_sorted() == [notice, stone_notice]
+    expect import_rows([ana_late]) == "1 mark, 1 new\n"
+    expect send_sorted() == [ana_correction, stone_correction]
+    expect read_file("office/{stone_correction}") == """
+      Attendance correction
+      Household: stone
+      Date: 2027-01-06
+
+      Ana Stone (north, student 1) is now marked late.
+      The notice listed this child as absent. Please tell the household.
+
+      """
+  })
+}
+
+test "a mark reaches a child's homes for that school and day, and no others" with scenarios {
+  with_office(() => {
+    morning: List<Str> = [
+      "rivera,north,1001,Ana Rivera,absent",
+      "stone,north,1001,Ana Stone,absent",
+      "stone,south,1001,Ben Stone,absent",
+      "rivera,north,1001,Ana Rivera,late",
+      "okafor,north,1002,Chi Okafor,excused",
+    ]
+
+    expect import_rows(morning) == "5 marks, 5 new\n"
+    rows = "2027-01-06,lee,north,1002,Chi Okafor,absent\n"
+      + "2027-01-05,rivera,south,1001,Ben Stone,present\n"
+    expect run_command("import office -", input: header + rows)
+      == CommandResult { stdout: "2 marks, 2 new\n" }
+    expect output(send_now) == "{stone_notice}\n"
+    expect import_rows(["rivera,south,1001,Ben Stone,present"]) == "1 mark, 1 new\n"
+    expect output(send_now) == "officer/2027-01-06.stone.south.1001.correction.txt\n"
+    expect show_home("stone") == """
+      Ana Stone (north, student 1001): absent, late
+      Ben Stone (south, student 1001): absent, present
+      sent: notice about Ben Stone
+      sent: correction about Ben Stone
+
+      """
+
+    expect import_rows(morning + ["stone,south,1001,Ben Stone,present"]) == "6 marks, 0 new\n"
+    expect output(send_now) == ""
+  })
+}
+
 type Sibling = ana | ben
 type Step = report(Sibling, marks.Status) | pass_six_minutes | send | send_to_closed_pipe
 
