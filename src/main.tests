@@ -257,8 +257,8 @@ test "siblings at one school each get their own correction" with scenarios {
 }
 
 // Takes the letters away, as a mailer would, so that one that's posted again is seen again. Returns
-// their places, with the names that a notice lists.
-fn collect() -> List<Text> {
+// their places, as if they were the Riveras', with the names that a notice lists.
+fn collect(household: Str = "rivera") -> List<Text> {
   var taken = List<Text>()
   for place in [
     notice,
@@ -269,8 +269,9 @@ fn collect() -> List<Text> {
     ben_follow_up,
     ben_all_clear,
   ] {
-    text = read_file("office/{place}") else continue
-    remove_file("office/{place}")
+    file = "office/{place.replace("rivera", household)}"
+    text = read_file(file) else continue
+    remove_file(file)
     taken.push(
       if place == notice {
         notice_for(["Ana", "Ben"].filter(name => text.contains(name)))
@@ -764,6 +765,14 @@ type Model {
   sent: Set<Text> = Set(),
 }
 
+fn Model.mark(edit self, child: Sibling, status: marks.Status) {
+  if status is :absent {
+    _ = @absent_since.get_or_insert(child, @minute)
+  } else {
+    @turned_up.add(child)
+  }
+}
+
 fn Model.send(edit self) -> List<Text> {
   missing = Sibling.all.filter(child => @absent_since.has(child) and not @turned_up.has(child))
   settled = missing.filter(child => @minute - @absent_since[child] >= 10)
@@ -802,11 +811,7 @@ test "any morning's letters match a simple model" (steps: List<Step>) with scena
       match step {
         :report(child, status) => {
           add("{child.name}-{status.name}")
-          if status is :absent {
-            _ = model.absent_since.get_or_insert(child, model.minute)
-          } else {
-            model.turned_up.add(child)
-          }
+          model.mark(child, status)
         }
         :pass_six_minutes => {
           wait(6m)
@@ -823,6 +828,82 @@ test "any morning's letters match a simple model" (steps: List<Step>) with scena
           expect sender.wait_for_exit(5s) == if due.is_empty() { 0 } else { 1 }
           expect collect() == due
         }
+      }
+    }
+  })
+}
+
+type Household = rivera | stone | lee
+type Reported { home: Household, child: Sibling, status: marks.Status }
+type Reports = List<List<Reported>> where it.size <= 6
+
+// Works out a child's marks in one home from the ticket's words, given all the rows so far.
+fn marks_in(home: Household, child: Sibling, rows: [Reported]) -> List<marks.Status> {
+  theirs = rows.filter(row => row.child == child)
+  if not theirs.any(row => row.home == home) { return [] }
+  counted = theirs.filter(row => row.home == home or row.status != :absent)
+  Set.of(counted.map(row => row.status)).keys()
+}
+
+fn Reported.is_new(self, earlier: [Reported]) -> Bool {
+  not earlier.any(row => {
+    row.child == @child and row.status == @status and (row.home == @home or @status != :absent)
+  })
+}
+
+// The siblings have one number at two schools, and each home spells their names its own way.
+fn Sibling.school(self) -> Str {
+  if self is :ana { "north" } else { "south" }
+}
+
+fn Sibling.name_in(self, home: Household) -> Text {
+  "{if self is :ana { "Ana" } else { "Ben" }} {home.name}"
+}
+
+fn Reported.text(self) -> Text {
+  "{@home.name},{@child.school()},1,{@child.name_in(@home)},{@status.name}"
+}
+
+// Expects `show` to list a home's children in the order of its own rows, and to name no other home.
+fn check_shown(home: Household, rows: [Reported]) {
+  children = Set.of(rows.filter(row => row.home == home).map(row => row.child)).keys()
+  expected = children.map(child => {
+    statuses = marks_in(home, child, rows).map(status => status.name).join(", ")
+    "{child.name_in(home)} ({child.school()}, student 1): {statuses}"
+  })
+
+  shown = show_home(home.name)
+  expect shown.lines().filter(line => line.contains("student")).map(line => copy line) == expected
+  expect Household.all.all(other => other == home or not shown.contains(other.name))
+}
+
+test "whichever homes the rows name, marks and letters match a simple model" (reports: Reports)
+    with scenarios {
+  with_office(() => {
+    var rows = List<Reported>(), models = Household.all.map(_ => Model {})
+
+    // Few drawn mornings get as far as a notice, so some begin with one for two of the homes.
+    told = Household.all[..2].map(home => Reported { home, child: :ana, status: :absent })
+    for report in each(List<List<Reported>>(), [told]) + reports {
+      var new = 0
+      for row in report {
+        if row.is_new(rows) { new += 1 }
+        rows.push(row)
+      }
+
+      texts = report.map(row => row.text())
+      expect import_rows(texts.map(text => text[..]))
+        == "{report.size.with_noun("mark", "marks")}, {new} new\n"
+      _ = output(send_now)
+      for home in Household.all {
+        check_shown(home, rows)
+        edit model = models[Int(home)]
+        for child in Sibling.all {
+          for status in marks_in(home, child, rows) { model.mark(child, status) }
+        }
+
+        model.minute += 10
+        expect collect(home.name) == model.send()
       }
     }
   })
