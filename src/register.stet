@@ -1,0 +1,43 @@
+// The register is where a child's homes are found. It's a record of the rows that added a mark or
+// named a home, in the order they came. Each day has a page for each section of the children.
+import crc
+import csv
+import ./history { History }
+import ./marks { Id, Mark, Name, Pupil, Status }
+
+// Each page costs an import a save, and each of a page's rows costs time to whoever reads it.
+// Changing this, or `section_of`, would lose track of the children in the saved pages.
+const sections = 64
+
+pub fn section_of(pupil: Pupil) -> Int { crc.crc32(0, "{pupil.school},{pupil.student}") % sections }
+
+data Entry { school: Id, student: Id, mark: Status, household: Id, name: Name }
+Entry is csv.Csv { is_saved = true }
+
+pub const blank_page = "school,student,mark,household,name\n"
+
+// `text` is what's saved, and `children` is what its rows add up to.
+pub type Page { pub readonly text: Text, pub readonly children: Map<Pupil, History> }
+
+pub fn Page.read(text: Str) -> Page {
+  var children = Map<Pupil, History>()
+  for entry in csv.decode_with<Entry>(text, csv.Options { max_row_bytes: text.size }) {
+    pupil = Pupil { school: entry.school, student: entry.student }
+    _ = children.get_or_insert(pupil, History.new()).add(entry.household, entry.name, entry.mark)
+  }
+
+  Page { text, children }
+}
+
+// Adds a row, and returns whether its mark was new.
+pub fn Page.add(edit self, household: Id, mark: Mark) -> Bool {
+  edit child = @children.get_or_insert(mark.pupil, History.new())
+  was_named = child.homes.has(household)
+  is_new = child.add(household, mark.name, mark.status)
+  if is_new or not was_named {
+    cells = [mark.pupil.school, mark.pupil.student, mark.status.name, household, mark.name]
+    csv.add_exact_row(edit @text, cells, ',', :lf)
+  }
+
+  is_new
+}
