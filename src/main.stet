@@ -31,6 +31,7 @@ Sending is cli.Cli { settle as "--settle DURATION" }
 claim never uses files except [
   files.read,
   Office.prepare,
+  Office.enter,
   Office.add_marks,
   Office.post_next,
   Office.look_up,
@@ -50,16 +51,15 @@ fn import_report(shared_folder: Office, report: cli.FileOrDash) -> u8 {
   }
 
   text = contents.utf8() else return io.report(bad_input, "absence: {report} isn't UTF-8")
-  cases = marks.read_report(text) catch e {
+  rows = marks.read_report(text) catch e {
     problem = "{e}"
     return io.report(bad_input, "absence: {report}: {system.unquoted_line(problem)}")
   }
 
-  added = importer.add_all(shared_folder, cases)
+  added = importer.add_all(shared_folder, rows)
     else return io.report(work_failed, "absence: some marks may not be saved, so import this again")
 
-  total = cases.values().sum(reported => reported.size)
-  io.write_stdout("{total.with_noun("mark", "marks")}, {added.with_commas()} new\n")
+  io.write_stdout("{rows.size.with_noun("mark", "marks")}, {added.with_commas()} new\n")
   0
 }
 

@@ -1,6 +1,7 @@
 // These tests run the real main on a simulated machine.
 import io
 import tasks
+import ./register
 import server/scenarios {
   CommandResult, check_all_or_nothing, check_concurrent, read_file, run_command, start_command,
   wait, write_file, power_loss, remove_file, main_host, move_clock,
@@ -506,7 +507,7 @@ fn write_backlog() {
 test "a stuck household doesn't hold up the import of another's second day" with scenarios {
   with_office(() => {
     write_backlog()
-    mark_ana(("2027-01-06", "chen"), "present")
+    _ = import_rows(["chen,north,2,Li,present"])
     stuck = hold("chen")
     importing = start_command("import office backlog.csv")
     wait(5s)
@@ -750,6 +751,135 @@ test "a mark reaches a child's homes for that school and day, and no others" wit
 
     expect import_rows(morning + ["stone,south,1001,Ben Stone,present"]) == "6 marks, 0 new\n"
     expect output(send_now) == ""
+  })
+}
+
+test "each home that had a follow-up gets its own all-clear" with scenarios {
+  with_office(() => {
+    _ = import_rows(["rivera,south,1,Ben,absent", "stone,south,1,Ben,absent"])
+    _ = output(send_now)
+    _ = import_rows(ana_absent_twice)
+    _ = output(send_now)
+    add("ana-late")
+    expect send_sorted() == [ana_all_clear, ana_all_clear.replace("rivera", "stone")]
+  })
+}
+
+test "an absence settles in each home from when that home was named" with scenarios {
+  with_office(() => {
+    _ = import_rows(ana_absent_twice[..1])
+    wait(6m)
+    _ = import_rows(ana_absent_twice[1..])
+    wait(6m)
+    expect output("send office") == "{notice}\n"
+    wait(6m)
+    expect output("send office") == "{stone_notice}\n"
+  })
+}
+
+test "imports about one child's two homes act as if one ran after the other" with scenarios {
+  with_office(() => {
+    if each(true, false) { add("ana-absent") }
+    status = each("absent", "late", "excused")
+    write_rows("stone.csv", [ana_absent_twice[1], "stone,north,1,Ana Stone,{status}"])
+    (rivera, stone) = ("import office ana-late.csv", "import office stone.csv")
+    (first, second) = each((rivera, stone), (stone, rivera), (stone, stone))
+    check_concurrent(first, second, reads: [show, "show office stone 2027-01-06"])
+  })
+}
+
+test "an import that exits with 0 has reached a home that another was naming" with scenarios {
+  with_office(() => {
+    write_rows("stone.csv", ana_absent_twice[1..])
+    commands = ["import office stone.csv", "import office ana-late.csv"]
+    outcomes = simulate(() => tasks.map(commands, command => run_command(command)))
+    power_loss()
+    if outcomes[1].exit_code == 0 {
+      expect show_home("stone") == "no marks\n" or show_home("stone").contains("late")
+      expect output(send_now) == ""
+    }
+
+    for command in commands { _ = output(command) }
+    expect ["absent", "late"].all(status => show_home("stone").contains(status))
+  })
+}
+
+test "whatever stops an import, running it again brings each home one correction" with scenarios {
+  with_office(() => {
+    _ = import_rows(ana_absent_twice)
+    expect send_sorted() == [notice, stone_notice]
+    outcome = simulate(() => run_command("import office ana-late.csv"))
+    early = send_sorted()
+    if outcome.exit_code != 0 { add("ana-late") }
+    power_loss()
+    expect (early + send_sorted()).sorted() == [ana_correction, stone_correction]
+  })
+}
+
+test "whatever stops an import, running it again leaves the marks in order" with scenarios {
+  with_office(() => {
+    write_rows("all.csv", [ana_absent_twice[0], ana_late, ana_absent_twice[1]])
+    _ = simulate(() => run_command("import office all.csv"))
+    add("all")
+    power_loss()
+    expect import_rows(["lee,north,1,Ana Lee,absent"]) == "1 mark, 1 new\n"
+    expect show_home("rivera") == "Ana Rivera (north, student 1): absent, late\n"
+    expect show_home("stone") == "Ana Stone (north, student 1): late, absent\n"
+    expect show_home("lee") == "Ana Lee (north, student 1): late, absent\n"
+  })
+}
+
+test "a stuck home doesn't hold up the child's other one, but the import waits" with scenarios {
+  with_office(() => {
+    _ = import_rows(ana_absent_twice)
+    _ = output(send_now)
+    stuck = hold("stone")
+    importing = start_command("import office ana-late.csv")
+    expect importing.wait_for_exit(5s) is none
+    expect output(send_now) == "{ana_correction}\n"
+    expect import_rows(["lee,north,1,Ana Lee,absent"]) == "1 mark, 1 new\n"
+    _ = take stuck
+    expect importing.wait_for_exit(1s) == 0
+    expect output(send_now) == "{stone_correction}\n"
+  })
+}
+
+const ana_section = register.section_of(marks.Pupil { school: "north", student: "1" })
+
+fn hold_ana_section() -> io.Lock {
+  main_host().run_function(() => {
+    io.lock("office/register/{ana_section}/") catch _ { panic("the section is there, and free") }
+  })
+}
+
+const ana_ben_and_li: [Str] = [ana_late, "rivera,south,1,Ben,absent", "chen,north,2,Li,late"]
+
+test "a stuck section of the register holds up only its children's households" with scenarios {
+  with_office(() => {
+    add("ana-absent")
+    shown = output(show)
+    stuck = hold_ana_section()
+    write_rows("all.csv", ana_ben_and_li)
+    importing = start_command("import office all.csv")
+    expect importing.wait_for_exit(5s) is none
+    expect show_home("chen") == "Li (north, student 2): late\n" and output(show) == shown
+    _ = take stuck
+    expect importing.wait_for_exit(1s) == 0 and importing.stdout() == "3 marks, 3 new\n"
+    expect send_and_collect() == ["notice for Ben"]
+  })
+}
+
+test "a damaged page is left alone, and fails only its children's households" with scenarios {
+  with_office(() => {
+    add("ana-absent")
+    shown = output(show)
+    page = "office/register/{ana_section}/2027-01-06.csv"
+    write_file(page, "oops")
+    write_rows("all.csv", ana_ben_and_li)
+    outcome = run_command("import office all.csv")
+    expect outcome.exit_code == 1 and outcome.stderr.contains("\"{page}\" is damaged")
+    expect read_file(page) == "oops"
+    expect show_home("chen") == "Li (north, student 2): late\n" and output(show) == shown
   })
 }
 

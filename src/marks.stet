@@ -19,8 +19,10 @@ pub data Case { date: time.Date, household: Id }
 
 pub data Mark { pupil: Pupil, name: Name, status: Status }
 
-data Row { date: time.Date, household: Id, school: Id, student: Id, name: Name, mark: Status }
-Row is csv.Csv
+pub data Row { case: Case, mark: Mark }
+
+data Cells { date: time.Date, household: Id, school: Id, student: Id, name: Name, mark: Status }
+Cells is csv.Csv
 
 fn is_id(text: Str) -> Bool {
   1 <= text.size <= 64 and text.bytes.all(b => b.is_letter() or b.is_digit() or b is '-' | '_')
@@ -31,11 +33,11 @@ fn is_name(text: Str) -> Bool {
 }
 
 // Ignored columns may share a name. One that's read can't, since the two could disagree.
-fn read_rows(report: Str) -> List<Row> {
+fn read_cells(report: Str) -> List<Cells> {
   strict = csv.repair(report, ',', csv.Leniency { trim_around_quotes: true })
   var headings = csv.reader(strict, ',')
   _ = headings.next()
-  for name in csv.column_names<Row>() {
+  for name in csv.column_names<Cells>() {
     if headings.row.count(heading => heading.trim() == name) > 1 {
       fail csv.ParseError { line: headings.line, kind: :duplicate_column }
     }
@@ -46,18 +48,17 @@ fn read_rows(report: Str) -> List<Row> {
     max_row_bytes: strict.size,
   }
 
-  csv.decode_with<Row>(strict, options, records: csv.RecordOptions { trim_cells: true })
+  csv.decode_with<Cells>(strict, options, records: csv.RecordOptions { trim_cells: true })
 }
 
-// Returns a report's marks, grouped by case. One bad row fails the whole report, since it could be
-// the one that says that a child has turned up.
-pub fn read_report(report: Str) -> Map<Case, List<Mark>> {
-  var cases = Map<Case, List<Mark>>()
-  for row in read_rows(report) {
-    pupil = Pupil { school: row.school, student: row.student }
-    edit marks = cases.get_or_insert(Case { date: row.date, household: row.household }, [])
-    marks.push(Mark { pupil, name: row.name, status: row.mark })
-  }
-
-  cases
+// Returns a report's rows, in order. One bad row fails the whole report, since it could be the one
+// that says that a child has turned up.
+pub fn read_report(report: Str) -> List<Row> {
+  read_cells(report).map(cells => {
+    pupil = Pupil { school: cells.school, student: cells.student }
+    Row {
+      case: Case { date: cells.date, household: cells.household },
+      mark: Mark { pupil, name: cells.name, status: cells.mark },
+    }
+  })
 }

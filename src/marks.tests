@@ -1,14 +1,15 @@
 const header = "date,household,school,student,name,mark\n"
 
 fn summary(report: Str) -> List<Text> {
-  read_report(report).map((case, marks) => {
+  read_report(report).group_by(row => row.case).map((case, rows) => {
+    marks = rows.map(row => row.mark)
     described =
       marks.map(mark => "{mark.pupil.school}/{mark.pupil.student} {mark.name} {mark.status}")
     "{case.date} {case.household}: {described.join("; ")}"
   })
 }
 
-test "marks are grouped by household and day" {
+test "each mark has its row's household and day" {
   rows = """
     2027-01-06,rivera,north,1,Ana,absent
     2027-01-06,chen,north,2,Li,excused

@@ -3,6 +3,8 @@
 //   households/HOUSEHOLD/            is locked by whoever works on that household
 //   households/HOUSEHOLD/DATE.json   is the Day
 //   households/HOUSEHOLD/DATE.next   is the Day as it will be once a draft has gone
+//   register/SECTION/                is locked by whoever works on that section's children
+//   register/SECTION/DATE.csv        is a Page, which has each mark before any Day does
 //   waiting/DATE.HOUSEHOLD           is an empty file, there whenever the Day owes a letter
 //   TRAY/                            has the letters, until somebody takes them
 //   TRAY/.DATE.HOUSEHOLD.draft       is a letter that's about to go
@@ -19,7 +21,9 @@ import system
 import tasks
 import time
 import ./day { Day, Letter }
-import ./marks { Case, Id, Mark }
+import ./history { History }
+import ./marks { Case, Id, Mark, Pupil, Row }
+import ./register { Page }
 import ./wording
 
 // How many cases a process works on at once. Most of the time goes in waiting for syncs, and those
@@ -102,7 +106,8 @@ fn tray_for(letter: Letter) -> Tray {
   if letter is :notice(_) { :outbox } else { :officer }
 }
 
-// A saved Day can't be read. It's left as it is, since starting afresh could repeat a notice.
+// A saved Day or Page can't be read. It's left as it is, since starting afresh could repeat a
+// notice or lose a child's home.
 pub data Damaged { file: Text, problem: Text }
 
 pub Damaged is Shown {
@@ -120,7 +125,7 @@ pub fn Office.open(top: Path) -> Office {
 // `make_folders` syncs only the deepest of those that an interrupted run has left.
 pub fn Office.prepare(top: Path) -> Office {
   opened = Office.open(top)
-  for name in ["households", "waiting"] { io.make_folders("{top}/{name}") }
+  for name in ["households", "register", "waiting"] { io.make_folders("{top}/{name}") }
   for tray in Tray.all { io.make_folders(opened.tray(tray)) }
   opened
 }
@@ -128,12 +133,17 @@ pub fn Office.prepare(top: Path) -> Office {
 fn Office.household(self, case: Case) -> Path { "{@top}/households/{case.household}" }
 fn Office.day_file(self, case: Case) -> Path { "{@household(case)}/{case.date}.json" }
 fn Office.next_file(self, case: Case) -> Path { "{@household(case)}/{case.date}.next" }
+fn Office.section(self, section: Int) -> Path { "{@top}/register/{section}" }
 fn Office.waiting(self) -> Path { "{@top}/waiting" }
 fn Office.flag(self, case: Case) -> Path { "{@waiting()}/{case.date}.{case.household}" }
 fn Office.tray(self, tray: Tray) -> Path { "{@top}/{tray.name}" }
 
 fn Office.draft_file(self, tray: Tray, case: Case) -> Path {
   "{@tray(tray)}/.{case.date}.{case.household}.draft"
+}
+
+fn Office.page_file(self, section: Int, date: time.Date) -> Path {
+  "{@section(section)}/{date}.csv"
 }
 
 fn flagged_case(name: Str) -> Case? {
@@ -166,14 +176,58 @@ pub fn FlagWatch.next(edit self, limit: Duration) -> List<Case> {
   closed.filter_map(change => flagged_case(system.decode_file_name(change.name)))
 }
 
+// How many of a day's rows were new, and the histories of the children that they're about.
+pub data Entered { date: time.Date, added: Int, children: Map<Pupil, History> }
+
+// Saves one section's rows in the register, and says what came of each day's. Returns none if
+// another process has claimed the section.
+pub fn Office.enter(self, section: Int, rows: [Row]) -> List<Entered>? {
+  // A Page is read only once its section is claimed, and a power cut can't take it back.
+  claim before read_page(_) {
+    io.lock(shared: false) returned _ and has_synced_section(section)
+  }
+
+  io.make_folders(@section(section), durable: false)
+  _lock = io.lock("{@section(section)}/", 0s) catch io.Error { reason: :busy, .. } { return none }
+  io.sync_parent(@section(section))
+  io.sync(@section(section))
+  days = rows.group_by(row => row.case.date)
+  tasks.map(days.keys(), max_tasks: cases_at_once, date => @enter_day(section, date, days[date]))
+}
+
+spec fn has_synced_section(section: Int) -> Bool {
+  any Office.section(_, asked) returned folder { asked == section and io.sync(folder) returned _ }
+}
+
+fn Office.enter_day(self, section: Int, date: time.Date, rows: [Row]) -> Entered {
+  // A mark that's counted as new has been saved.
+  claim if succeeds and result.added > 0 { io.save(durable: true) returned _ }
+
+  file = @page_file(section, date)
+  saved = read_page(file)
+  var page = Page.read(saved) catch e { fail Damaged { file: file.display(), problem: "{e}" } }
+  var added = 0
+  for row in rows {
+    if page.add(row.case.household, row.mark) { added += 1 }
+  }
+
+  if page.text != saved { io.save(file, page.text) }
+  pupils = Set.of(rows.map(row => row.mark.pupil)).keys()
+  Entered { date, added, children: Map.of(pupils, pupil => (pupil, page.children[pupil])) }
+}
+
+fn read_page(file: Path) -> Text {
+  io.read_text(file) catch io.Error { reason: :missing, .. } { register.blank_page }
+}
+
 // Whoever last held the household may have been stopped before a sync. Nothing may be decided or
 // shown from what it left until a power cut can no longer take that back.
 spec fn has_synced_household(case: Case) -> Bool {
   any Office.household(_, asked) returned folder { asked == case and io.sync(folder) returned _ }
 }
 
-// Saves a case's marks, all or none, and returns how many were new. Returns none if another process
-// has claimed the household.
+// Saves a case's marks, all or none, and returns how many it lacked. Returns none if another
+// process has claimed the household.
 pub fn Office.add_marks(self, case: Case, reported: [Mark]) -> Int? {
   // The Day is read only after its household has been claimed, and a stopped sender's work tidied.
   claim before Office.recover(_, _) { io.lock(shared: false) returned _ }
