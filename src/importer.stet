@@ -5,11 +5,11 @@
 import time
 import ./history { History }
 import ./marks { Case, Mark, Pupil, Row }
-import ./office { Office, retry_claimed, work_on_cases }
+import ./office { Batch, Office, retry_claimed, work_on_cases }
 import ./register { section_of }
 
 type Import {
-  unentered: Map<Int, List<Row>>,  // by section
+  unentered: Map<Int, Map<time.Date, Batch>> = Map(),  // by section
   histories: Map<(time.Date, Pupil), History> = Map(),
   // The children whose marks each case still has to get, in the order that it will list them.
   undelivered: Map<Case, List<Pupil>> = Map(),
@@ -20,11 +20,13 @@ type Import {
 // Returns how many marks were new, or none if some may not have been saved. A household that fails,
 // or that a stuck process has claimed, doesn't keep the others' marks out.
 pub fn add_all(shared_folder: Office, report: [Row]) -> Int? {
-  var job = Import { unentered: report.group_by(row => section_of(row.mark.pupil)) }
+  var job = Import {}
   for row in report {
+    job.batch_for(row).reported.push(row)
     job.undelivered.get_or_insert(row.case, []).push(row.mark.pupil)
   }
 
+  for case in job.undelivered.keys() { job.find_saved_marks(shared_folder, case) }
   retry_claimed(job.undelivered.keys(), _ => {
     // One section at a time, since an import that's stopped keeps others out of those it holds.
     for section in job.unentered.keys() { job.enter(shared_folder, section) }
@@ -33,6 +35,24 @@ pub fn add_all(shared_folder: Office, report: [Row]) -> Int? {
   })
 
   if job.has_failed { none } else { job.added }
+}
+
+fn Import.batch_for(edit self, row: Row) -> edit Batch {
+  @unentered.get_or_insert(section_of(row.mark.pupil), Map()).get_or_insert(row.case.date, Batch {})
+}
+
+// A day that was saved before there was a register has marks that it lacks. They go in ahead of the
+// report's rows, so that they aren't counted as new.
+fn Import.find_saved_marks(edit self, shared_folder: Office, case: Case) {
+  // A day that can't be read is reported when it's delivered to, and its rows still count elsewhere.
+  children = shared_folder.saved_children(case) catch _ { return }
+  for pupil in Set.of(@undelivered[case]) {
+    child = children.get(pupil) else continue
+    for status in child.statuses {
+      row = Row { case, mark: Mark { pupil, name: child.name, status } }
+      @batch_for(row).saved.push(row)
+    }
+  }
 }
 
 // Enters a section's rows, unless it's claimed, and finds the other homes that they count in.
@@ -51,7 +71,8 @@ fn Import.enter(edit self, shared_folder: Office, section: Int) {
   }
 
   // A reversal goes round even if it isn't new, since an earlier import may have been stopped.
-  rows = @unentered.swap_remove(section) else panic("the section was still to be entered")
+  batches = @unentered.swap_remove(section) else panic("the section was still to be entered")
+  rows = batches.values().flat_map(batch => batch.reported)
   reversals = rows.filter(row => row.mark.status != :absent)
   for (date, pupil) in Set.of(reversals.map(row => (row.case.date, row.mark.pupil))) {
     for household, _ in @histories[(date, pupil)].homes {

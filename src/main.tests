@@ -883,6 +883,57 @@ test "a damaged page is left alone, and fails only its children's households" wi
   })
 }
 
+// Writes a day as it was saved before there was a register, with Ana in a notice that has gone.
+fn write_old_day(household: Str, statuses: Str) {
+  ana = `{"school":"north","student":"1"}`
+  child = `{"name":"Ana Old","statuses":[` + statuses + `],"since":"2027-01-06T08:19:09.810535Z"}`
+  sent = `{"notice":[ANA]}` + if statuses.contains("late") { `,{"correction":ANA}` } else { "" }
+  saved = `{"children":[[ANA,` + child + `]],"sent":[` + sent + `]}`
+  write_file("office/households/{household}/2027-01-06.json", saved.replace("ANA", ana))
+}
+
+test "an old folder's rows aren't new, and importing them brings a missed correction"
+    with scenarios {
+  with_office(() => {
+    write_old_day("rivera", `"absent","late"`)
+    write_old_day("stone", `"absent"`)
+    expect output(send_now) == ""
+    rows = ana_absent_twice + [each(ana_late, "stone,north,1,Ana Stone,late")]
+    if each(true, false) {
+      expect import_rows(each(rows, rows.reversed())) == "3 marks, 0 new\n"
+    } else {
+      for row in rows { expect import_rows([row]) == "1 mark, 0 new\n" }
+    }
+
+    expect output(send_now) == "{stone_correction}\n"
+    expect show_home("stone").starts_with("Ana Old (north, student 1): absent, late\n")
+    expect import_rows(["stone,north,1,Ana Stone,present"]) == "1 mark, 1 new\n"
+    expect output(show).starts_with("Ana Old (north, student 1): absent, late, present\n")
+    expect output(send_now) == ""
+  })
+}
+
+test "a page that's removed is made again by importing the day's reports" with scenarios {
+  with_office(() => {
+    _ = import_rows(ana_absent_twice)
+    expect send_sorted() == [notice, stone_notice]
+    remove_file("office/register/{ana_section}/2027-01-06.csv")
+    expect import_rows(ana_absent_twice) == "2 marks, 0 new\n"
+    add("ana-late")
+    expect send_sorted() == [ana_correction, stone_correction]
+  })
+}
+
+test "a damaged home doesn't keep its row's mark from the child's other one" with scenarios {
+  with_office(() => {
+    _ = import_rows(ana_absent_twice)
+    write_file("office/households/rivera/2027-01-06.json", "oops")
+    outcome = run_command("import office ana-late.csv")
+    expect outcome.exit_code == 1 and outcome.stderr.count("is damaged") == 1
+    expect show_home("stone") == "Ana Stone (north, student 1): absent, late\n"
+  })
+}
+
 type Sibling = ana | ben
 type Step = report(Sibling, marks.Status) | pass_six_minutes | send | send_to_closed_pipe
 

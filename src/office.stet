@@ -20,7 +20,7 @@ import json
 import system
 import tasks
 import time
-import ./day { Day, Letter }
+import ./day { Child, Day, Letter }
 import ./history { History }
 import ./marks { Case, Id, Mark, Pupil, Row }
 import ./register { Page }
@@ -176,12 +176,15 @@ pub fn FlagWatch.next(edit self, limit: Duration) -> List<Case> {
   closed.filter_map(change => flagged_case(system.decode_file_name(change.name)))
 }
 
+// A section's rows for one day. `saved` has the marks that their households held already.
+pub data Batch { saved: List<Row> = [], reported: List<Row> = [] }
+
 // How many of a day's rows were new, and the histories of the children that they're about.
 pub data Entered { date: time.Date, added: Int, children: Map<Pupil, History> }
 
 // Saves one section's rows in the register, and says what came of each day's. Returns none if
 // another process has claimed the section.
-pub fn Office.enter(self, section: Int, rows: [Row]) -> List<Entered>? {
+pub fn Office.enter(self, section: Int, days: Map<time.Date, Batch>) -> List<Entered>? {
   // A Page is read only once its section is claimed, and a power cut can't take it back.
   claim before read_page(_) {
     io.lock(shared: false) returned _ and has_synced_section(section)
@@ -191,7 +194,6 @@ pub fn Office.enter(self, section: Int, rows: [Row]) -> List<Entered>? {
   _lock = io.lock("{@section(section)}/", 0s) catch io.Error { reason: :busy, .. } { return none }
   io.sync_parent(@section(section))
   io.sync(@section(section))
-  days = rows.group_by(row => row.case.date)
   tasks.map(days.keys(), max_tasks: cases_at_once, date => @enter_day(section, date, days[date]))
 }
 
@@ -199,20 +201,21 @@ spec fn has_synced_section(section: Int) -> Bool {
   any Office.section(_, asked) returned folder { asked == section and io.sync(folder) returned _ }
 }
 
-fn Office.enter_day(self, section: Int, date: time.Date, rows: [Row]) -> Entered {
+fn Office.enter_day(self, section: Int, date: time.Date, batch: Batch) -> Entered {
   // A mark that's counted as new has been saved.
   claim if succeeds and result.added > 0 { io.save(durable: true) returned _ }
 
   file = @page_file(section, date)
   saved = read_page(file)
   var page = Page.read(saved) catch e { fail Damaged { file: file.display(), problem: "{e}" } }
+  for row in batch.saved { _ = page.add(row.case.household, row.mark) }
   var added = 0
-  for row in rows {
+  for row in batch.reported {
     if page.add(row.case.household, row.mark) { added += 1 }
   }
 
   if page.text != saved { io.save(file, page.text) }
-  pupils = Set.of(rows.map(row => row.mark.pupil)).keys()
+  pupils = Set.of(batch.reported.map(row => row.mark.pupil)).keys()
   Entered { date, added, children: Map.of(pupils, pupil => (pupil, page.children[pupil])) }
 }
 
@@ -365,6 +368,10 @@ pub fn Office.look_up(self, case: Case) -> Day {
   @finish_syncs(case)
   load(if @has_unrecorded_letter(case) { @next_file(case) } else { @day_file(case) })
 }
+
+// Returns a case as it was last saved, without waiting for its household. Its letters may be out of
+// date, so it's only good for finding marks.
+pub fn Office.saved_children(self, case: Case) -> Map<Pupil, Child> { load(@day_file(case)).children }
 
 fn load(file: Path) -> Day {
   saved = io.read(file) catch io.Error { reason: :missing, .. } { return Day.new() }
