@@ -44,7 +44,8 @@ fn Import.batch_for(edit self, row: Row) -> edit Batch {
 // A day that was saved before there was a register has marks that it lacks. They go in ahead of the
 // report's rows, so that they aren't counted as new.
 fn Import.find_saved_marks(edit self, shared_folder: Office, case: Case) {
-  // A day that can't be read is reported when it's delivered to, and its rows still count elsewhere.
+  // A day that can't be read is reported when it's delivered to, and its rows still count
+  // elsewhere.
   children = shared_folder.saved_children(case) catch _ { return }
   for pupil in Set.of(@undelivered[case]) {
     child = children.get(pupil) else continue
@@ -65,19 +66,26 @@ fn Import.enter(edit self, shared_folder: Office, section: Int) {
   }
 
   days = take entered else return
-  for day in take days {
-    @added += day.added
-    for pupil, child in day.children { @histories[(day.date, pupil)] = child }
-  }
-
-  // A reversal goes round even if it isn't new, since an earlier import may have been stopped.
   batches = @unentered.swap_remove(section) else panic("the section was still to be entered")
-  rows = batches.values().flat_map(batch => batch.reported)
-  reversals = rows.filter(row => row.mark.status != :absent)
-  for (date, pupil) in Set.of(reversals.map(row => (row.case.date, row.mark.pupil))) {
-    for household, _ in @histories[(date, pupil)].homes {
-      @undelivered.get_or_insert(Case { date, household }, []).push(pupil)
+  for day in take days {
+    date = day.date
+    @added += day.added
+
+    // A reversal goes round even if it isn't new, since an earlier import may have been stopped.
+    var shared_children = Set<Pupil>()
+    for row in batches[date].reported {
+      if row.mark.status != :absent and day.children[row.mark.pupil].homes.size > 1 {
+        shared_children.add(row.mark.pupil)
+      }
     }
+
+    for pupil in shared_children {
+      for household, _ in day.children[pupil].homes {
+        @undelivered.get_or_insert(Case { date, household }, []).push(pupil)
+      }
+    }
+
+    for pupil, child in take day.children { @histories[(date, pupil)] = child }
   }
 }
 

@@ -215,8 +215,8 @@ fn Office.enter_day(self, section: Int, date: time.Date, batch: Batch) -> Entere
   }
 
   if page.text != saved { io.save(file, page.text) }
-  pupils = Set.of(batch.reported.map(row => row.mark.pupil)).keys()
-  Entered { date, added, children: Map.of(pupils, pupil => (pupil, page.children[pupil])) }
+  pupils = Set.of(batch.reported.map(row => row.mark.pupil))
+  Entered { date, added, children: page.into_histories(pupils) }
 }
 
 fn read_page(file: Path) -> Text {
@@ -371,7 +371,9 @@ pub fn Office.look_up(self, case: Case) -> Day {
 
 // Returns a case as it was last saved, without waiting for its household. Its letters may be out of
 // date, so it's only good for finding marks.
-pub fn Office.saved_children(self, case: Case) -> Map<Pupil, Child> { load(@day_file(case)).children }
+pub fn Office.saved_children(self, case: Case) -> Map<Pupil, Child> {
+  load(@day_file(case)).children
+}
 
 fn load(file: Path) -> Day {
   saved = io.read(file) catch io.Error { reason: :missing, .. } { return Day.new() }

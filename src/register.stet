@@ -41,3 +41,9 @@ pub fn Page.add(edit self, household: Id, mark: Mark) -> Bool {
 
   is_new
 }
+
+pub fn Page.into_histories(take self, pupils: Set<Pupil>) -> Map<Pupil, History> {
+  var children = take @children
+  children.retain((pupil, _) => pupils.has(pupil))
+  children
+}
