@@ -934,6 +934,100 @@ test "a damaged home doesn't keep its row's mark from the child's other one" wit
   })
 }
 
+test "whatever stops an import, a mark that one home has is in no other's notice" with scenarios {
+  with_office(() => {
+    _ = import_rows(ana_absent_twice + ["stone,south,1,Ben,absent"])
+    _ = simulate(() => run_command("import office ana-late.csv"))
+    was_marked = output(show).contains("late")
+    if each(true, false) { power_loss() }
+    _ = output(send_now)
+    letters = collect("stone")
+    expect letters == ["notice for Ben"] or not was_marked
+
+    add("ana-late")
+    _ = output(send_now)
+    letters_in_all = letters + collect("stone")
+    expect letters_in_all == ["notice for Ben"]
+      or letters_in_all == ["notice for Ana and Ben", ana_correction]
+  })
+}
+
+test "a sender leaves out a child whose mark is still on its way to that home" with scenarios {
+  with_office(() => {
+    _ = import_rows(["stone,south,1,Ben,absent"])
+    is_follow_up = each(false, true)
+    if is_follow_up { _ = output(send_now) }
+    _ = import_rows(ana_absent_twice)
+    stuck = hold("stone")
+    write_rows("found.csv", ["rivera,north,1,Ana Rivera,excused", ana_late])
+    importing = start_command("import office found.csv")
+    wait(1s)
+    importing.signal(each(:stop, :kill))
+    _ = take stuck
+    expect output(send_now) == if is_follow_up { "" } else { "{stone_notice}\n" }
+    expect show_home("stone") == """
+      Ben (south, student 1): absent
+      Ana Stone (north, student 1): absent, excused, late
+      sent: notice about Ben
+
+      """
+  })
+}
+
+test "a mark that one home's sender has acted on outlasts a power cut in the other" with scenarios {
+  with_office(() => {
+    _ = import_rows(ana_absent_twice)
+    _ = simulate(only: [:crash], () => run_command("import office ana-late.csv"))
+    stuck = hold("stone")
+    _ = start_command(send_now)
+    wait(1s)
+    was_marked = output(show).contains("late")
+    power_loss()
+    _ = take stuck
+    expect output(send_now) == if was_marked { "" } else { "{stone_notice}\n" }
+  })
+}
+
+test "a sender waits for a section that's claimed, and serves other households" with scenarios {
+  with_office(() => {
+    _ = import_rows([ana_absent_twice[0], "chen,north,2,Li,absent"])
+    stuck = hold_ana_section()
+    sending = start_command(send_now)
+    expect sending.wait_for_exit(5s) is none
+    expect sending.stdout() == "outbox/2027-01-06.chen.notice.txt\n"
+    _ = take stuck
+    expect sending.wait_for_exit(1s) == 0
+    expect collect() == ["notice for Ana"]
+  })
+}
+
+// Says whether the Riveras' day has Ana's late mark while the Stones' notice has yet to be sealed.
+fn is_marked_before_seal() -> Bool {
+  read_file("office/households/rivera/2027-01-06.json")?.contains("late") == true
+    and read_file("office/{stone_notice}") is none
+}
+
+test "a notice is never sealed after a racing import has marked the other home" with scenarios {
+  with_office(() => {
+    _ = import_rows(ana_absent_twice[1..])
+    commands = [send_now, "import office ana-late.csv"]
+    was_marked = simulate(only: [], () => {
+      running = commands.map(command => start_command(command))
+      var seen = false
+      while running.any(process => process.exit_code() is none) {
+        if is_marked_before_seal() { seen = true }
+        wait(1ms)
+      }
+
+      seen
+    })
+
+    _ = output(send_now)
+    letters = collect("stone")
+    expect letters == [] or (letters == ["notice for Ana", ana_correction] and not was_marked)
+  })
+}
+
 type Sibling = ana | ben
 type Step = report(Sibling, marks.Status) | pass_six_minutes | send | send_to_closed_pipe
 

@@ -211,6 +211,8 @@ fn Office.enter_day(self, section: Int, date: time.Date, batch: Batch) -> Entere
   for row in batch.saved { _ = page.add(row.case.household, row.mark) }
   var added = 0
   for row in batch.reported {
+    invariant page.text.size >= saved.size + added
+
     if page.add(row.case.household, row.mark) { added += 1 }
   }
 
@@ -273,10 +275,11 @@ pub fn Office.add_marks(self, case: Case, reported: [Mark]) -> Int? {
 }
 
 pub type Outcome =
-  | posted(Text)        // A letter is now at this place, and there may be more to send.
-  | settling(Duration)  // Nothing will be due sooner than this, unless a mark comes in.
+  | posted(Text)          // A letter is now at this place, and there may be more to send.
+  | settling(Duration)    // Nothing will be due sooner than this, unless a mark comes in.
+  | outdated(List<Mark>)  // Nothing went, since the Day lacks these marks from the register.
   | finished
-  | busy  // Another process has claimed the household.
+  | busy  // Another process has claimed the household, or a section that has one of its children.
 
 // Claims a household, and posts the case's next letter if one is due. The lock lasts from reading
 // the marks until the letter has gone, so no mark can come in between.
@@ -301,9 +304,25 @@ pub fn Office.post_next(self, case: Case, settle: Duration) -> Outcome {
 
   // `recover` relies on this order: the draft, then DATE.next, and only then the renames.
   claim before io.save(_, _, _) { io.stage(durable: true) returned _ }
-  claim before io.rename(_, _, durable) {
-    durable and (if Office.recover returned _ { io.save(durable: true) returned _ })
+  claim before io.rename(_, _, _) {
+    if Office.recover returned _ { io.save(durable: true) returned _ }
   }
+
+  // Each rename is synced before the next, and before the letter is called posted.
+  claim before io.rename(_, _, _) { has_synced_renames() }
+  claim if succeeds { has_synced_renames() }
+
+  // A letter goes only if the register has no mark against it.
+  claim before io.rename(_, _, _) {
+    if Office.recover returned _ {
+      last Day.seal returned some(sealed)
+        and last Office.find_missed(letter: sealed) returned some(missed)
+        and missed.is_empty()
+    }
+  }
+
+  // It never waits inside a lock, even a shared one.
+  claim before io.lock(_, wait, _) { wait == 0s }
 
   _lock = io.lock("{@household(case)}/", 0s) catch io.Error { reason: :busy, .. } { return :busy }
   @recover(case)
@@ -322,9 +341,72 @@ pub fn Office.post_next(self, case: Case, settle: Duration) -> Outcome {
   posted: Path = "{@tray(tray)}/{name}"
   io.stage(posted, wording.letter_text(case, state, letter), at: @draft_file(tray, case))
   io.save(@next_file(case), encode(state))
-  io.rename(@draft_file(tray, case), posted)
+
+  // Each section has many other families' children, so it isn't held during any of these syncs.
+  var sections = Map<Int, io.Lock>()
+  missed = @find_missed(case.date, state, letter, edit sections) else return :busy
+  if not missed.is_empty() { return :outdated(missed) }
+  io.rename(@draft_file(tray, case), posted, durable: false)
+  _ = take sections
+  io.sync(@tray(tray))
   io.rename(@next_file(case), @day_file(case))
   :posted("{tray.name}/{name}")
+}
+
+spec fn has_synced_renames() -> Bool {
+  after io.rename(_, _, durable) returned _ {
+    durable or any Office.tray(_, _) returned folder { io.sync(folder) returned _ }
+  }
+}
+
+// Returns the register's reversals for the children that a letter calls absent. An import has yet
+// to bring those here, and may have been stopped. Their sections are left in `held`, so that no
+// more can come. Returns none if an import has claimed one.
+fn Office.find_missed(
+  self,
+  date: time.Date,
+  state: Day,
+  letter: Letter,
+  edit held: Map<Int, io.Lock>,
+) -> List<Mark>? {
+  proved require every pupil in letter.pupils() { state.children.has(pupil) }
+
+  // It returns no marks only if it has looked for each of those children, and found nothing.
+  claim if succeeds
+      and result is some(missed)
+      and missed.is_empty()
+      and letter is :notice(_) | :follow_up(_) {
+    every pupil in letter.pupils() { register.find_reversals(pupil: pupil) returned [] }
+  }
+
+  if letter is :correction(_) | :all_clear(_) { return List<Mark>() }
+  var missed = List<Mark>()
+  listed = letter.pupils()
+  for at, pupil in listed {
+    invariant if missed.is_empty() {
+      every done in listed[..at] { register.find_reversals(pupil: done) returned [] }
+    }
+
+    section = register.section_of(pupil)
+    if not held.has(section) {
+      io.make_folders(@section(section), durable: false)
+      held[section] = io.lock(
+        "{@section(section)}/",
+        0s,
+        shared: true,
+      ) catch io.Error { reason: :busy, .. } {
+        return none
+      }
+    }
+
+    found = register.find_reversals(read_page(@page_file(section, date)), pupil)
+
+    // The import may have been stopped before its sync, and the other homes rely on the register.
+    if not found.is_empty() { io.sync(@section(section)) }
+    missed.append(found.map(status => Mark { pupil, name: state.children[pupil].name, status }))
+  }
+
+  missed
 }
 
 fn Office.has_draft(self, case: Case) -> Bool {

@@ -135,13 +135,17 @@ fn Office.mark_twins(self, case: Case, status: marks.Status) {
 
 test "a sender that's stopped before its last sync, and then a power cut, repeat no letter" {
   (shared_folder, case) = (new_office(), case_of("rivera"))
+  shared_folder.mark_twins(case_of("chen"), :absent)
   shared_folder.mark_twins(case, :absent)
+  for told in [case_of("chen"), case] { _ = shared_folder.post_next(told, 0s) }
+  for told in [case_of("chen"), case] { shared_folder.mark_twins(told, :late) }
   changes_before = Disk.changes_tried
-  _ = shared_folder.post_next(case, 0s)
-  changes_per_letter = Disk.changes_tried - changes_before
-  shared_folder.mark_twins(case, :late)
+  _ = shared_folder.post_next(case_of("chen"), 0s)
+  changes_per_correction = Disk.changes_tried - changes_before
+  io.remove("office/outbox/2027-01-06.chen.notice.txt")
+  io.remove("office/officer/2027-01-06.chen.north.1.correction.txt")
 
-  Disk.failing_changes = [changes_per_letter - 1]
+  Disk.failing_changes = [changes_per_correction - 1]
   expect shared_folder.post_next(case, 0s) fails _
   expect take_letters() == ["notice", "north.1.correction"]
   shared_folder.post_until_power_cut(case, each(0..=enough_changes), 0)

@@ -31,6 +31,9 @@ pub fn Page.read(text: Str) -> Page {
 
 // Adds a row, and returns whether its mark was new.
 pub fn Page.add(edit self, household: Id, mark: Mark) -> Bool {
+  // A new mark is written down.
+  claim @text.size >= (old @text).size + if result { 1 } else { 0 }
+
   edit child = @children.get_or_insert(mark.pupil, History.new())
   was_named = child.homes.has(household)
   is_new = child.add(household, mark.name, mark.status)
@@ -46,4 +49,15 @@ pub fn Page.into_histories(take self, pupils: Set<Pupil>) -> Map<Pupil, History>
   var children = take @children
   children.retain((pupil, _) => pupils.has(pupil))
   children
+}
+
+// Returns a child's reversals in a page's text, in order. A sender asks this for each child that it
+// lists, so it searches for their rows and doesn't read the others.
+pub fn find_reversals(text: Str, pupil: Pupil) -> List<Status> {
+  found = Status.all.filter_map(status => {
+    if status == :absent { return none }
+    (try text.find_bytes("\n{pupil.school},{pupil.student},{status.name},"), status)
+  })
+
+  found.sorted_by(((at, _)) => at).map(((_, status)) => status)
 }

@@ -35,7 +35,17 @@ test "a page reads back as it was" (rows: List<Drawn>) {
   expect Page.read(page.text) == page
 }
 
-test "so does one with any name that a report can give" {
+test "a search of a page finds just the reversals that reading it does" (rows: List<Drawn>) {
+  page = page_of(rows)
+  for school in ids {
+    for student in ids {
+      pupil = Pupil { school, student }
+      expect find_reversals(page.text, pupil) == (page.children.get(pupil)?.reversals else [])
+    }
+  }
+}
+
+test "a page keeps any name that a report can give" {
   name: Name = each(`"`, `=1,"2"`, "José", "a".repeat(2_000_000))
   page = page_of([Drawn { school: 0, student: 0, household: 0, name, status: :absent }])
   expect Page.read(page.text) == page

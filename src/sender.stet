@@ -24,7 +24,7 @@ fn visit(
   edit problems: List<LogLine>,
 ) -> Visit {
   // Only the office ends a visit, by failing or by having no more to post.
-  claim fails == Office.post_next failed _
+  claim fails == (Office.post_next failed _ or Office.add_marks failed _)
   claim not last Office.post_next returned :posted(_)
 
   loop {
@@ -33,6 +33,7 @@ fn visit(
       :posted(place) => io.write_stdout("{place}\n") catch e {
         problems.push("posted {place}, but couldn't print that: {e}")
       }
+      :outdated(missed) => if shared_folder.add_marks(case, missed) is none { return :busy }
       :settling(left) => return :settling(left)
       :finished => return :finished
       :busy => return :busy
