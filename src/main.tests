@@ -1,5 +1,6 @@
 // These tests run the real main on a simulated machine.
 import io
+import sim
 import tasks
 import ./register
 import server/scenarios {
@@ -1012,11 +1013,12 @@ test "a notice is never sealed after a racing import has marked the other home" 
     _ = import_rows(ana_absent_twice[1..])
     commands = [send_now, "import office ana-late.csv"]
     was_marked = simulate(only: [], () => {
+      sim.set_max_delay(4s)
       running = commands.map(command => start_command(command))
       var seen = false
       while running.any(process => process.exit_code() is none) {
         if is_marked_before_seal() { seen = true }
-        wait(1ms)
+        wait(100ms, jumps: 1)
       }
 
       seen
@@ -1025,6 +1027,24 @@ test "a notice is never sealed after a racing import has marked the other home" 
     _ = output(send_now)
     letters = collect("stone")
     expect letters == [] or (letters == ["notice for Ana", ana_correction] and not was_marked)
+  })
+}
+
+test "no mark is saved for a child once a sender has looked for them, until it seals"
+    with scenarios {
+  with_office(() => {
+    _ = import_rows([ana_absent_twice[1], "stone,south,1,Ben,absent"])
+    ben_section = register.section_of(marks.Pupil { school: "south", student: "1" })
+    expect main_host().edit_disk(disk => disk.stall("office/register/{ben_section}"))
+    sending = start_command(send_now)
+    wait(1s)
+    importing = start_command("import office ana-late.csv")
+    wait(1s)
+    expect collect("stone") == [] and output(show) == "no marks\n"
+    _ = main_host().edit_disk(disk => disk.stall(none))
+    expect sending.wait_for_exit(1s) == 0 and importing.wait_for_exit(1s) == 0
+    _ = output(send_now)
+    expect collect("stone") == ["notice for Ana and Ben", ana_correction]
   })
 }
 
