@@ -4,7 +4,7 @@
 //   households/HOUSEHOLD/DATE.json   is the Day
 //   households/HOUSEHOLD/DATE.next   is the Day as it will be once a draft has gone
 //   register/SECTION/                is locked by whoever works on that section's children
-//   register/SECTION/DATE.csv        is a Page, which has each mark before any Day does
+//   register/SECTION/DATE.csv        is a Page, which gets each row before any Day does
 //   waiting/DATE.HOUSEHOLD           is an empty file, there whenever the Day owes a letter
 //   TRAY/                            has the letters, until somebody takes them
 //   TRAY/.DATE.HOUSEHOLD.draft       is a letter that's about to go
