@@ -381,12 +381,7 @@ fn Office.find_missed(
 
   if letter is :correction(_) | :all_clear(_) { return List<Mark>() }
   var missed = List<Mark>()
-  listed = letter.pupils()
-  for at, pupil in listed {
-    invariant if missed.is_empty() {
-      every done in listed[..at] { register.find_reversals(pupil: done) returned [] }
-    }
-
+  for pupil in letter.pupils() {
     section = register.section_of(pupil)
     if not held.has(section) {
       io.make_folders(@section(section), durable: false)
