@@ -293,12 +293,22 @@ fn send_and_collect() -> List<Text> {
   collect()
 }
 
+// A simulation can pause the other commands for so long that this one says that it's waiting.
+fn racing_output(arguments: Str) -> Text {
+  began = Clock.monotonic()
+  outcome = run_command(arguments)
+  waiting = "absence: waiting for rivera, which another process has claimed\n"
+  expect outcome.stderr == "" or (outcome.stderr == waiting and Clock.monotonic() - began >= 10s)
+  expect outcome.exit_code == 0
+  outcome.stdout
+}
+
 test "a late arrival that races a sender changes the draft or is corrected" with scenarios {
   with_office(() => {
     add("ana-absent")
     add("ben-absent")
     commands = [send_now, "import office ana-late.csv", send_now, "import office ana-excused.csv"]
-    printed = simulate(only: [], () => tasks.map(commands, command => output(command)))
+    printed = simulate(only: [], () => tasks.map(commands, command => racing_output(command)))
     expect printed.count(text => text.contains(notice)) == 1
     letters = collect() + send_and_collect()
     expect letters == ["notice for Ben"] or letters == ["notice for Ana and Ben", ana_correction]
