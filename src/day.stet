@@ -1,10 +1,28 @@
 // One household's school day: the marks that have come in, and the letters that have gone out.
 // This module decides what's sent. It knows nothing of files or clocks, so its rules can be proved.
 import json { Json }
-import ./marks { Mark, Name, Pupil, Status }
+import ./marks { Mark, Name, Pupil }
+import ./stamps { Stamp, Status }
 
-// `statuses` has each status that was reported, once and in order. `since` is when the first came.
-pub data Child { name: Name, statuses: List<Status>, since: Moment }
+// A mark, and when it reached this household.
+pub data Received { stamp: Stamp, came: Moment }
+
+// `marks` has each that was reported, once and in order. `since` is when the first came.
+pub data Child { name: Name, marks: List<Received>, since: Moment }
+
+pub Child is Json {
+  version = 2
+
+  // Only an absence with a time settles from when it came, so `since` will do for these.
+  fn upgrade(take old: ChildV1) -> Child {
+    marks = old.statuses.map(status => Received { stamp: Stamp { status }, came: old.since })
+    Child { name: old.name, marks, since: old.since }
+  }
+}
+
+// A child as they were saved before marks had times.
+data ChildV1 { name: Name, statuses: List<Status>, since: Moment }
+pub ChildV1 is Json
 
 pub type Letter =
   | notice(List<Pupil>)  // To the household: these children are absent.
@@ -60,7 +78,7 @@ fn has_grounds(letter: Letter, children: Map<Pupil, Child>, sent: [Letter]) -> B
 }
 
 fn has_status(children: Map<Pupil, Child>, pupil: Pupil, status: Status) -> Bool {
-  children.get(pupil) is some(child) and child.statuses.has(status)
+  children.get(pupil) is some(child) and child.marks.any(mark => mark.stamp.status == status)
 }
 
 fn is_accounted_for(children: Map<Pupil, Child>, pupil: Pupil) -> Bool {
@@ -71,6 +89,10 @@ fn is_accounted_for(children: Map<Pupil, Child>, pupil: Pupil) -> Bool {
 
 spec fn Day.was_marked(self, pupil: Pupil, status: Status) -> Bool {
   has_status(@children, pupil, status)
+}
+
+spec fn Day.has_stamp(self, pupil: Pupil, stamp: Stamp) -> Bool {
+  @children.get(pupil) is some(child) and any mark in child.marks { mark.stamp == stamp }
 }
 
 spec fn Day.turned_up(self, pupil: Pupil) -> Bool { is_accounted_for(@children, pupil) }
@@ -119,15 +141,26 @@ spec fn Day.notice_must_wait(self, now: Moment, settle: Duration) -> Bool {
 // arrive in can't bring back an absence.
 pub fn Day.record(edit self, mark: Mark, now: Moment) -> Bool {
   // It adds this mark and no other, and forgets none.
-  claim every pupil: Pupil, status: Status {
-    @was_marked(pupil, status)
-      == ((old self).was_marked(pupil, status) or (pupil == mark.pupil and status == mark.status))
+  claim every pupil: Pupil, stamp: Stamp {
+    @has_stamp(pupil, stamp)
+      == ((old self).has_stamp(pupil, stamp) or (pupil == mark.pupil and stamp == mark.stamp))
+  }
+
+  // It goes after the child's others, with the time that it came. They keep theirs.
+  claim every pupil, child in @children {
+    earlier = (old @children).get(pupil)?.marks else []
+    child.marks
+      == if result and pupil == mark.pupil {
+        earlier + [Received { stamp: mark.stamp, came: now }]
+      } else {
+        earlier
+      }
   }
 
   claim @sent == old @sent
 
   // A mark that has come before changes nothing at all.
-  claim result == not (old self).was_marked(mark.pupil, mark.status)
+  claim result == not (old self).has_stamp(mark.pupil, mark.stamp)
   claim result or identical(self, old self)
 
   // A child's settling period begins with their first mark, and never begins again.
@@ -145,26 +178,32 @@ pub fn Day.record(edit self, mark: Mark, now: Moment) -> Bool {
     child.reversal() is none or @children[pupil].reversal() == child.reversal()
   }
 
-  edit child =
-    @children.get_or_insert(mark.pupil, Child { name: mark.name, statuses: [], since: now })
-  if child.statuses.has(mark.status) { return false }
-  child.statuses.push(mark.status)
+  edit child = @children.get_or_insert(mark.pupil, Child { name: mark.name, marks: [], since: now })
+  if child.has(mark.stamp) { return false }
+  child.marks.push(Received { stamp: mark.stamp, came: now })
   true
+}
+
+pub fn Child.has(self, stamp: Stamp) -> Bool {
+  claim result == any mark in @marks { mark.stamp == stamp }
+
+  @marks.any(mark => mark.stamp == stamp)
 }
 
 // Returns the first status that accounts for the child.
 pub fn Child.reversal(self) -> Status? {
-  claim (result is none) == every status in @statuses { status == :absent }
-  claim every at, status in @statuses {
-    if status != :absent and (every earlier in 0..at { @statuses[earlier] == :absent }) {
-      result == status
+  claim (result is none) == every mark in @marks { mark.stamp.status == :absent }
+  claim every at, mark in @marks {
+    if mark.stamp.status != :absent
+        and (every earlier in 0..at { @marks[earlier].stamp.status == :absent }) {
+      result == mark.stamp.status
     }
   }
 
-  @statuses.first_where(status => status != :absent)
+  @marks.first_where(mark => mark.stamp.status != :absent)?.stamp.status
 }
 
-fn Child.is_absent(self) -> Bool { @statuses.has(:absent) and @reversal() is none }
+fn Child.is_absent(self) -> Bool { not @marks.is_empty() and @reversal() is none }
 
 // The distance counts in both directions. Otherwise a mark that came in while the clock was set
 // years ahead would wait for years.

@@ -4,7 +4,7 @@ const ben = Pupil { school: "south", student: "1" }
 fn at(minute: Int) -> Moment { Moment.epoch() + 1m * minute }
 
 fn Day.mark(edit self, minute: Int, pupil: Pupil, status: Status) {
-  _ = @record(Mark { pupil, name: "A child", status }, at(minute))
+  _ = @record(Mark { pupil, name: "A child", stamp: Stamp { status } }, at(minute))
 }
 
 // Returns all the letters that are due, with a settling period of ten minutes.

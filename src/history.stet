@@ -1,16 +1,17 @@
 // One child's school day, across all of their homes. This module decides which marks count where.
-import ./marks { Id, Name, Status }
+import ./marks { Id, Name }
+import ./stamps { Stamp }
 
-// The child as one household knows them. `statuses` has each that counts there, once and in order.
-pub data Home { name: Name, statuses: List<Status> }
+// The child as one household knows them. `stamps` has each that counts there, once and in order.
+pub data Home { name: Name, stamps: List<Stamp> }
 
 // A reversal is a mark of present, late or excused.
-pub type History { pub readonly reversals: List<Status>, pub readonly homes: Map<Id, Home> }
-  claim not @reversals.has(:absent)
+pub type History { pub readonly reversals: List<Stamp>, pub readonly homes: Map<Id, Home> }
+  claim every stamp in @reversals { stamp.status != :absent }
   // No home is left believing that the child is missing, once they've turned up for any.
   claim every _, home in @homes {
-    every status: Status {
-      status == :absent or home.statuses.has(status) == @reversals.has(status)
+    every stamp: Stamp {
+      stamp.status == :absent or home.stamps.has(stamp) == @reversals.has(stamp)
     }
   }
 
@@ -21,36 +22,36 @@ pub fn History.new() -> History {
 }
 
 // A home that hasn't been named yet would start with the child's reversals.
-spec fn History.statuses_in(self, household: Id) -> [Status] {
-  if @homes.get(household) is some(home) { home.statuses } else { @reversals }
+spec fn History.stamps_in(self, household: Id) -> [Stamp] {
+  if @homes.get(household) is some(home) { home.stamps } else { @reversals }
 }
 
 // Adds a row's mark, and returns whether it was new.
-pub fn History.add(edit self, household: Id, name: Name, status: Status) -> Bool {
-  claim result == not (old self).statuses_in(household).has(status)
+pub fn History.add(edit self, household: Id, name: Name, stamp: Stamp) -> Bool {
+  claim result == not (old self).stamps_in(household).has(stamp)
 
   // The child's homes are those that their rows have named.
   claim every id: Id { @homes.has(id) == ((old @homes).has(id) or id == household) }
 
   // A new mark goes after the others: an absence in its row's home, and a reversal in every home.
   claim every id: Id {
-    if result and (status != :absent or id == household) {
-      @statuses_in(id) == (old self).statuses_in(id) + [status]
+    if result and (stamp.status != :absent or id == household) {
+      @stamps_in(id) == (old self).stamps_in(id) + [stamp]
     } else {
-      @statuses_in(id) == (old self).statuses_in(id)
+      @stamps_in(id) == (old self).stamps_in(id)
     }
   }
 
   // Each home keeps the first spelling from its own rows.
   claim every id, home in @homes { home.name == ((old @homes).get(id)?.name else name) }
 
-  edit own = @homes.get_or_insert(household, Home { name, statuses: @reversals })
-  if own.statuses.has(status) { return false }
-  if status == :absent {
-    own.statuses.push(status)
+  edit own = @homes.get_or_insert(household, Home { name, stamps: @reversals })
+  if own.stamps.has(stamp) { return false }
+  if stamp.status == :absent {
+    own.stamps.push(stamp)
   } else {
-    @reversals.push(status)
-    for _, edit home in @homes { home.statuses.push(status) }
+    @reversals.push(stamp)
+    for _, edit home in @homes { home.stamps.push(stamp) }
   }
 
   true

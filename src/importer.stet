@@ -49,8 +49,8 @@ fn Import.find_saved_marks(edit self, shared_folder: Office, case: Case) {
   children = shared_folder.saved_children(case) catch _ { return }
   for pupil in Set.of(@undelivered[case]) {
     child = children.get(pupil) else continue
-    for status in child.statuses {
-      row = Row { case, mark: Mark { pupil, name: child.name, status } }
+    for mark in child.marks {
+      row = Row { case, mark: Mark { pupil, name: child.name, stamp: mark.stamp } }
       @batch_for(row).saved.push(row)
     }
   }
@@ -74,7 +74,7 @@ fn Import.enter(edit self, shared_folder: Office, section: Int) {
     // A reversal goes round even if it isn't new, since an earlier import may have been stopped.
     var shared_children = Set<Pupil>()
     for row in batches[date].reported {
-      if row.mark.status != :absent and day.children[row.mark.pupil].homes.size > 1 {
+      if row.mark.stamp.status != :absent and day.children[row.mark.pupil].homes.size > 1 {
         shared_children.add(row.mark.pupil)
       }
     }
@@ -115,7 +115,7 @@ fn Import.attempt(self, shared_folder: Office, case: Case) -> Attempt {
     }
 
     home = child.homes[case.household]
-    for status in home.statuses { counted.push(Mark { pupil, name: home.name, status }) }
+    for stamp in home.stamps { counted.push(Mark { pupil, name: home.name, stamp }) }
   }
 
   if shared_folder.add_marks(case, counted) is none { :busy } else { :saved }

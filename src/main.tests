@@ -3,6 +3,7 @@ import io
 import sim
 import tasks
 import ./register
+import ./stamps { Status }
 import server/scenarios {
   CommandResult, check_all_or_nothing, check_concurrent, read_file, run_command, start_command,
   wait, write_file, power_loss, remove_file, main_host, move_clock,
@@ -1059,7 +1060,7 @@ test "no mark is saved for a child once a sender has looked for them, until it s
 }
 
 type Sibling = ana | ben
-type Step = report(Sibling, marks.Status) | pass_six_minutes | send | send_to_closed_pipe
+type Step = report(Sibling, Status) | pass_six_minutes | send | send_to_closed_pipe
 
 // Works out the letters from the spec's words and NOTES.md, with a list for each fact.
 type Model {
@@ -1070,7 +1071,7 @@ type Model {
   sent: Set<Text> = Set(),
 }
 
-fn Model.mark(edit self, child: Sibling, status: marks.Status) {
+fn Model.mark(edit self, child: Sibling, status: Status) {
   if status is :absent {
     _ = @absent_since.get_or_insert(child, @minute)
   } else {
@@ -1139,11 +1140,11 @@ test "any morning's letters match a simple model" (steps: List<Step>) with scena
 }
 
 type Household = rivera | stone | lee
-type Reported { home: Household, child: Sibling, status: marks.Status }
+type Reported { home: Household, child: Sibling, status: Status }
 type Reports = List<List<Reported>> where it.size <= 6
 
 // Works out a child's marks in one home from the ticket's words, given all the rows so far.
-fn marks_in(home: Household, child: Sibling, rows: [Reported]) -> List<marks.Status> {
+fn marks_in(home: Household, child: Sibling, rows: [Reported]) -> List<Status> {
   theirs = rows.filter(row => row.child == child)
   if not theirs.any(row => row.home == home) { return [] }
   counted = theirs.filter(row => row.home == home or row.status != :absent)
@@ -1211,5 +1212,46 @@ test "whichever homes the rows name, marks and letters match a simple model" (re
         expect collect(home.name) == model.send()
       }
     }
+  })
+}
+
+const timed_header = "date,household,school,student,name,mark,time\n"
+
+fn write_timed(file: Str, rows: [Str]) {
+  write_file(file, timed_header + rows.map(row => "2027-01-06,{row}\n").join(""))
+}
+
+// Imports rows with times for 2027-01-06, and returns the summary.
+fn import_timed(rows: [Str]) -> Text {
+  write_timed("rows.csv", rows)
+  output("import office rows.csv")
+}
+
+test "marks reach a child's homes with their times, in the order they came" with scenarios {
+  with_office(() => {
+    rows: List<Str> = [
+      "rivera,north,1,Ana,late,",
+      "rivera,north,1,Ana,absent,13:00",
+      "stone,north,1,Ana,present,08:30",
+      "rivera,north,1,Ana,present,08:30",
+      "rivera,north,1,Ana,absent,11:00",
+    ]
+
+    expect import_timed(rows) == "5 marks, 4 new\n"
+    expect import_timed(rows) == "5 marks, 0 new\n"
+    expect output("import office ana-late.csv") == "1 mark, 0 new\n"
+    expect output(show)
+      == "Ana (north, student 1): late, absent 13:00, present 08:30, absent 11:00\n"
+    expect show_home("stone") == "Ana (north, student 1): late, present 08:30\n"
+  })
+}
+
+test "a day from before there were times takes a mark that has one" with scenarios {
+  with_office(() => {
+    write_old_day("rivera", `"absent"`)
+    rows: List<Str> = ["rivera,north,1,Ana,absent,", "rivera,north,1,Ana,late,09:15"]
+    expect import_timed(rows) == "2 marks, 1 new\n"
+    expect output(send_now) == "{ana_correction}\n"
+    expect output(show).starts_with("Ana Old (north, student 1): absent, late 09:15\n")
   })
 }

@@ -1,6 +1,7 @@
 // Attendance marks, and the CSV reports that schools send them in.
 import csv
 import time
+import ./stamps { Stamp, Status, Time }
 
 // Ids become parts of file names. So they have no dots, which separate those parts, and three of
 // them fit in one name.
@@ -9,19 +10,26 @@ pub type Id = Text where is_id(it), "must be 1 to 64 letters, digits, hyphens or
 // A name is printed in letters, where a line break could pass for another child.
 pub type Name = Text where is_name(it), "must be one line of text, and not blank"
 
-pub type Status = absent | present | late | excused
-
 // Each school numbers its own students.
 pub data Pupil { school: Id, student: Id }
 
 // One household on one school day, which is what a notice covers.
 pub data Case { date: time.Date, household: Id }
 
-pub data Mark { pupil: Pupil, name: Name, status: Status }
+pub data Mark { pupil: Pupil, name: Name, stamp: Stamp }
 
 pub data Row { case: Case, mark: Mark }
 
-data Cells { date: time.Date, household: Id, school: Id, student: Id, name: Name, mark: Status }
+data Cells {
+  date: time.Date,
+  household: Id,
+  school: Id,
+  student: Id,
+  name: Name,
+  mark: Status,
+  time: Time?,
+}
+
 Cells is csv.Csv
 
 fn is_id(text: Str) -> Bool {
@@ -48,7 +56,8 @@ fn read_cells(report: Str) -> List<Cells> {
     max_row_bytes: strict.size,
   }
 
-  csv.decode_with<Cells>(strict, options, records: csv.RecordOptions { trim_cells: true })
+  records = csv.RecordOptions { allow_missing: ["time"], trim_cells: true }
+  csv.decode_with<Cells>(strict, options, records: records)
 }
 
 // Returns a report's rows, in order. One bad row fails the whole report, since it could be the one
@@ -58,7 +67,7 @@ pub fn read_report(report: Str) -> List<Row> {
     pupil = Pupil { school: cells.school, student: cells.student }
     Row {
       case: Case { date: cells.date, household: cells.household },
-      mark: Mark { pupil, name: cells.name, status: cells.mark },
+      mark: Mark { pupil, name: cells.name, stamp: Stamp { status: cells.mark, time: cells.time } },
     }
   })
 }

@@ -4,7 +4,7 @@ fn summary(report: Str) -> List<Text> {
   read_report(report).group_by(row => row.case).map((case, rows) => {
     marks = rows.map(row => row.mark)
     described =
-      marks.map(mark => "{mark.pupil.school}/{mark.pupil.student} {mark.name} {mark.status}")
+      marks.map(mark => "{mark.pupil.school}/{mark.pupil.student} {mark.name} {mark.stamp}")
     "{case.date} {case.household}: {described.join("; ")}"
   })
 }
@@ -57,11 +57,12 @@ const ana_late: List<(Text, Text)> = [
   ("student", "1"),
   ("name", `Rivera, Ana "Nita"`),
   ("mark", "late"),
+  ("time", "09:15"),
 ]
 
 // Writes a report with the row `ana_late`, and these other headings and cells.
-fn lay_out(layouts: [Layout; 6], others: [(Layout, Text, Text)]) -> Text {
-  needed = List.filled_by(6, at => (layouts[at], copy ana_late[at].0, copy ana_late[at].1))
+fn lay_out(layouts: [Layout; 7], others: [(Layout, Text, Text)]) -> Text {
+  needed = List.filled_by(7, at => (layouts[at], copy ana_late[at].0, copy ana_late[at].1))
   columns = (needed + others).sorted_by(column => column.0.rank)
   headings = columns.map(((layout, heading, _)) => layout.cell(heading))
   cells = columns.map(((layout, _, text)) => layout.cell(text))
@@ -69,14 +70,15 @@ fn lay_out(layouts: [Layout; 6], others: [(Layout, Text, Text)]) -> Text {
 }
 
 test "a report's layout doesn't change its marks" (
-  layouts: [Layout; 6],
+  layouts: [Layout; 7],
   ignored: List<(Layout, Ignored, Text)>,
 ) {
   others = ignored.map(((layout, heading, text)) => (layout, "{heading.name}", copy text))
-  expect summary(lay_out(layouts, others)) == [`2027-01-06 rivera: north/1 Rivera, Ana "Nita" late`]
+  expect summary(lay_out(layouts, others))
+    == [`2027-01-06 rivera: north/1 Rivera, Ana "Nita" late 09:15`]
 }
 
-test "a column that's read can't come twice" (layouts: [Layout; 6], repeat: Layout) {
+test "a column that's read can't come twice" (layouts: [Layout; 7], repeat: Layout) {
   (heading, text) = each(ana_late)
   expect read_report(lay_out(layouts, [(repeat, heading, text)])) fails _
 }
@@ -111,3 +113,39 @@ test "one bad row fails the report, and says where" {
 }
 
 expect is_id("a".repeat(64)) and not is_id("a".repeat(65))
+
+const timed_header = "date,household,school,student,name,mark,time\n"
+
+test "a time may be any minute of the day, or blank" {
+  (cell, stamp) = each(
+    ("00:00", "late 00:00"),
+    (" 23:59 ", "late 23:59"),
+    ("", "late"),
+    (" ", "late"),
+    (`""`, "late"),
+    (`" "`, "late"),
+  )
+
+  expect summary("{timed_header}2027-01-06,rivera,north,1,Ana,late,{cell}\n")
+    == ["2027-01-06 rivera: north/1 Ana {stamp}"]
+}
+
+test "any other time fails the report" {
+  cell = each(
+    "24:00",
+    "12:60",
+    "8:30",
+    "08:3",
+    "+8:30",
+    "-0:30",
+    "08: 3",
+    "08.30",
+    "0830",
+    "08:30:00",
+    "8 am",
+    "é:30",
+  )
+  expect read_report(
+    "{timed_header}2027-01-06,rivera,north,1,Ana,late,{cell}\n"
+  ) fails csv.RecordError { line: 2, column: "time", .. }
+}

@@ -344,7 +344,7 @@ pub fn Office.post_next(self, case: Case, settle: Duration) -> Outcome {
 
   // Each section has many other families' children, so it isn't held during any of these syncs.
   var sections = Map<Int, io.Lock>()
-  missed = @find_missed(case.date, state, letter, edit sections) else return :busy
+  missed = @find_missed(case, state, letter, edit sections) else return :busy
   if not missed.is_empty() { return :outdated(missed) }
   io.rename(@draft_file(tray, case), posted, durable: false)
   _ = take sections
@@ -359,24 +359,30 @@ spec fn has_synced_renames() -> Bool {
   }
 }
 
-// Returns the register's reversals for the children that a letter calls absent. An import has yet
-// to bring those here, and may have been stopped. Their sections are left in `held`, so that no
-// more can come. Returns none if an import has claimed one.
+// Returns the register's marks that the Day lacks, for the children that a letter calls absent. An
+// import has yet to bring those here, and may have been stopped. Their sections are left in `held`,
+// so that no more can come. Returns none if an import has claimed one.
 fn Office.find_missed(
   self,
-  date: time.Date,
+  case: Case,
   state: Day,
   letter: Letter,
   edit held: Map<Int, io.Lock>,
 ) -> List<Mark>? {
   proved require every pupil in letter.pupils() { state.children.has(pupil) }
 
-  // It returns no marks only if it has looked for each of those children, and found nothing.
+  // It returns no marks only if it has looked for each of those children, and found nothing new.
   claim if succeeds
       and result is some(missed)
       and missed.is_empty()
       and letter is :notice(_) | :follow_up(_) {
-    every pupil in letter.pupils() { register.find_reversals(pupil: pupil) returned [] }
+    every pupil in letter.pupils() {
+      any register.find_stamps(_, asked, home) returned found {
+        asked == pupil
+          and home == case.household
+          and every stamp in found { state.children[pupil].has(stamp) }
+      }
+    }
   }
 
   if letter is :correction(_) | :all_clear(_) { return List<Mark>() }
@@ -394,11 +400,13 @@ fn Office.find_missed(
       }
     }
 
-    found = register.find_reversals(read_page(@page_file(section, date)), pupil)
+    child = state.children[pupil]
+    page = read_page(@page_file(section, case.date))
+    lacked = register.find_stamps(page, pupil, case.household).filter(stamp => not child.has(stamp))
 
     // The import may have been stopped before its sync, and the other homes rely on the register.
-    if not found.is_empty() { io.sync(@section(section)) }
-    missed.append(found.map(status => Mark { pupil, name: state.children[pupil].name, status }))
+    if not lacked.is_empty() { io.sync(@section(section)) }
+    missed.append(lacked.map(stamp => Mark { pupil, name: child.name, stamp }))
   }
 
   missed

@@ -1,5 +1,6 @@
 import system { Disks, FakeDisk }
 import unix { FakeWatch }
+import ./stamps { Stamp, Status }
 
 with Fs, Disk, Disks, FileInfo, FileControl = FakeDisk.new(), Watch = FakeWatch.new()
 
@@ -12,9 +13,9 @@ fn case_of(household: Id) -> Case {
   Case { date: time.Date.read("2027-01-06") else panic("it's a date"), household }
 }
 
-fn Office.mark(self, case: Case, status: marks.Status) {
+fn Office.mark(self, case: Case, status: Status) {
   pupil = marks.Pupil { school: "north", student: "1" }
-  added = @add_marks(case, [Mark { pupil, name: "Ana", status }])
+  added = @add_marks(case, [Mark { pupil, name: "Ana", stamp: Stamp { status } }])
   expect added is not none
 }
 
@@ -124,10 +125,14 @@ fn Office.post_all(self, case: Case) -> List<Text> {
   take_letters()
 }
 
-fn Office.mark_twins(self, case: Case, status: marks.Status) {
+fn Office.mark_twins(self, case: Case, status: Status) {
   twins: List<Id> = ["1", "2"]
   reported = twins.map(student => {
-    Mark { pupil: marks.Pupil { school: "north", student }, name: "A twin", status }
+    Mark {
+      pupil: marks.Pupil { school: "north", student },
+      name: "A twin",
+      stamp: Stamp { status },
+    }
   })
 
   expect @add_marks(case, reported) is not none

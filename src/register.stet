@@ -3,7 +3,8 @@
 import crc
 import csv
 import ./history { History }
-import ./marks { Id, Mark, Name, Pupil, Status }
+import ./marks { Id, Mark, Name, Pupil }
+import ./stamps { Stamp }
 
 // Each page costs an import a save, and each of a page's rows costs time to whoever reads it.
 // Changing this, or `section_of`, would lose track of the children in the saved pages.
@@ -11,7 +12,7 @@ const sections = 64
 
 pub fn section_of(pupil: Pupil) -> Int { crc.crc32(0, "{pupil.school},{pupil.student}") % sections }
 
-data Entry { school: Id, student: Id, mark: Status, household: Id, name: Name }
+data Entry { school: Id, student: Id, mark: Stamp, household: Id, name: Name }
 Entry is csv.Csv { is_saved = true }
 
 pub const blank_page = "school,student,mark,household,name\n"
@@ -36,9 +37,9 @@ pub fn Page.add(edit self, household: Id, mark: Mark) -> Bool {
 
   edit child = @children.get_or_insert(mark.pupil, History.new())
   was_named = child.homes.has(household)
-  is_new = child.add(household, mark.name, mark.status)
+  is_new = child.add(household, mark.name, mark.stamp)
   if is_new or not was_named {
-    cells = [mark.pupil.school, mark.pupil.student, mark.status.name, household, mark.name]
+    cells = [mark.pupil.school, mark.pupil.student, "{mark.stamp}", household, mark.name]
     csv.add_exact_row(edit @text, cells, ',', :lf)
   }
 
@@ -51,13 +52,15 @@ pub fn Page.into_histories(take self, pupils: Set<Pupil>) -> Map<Pupil, History>
   children
 }
 
-// Returns a child's reversals in a page's text, in order. A sender asks this for each child that it
-// lists, so it searches for their rows and doesn't read the others.
-pub fn find_reversals(text: Str, pupil: Pupil) -> List<Status> {
-  found = Status.all.filter_map(status => {
-    if status == :absent { return none }
-    (try text.find_bytes("\n{pupil.school},{pupil.student},{status.name},"), status)
-  })
+// Returns the marks in a page's text that count in one of a child's homes, in order. A sender asks
+// this for each child in a letter, so it searches for their rows and doesn't read the others.
+pub fn find_stamps(text: Str, pupil: Pupil, household: Id) -> List<Stamp> {
+  var found = List<Stamp>()
+  for row in text.split_text("\n{pupil.school},{pupil.student},")[1..] {
+    (mark, some(rest)) = row.cut(',') else continue
+    stamp = Stamp.read(mark) else continue
+    if stamp.status != :absent or rest.starts_with("{household},") { found.push_unique(stamp) }
+  }
 
-  found.sorted_by(((at, _)) => at).map(((_, status)) => status)
+  found
 }

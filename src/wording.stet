@@ -64,7 +64,8 @@ pub fn summary(state: Day) -> Text {
   if state.children.is_empty() { return "no marks\n" }
   var lines = ""
   for pupil, child in state.children {
-    lines.add("{describe(state, pupil)}: {child.statuses.map(status => status.name).join(", ")}\n")
+    stamps = child.marks.map(mark => "{mark.stamp}")
+    lines.add("{describe(state, pupil)}: {stamps.join(", ")}\n")
   }
 
   for letter in state.sent { lines.add("sent: {headline(state, letter)}\n") }
