@@ -1,8 +1,10 @@
 // One household's school day: the marks that have come in, and the letters that have gone out.
 // This module decides what's sent. It knows nothing of files or clocks, so its rules can be proved.
+part away
+
 import json { Json }
 import ./marks { Mark, Name, Pupil }
-import ./stamps { Stamp, Status }
+import ./stamps { Stamp, Status, Time }
 
 // A mark, and when it reached this household.
 pub data Received { stamp: Stamp, came: Moment }
@@ -203,7 +205,11 @@ pub fn Child.reversal(self) -> Status? {
   @marks.first_where(mark => mark.stamp.status != :absent)?.stamp.status
 }
 
-fn Child.is_absent(self) -> Bool { not @marks.is_empty() and @reversal() is none }
+pub fn Child.is_absent(self) -> Bool {
+  claim result == (not @marks.is_empty() and every mark in @marks { mark.stamp.status == :absent })
+
+  not @marks.is_empty() and @reversal() is none
+}
 
 // The distance counts in both directions. Otherwise a mark that came in while the clock was set
 // years ahead would wait for years.

@@ -152,3 +152,33 @@ test "the time to settle is until the next period ends" {
   expect day.time_to_settle(at(14), 10m) is none
   expect day.time_to_settle(at(4), 0s) is none
 }
+
+// Records marks that are written as `show` prints them.
+fn Day.mark_all(edit self, minute: Int, pupil: Pupil, written: Str) {
+  for text in written.split_text(", ") {
+    stamp = Stamp.read(text) else panic("it's a stamp")
+    _ = @record(Mark { pupil, name: "A child", stamp }, at(minute))
+  }
+}
+
+table Timeline      | marks: Str                                   | since: Str {
+  left              | "present 08:30, absent 14:00, absent 13:00"  | "13:00"
+  left_twice        | "present 08:30, absent 10:00, late 11:00, absent 13:00" | "13:00"
+  left_after_excuse | "excused 08:30, late 10:00, absent 13:00"    | "13:00"
+  left_at_midnight  | "present 00:00, absent 23:59, absent"        | "23:59"
+  came_back         | "present 08:30, absent 13:00, late 13:01"    | ""
+  tied_with_absence | "present 09:00, absent 09:00, absent"        | ""
+  excused_before    | "present 08:30, excused 12:30, absent 13:00" | ""
+  tied_with_excuse  | "excused 12:30, late 12:30, present 12:30, absent 13:00" | ""
+  late_all_day      | "late, present 10:00, absent 23:59"          | ""
+  excused_all_day   | "excused, present 10:00, absent 13:00"       | ""
+  never_seen        | "absent 08:30, absent 13:00"                 | ""
+}
+
+test "a child is away by the times on their marks, and not by their order" {
+  timeline = each(Timeline.all)
+  texts = timeline.marks.split_text(", ")
+  var day = Day.new()
+  day.mark_all(0, ana, each(texts, texts.reversed()).join(", "))
+  expect day.children[ana].away_since() == Time.read(timeline.since)
+}

@@ -1,6 +1,7 @@
 // absence import FOLDER REPORT
 // absence send FOLDER [--settle DURATION] [--watch]
 // absence show FOLDER HOUSEHOLD DATE
+// absence missing FOLDER DATE
 import cli
 import io
 import system
@@ -8,6 +9,7 @@ import time
 import ./importer
 import ./marks { Case, Id }
 import ./office { Office }
+import ./roll_call
 import ./sender
 import ./wording
 
@@ -16,6 +18,7 @@ type Command =
   | add(folder: cli.File, report: cli.FileOrDash)  // add the marks in a school's CSV report
   | send(folder: cli.File, Sending)  // post the letters that are due
   | show(folder: cli.File, household: Id, date: time.Date)  // print a household's day
+  | missing(folder: cli.File, date: time.Date)  // list the children who are away or absent
 
 data Sending {
   settle: Settle = 10m,  // how long an absence waits before it's reported
@@ -79,6 +82,11 @@ fn run(command: Command) -> u8 {
     :show(folder, household, date) => {
       io.write_stdout(wording.summary(Office.open(folder.path()).look_up(Case { date, household })))
       0
+    }
+    :missing(folder, date) => {
+      roll = roll_call.call_roll(Office.open(folder.path()), date)
+      io.write_stdout(wording.missing_list(roll))
+      if roll.is_complete { 0 } else { work_failed }
     }
   }
 }

@@ -155,6 +155,11 @@ fn flagged_cases(folder: Path) -> List<Case> {
   io.list_names(folder).filter_map(name => flagged_case(name))
 }
 
+pub fn Office.households(self) -> List<Id> {
+  names = io.list_names("{@top}/households") catch io.Error { reason: :missing, .. } { return [] }
+  names.filter_map(name => Id.of(name))
+}
+
 // Returns the cases that may owe a letter.
 pub fn Office.waiting_cases(self) -> List<Case> { flagged_cases(@waiting()) }
 

@@ -1,6 +1,7 @@
 // The text that people read.
 import ./day { Day, Letter }
-import ./marks { Case, Pupil }
+import ./marks { Case, Name, Pupil }
+import ./roll_call { RollCall }
 
 fn kind(letter: Letter) -> Str {
   match letter {
@@ -21,9 +22,9 @@ pub fn file_name(case: Case, letter: Letter) -> Text {
   "{case.date}.{case.household}.{child}{kind(letter)}.txt"
 }
 
-fn describe(state: Day, pupil: Pupil) -> Text {
-  "{state.children[pupil].name} ({pupil.school}, student {pupil.student})"
-}
+fn identify(name: Name, pupil: Pupil) -> Text { "{name} ({pupil.school}, student {pupil.student})" }
+
+fn describe(state: Day, pupil: Pupil) -> Text { identify(state.children[pupil].name, pupil) }
 
 fn reversal(state: Day, pupil: Pupil) -> Str {
   status = state.children[pupil].reversal() else panic("the letter is about a child who turned up")
@@ -70,5 +71,17 @@ pub fn summary(state: Day) -> Text {
 
   for letter in state.sent { lines.add("sent: {headline(state, letter)}\n") }
   for letter in state.drafts() { lines.add("draft: {headline(state, letter)}\n") }
+  lines
+}
+
+// Returns a line for each home where a child is missing.
+pub fn missing_list(roll: RollCall) -> Text {
+  if roll.missing.is_empty() and roll.is_complete { return "nobody is missing\n" }
+  var lines = ""
+  for child in roll.missing {
+    status = if child.away_since is some(since) { "away since {since}" } else { "absent" }
+    lines.add("{identify(child.name, child.pupil)}, household {child.household}: {status}\n")
+  }
+
   lines
 }
