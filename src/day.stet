@@ -27,26 +27,30 @@ data ChildV1 { name: Name, statuses: List<Status>, since: Moment }
 pub ChildV1 is Json
 
 pub type Letter =
-  | notice(List<Pupil>)  // To the household: these children are absent.
-  | correction(Pupil)    // To the officer: a child in the notice has turned up.
-  | follow_up(Pupil)     // To the officer: a child was marked absent too late for the notice.
-  | all_clear(Pupil)     // To the officer: the child in a follow-up has turned up.
+  | notice(List<Pupil>)     // To the household: these children are absent.
+  | correction(Pupil)       // To the officer: a child in the notice has turned up.
+  | follow_up(Pupil)        // To the officer: a child was marked absent too late for the notice.
+  | all_clear(Pupil)        // To the officer: the child in a follow-up has turned up.
+  | alert(Pupil, Int)       // To the officer: a child is away. Each child's are numbered from 1.
+  | stand_down(Pupil, Int)  // To the officer: the child in that alert is no longer away.
 
 // Returns the children that a letter is about.
 pub fn Letter.pupils(self) -> List<Pupil> {
   match self {
     :notice(listed) => listed
     :correction(pupil) | :follow_up(pupil) | :all_clear(pupil) => [pupil]
+    :alert(pupil, _) | :stand_down(pupil, _) => [pupil]
   }
 }
 
 pub type Day { pub readonly children: Map<Pupil, Child>, pub readonly sent: List<Letter> }
   // A household gets at most one notice.
   claim @sent.count(letter => letter is :notice(_)) <= 1
-  // The officer hears nothing until that has gone.
-  claim @sent.is_empty() or @sent[0] is :notice(_)
+  // Until that has gone, the officer gets only alerts and stand-downs.
+  claim @sent.first_where(letter => letter is not :alert(_, _) | :stand_down(_, _)) is none
+    | some(:notice(_))
   // No letter is sent twice.
-  // allow(slow-guard): there are at most two letters for each child in one household.
+  // allow(slow-guard): it only goes through one household's letters.
   claim every letter in @sent { @sent.count(other => other == letter) == 1 }
   // Letters are only about this household's children.
   claim every letter in @sent {
@@ -67,16 +71,29 @@ pub fn Day.new() -> Day {
 // The terms that the claims use. The code has its own, so that one slip can't change both.
 
 // What stays true of a letter for the rest of the day. So no child gets both a correction and an
-// all-clear, or is in both the notice and a follow-up. This also runs on each Day that's read.
+// all-clear, or is in both the notice and a follow-up, and only a child's last alert can be open.
+// This also runs on each Day that's read.
 fn has_grounds(letter: Letter, children: Map<Pupil, Child>, sent: [Letter]) -> Bool {
-  some(:notice(announced)) = sent.first() else return false
   match letter {
     :notice(listed) =>
       not listed.is_empty() and listed.all(pupil => has_status(children, pupil, :absent))
-    :correction(pupil) => announced.has(pupil) and is_accounted_for(children, pupil)
-    :follow_up(pupil) => not announced.has(pupil) and has_status(children, pupil, :absent)
+    :correction(pupil) => is_listed(sent, pupil) and is_accounted_for(children, pupil)
+    :follow_up(pupil) => not is_listed(sent, pupil) and has_status(children, pupil, :absent)
     :all_clear(pupil) => sent.has(:follow_up(pupil)) and is_accounted_for(children, pupil)
+    :alert(pupil, number) => has_status(children, pupil, :absent)
+      and is_accounted_for(children, pupil)
+      and 1 <= number <= count_alerts(sent, pupil)
+      and (number == count_alerts(sent, pupil) or sent.has(:stand_down(pupil, number)))
+    :stand_down(pupil, number) => sent.has(:alert(pupil, number))
   }
+}
+
+fn is_listed(sent: [Letter], pupil: Pupil) -> Bool {
+  sent.any(letter => letter is :notice(listed) and listed.has(pupil))
+}
+
+fn count_alerts(sent: [Letter], pupil: Pupil) -> Int {
+  sent.count(letter => letter is :alert(about, _) and about == pupil)
 }
 
 fn has_status(children: Map<Pupil, Child>, pupil: Pupil, status: Status) -> Bool {
@@ -107,6 +124,25 @@ spec fn Day.was_announced(self, pupil: Pupil) -> Bool {
   any letter in @sent { letter is :notice(listed) and listed.has(pupil) }
 }
 
+spec fn Day.is_away(self, pupil: Pupil) -> Bool {
+  @children.get(pupil) is some(child) and child.is_away()
+}
+
+spec fn Day.is_open(self, pupil: Pupil, number: Int) -> Bool {
+  @sent.has(:alert(pupil, number)) and not @sent.has(:stand_down(pupil, number))
+}
+
+spec fn Day.has_open_alert(self, pupil: Pupil) -> Bool {
+  any letter in @sent {
+    letter is :alert(about, number) and about == pupil and @is_open(pupil, number)
+  }
+}
+
+// No child has two alerts open at once.
+pub proof fn one_open_alert(day: Day, pupil: Pupil, first: Int, second: Int) {
+  claim if day.is_open(pupil, first) and day.is_open(pupil, second) { first == second }
+}
+
 // What the letter says is true, and its reader has reason to hear it.
 spec fn Day.is_warranted(self, letter: Letter) -> Bool {
   match letter {
@@ -117,10 +153,13 @@ spec fn Day.is_warranted(self, letter: Letter) -> Bool {
     :correction(pupil) => @was_announced(pupil) and @turned_up(pupil)
     :follow_up(pupil) => @is_missing(pupil) and not @was_announced(pupil)
     :all_clear(pupil) => @sent.has(:follow_up(pupil)) and @turned_up(pupil)
+    :alert(pupil, number) =>
+      @is_away(pupil) and not @has_open_alert(pupil) and number == count_alerts(@sent, pupil) + 1
+    :stand_down(pupil, number) => @is_open(pupil, number) and not @is_away(pupil)
   }
 }
 
-// Nothing is left to say about this child.
+// Nothing is left to say about this child, apart from alerts and stand-downs.
 spec fn Day.is_dealt_with(self, pupil: Pupil) -> Bool {
   if @is_missing(pupil) { return @was_announced(pupil) or @sent.has(:follow_up(pupil)) }
   if not @turned_up(pupil) { return true }
@@ -128,15 +167,31 @@ spec fn Day.is_dealt_with(self, pupil: Pupil) -> Bool {
   @sent.has(:all_clear(pupil)) or not @sent.has(:follow_up(pupil))
 }
 
-// The clock is less than the settling period from the child's first mark.
-spec fn is_fresh(child: Child, now: Moment, settle: Duration) -> Bool {
-  now - child.since < settle and child.since - now < settle
+// The clock is less than the settling period from when a mark came.
+spec fn is_fresh(came: Moment, now: Moment, settle: Duration) -> Bool {
+  now - came < settle and came - now < settle
+}
+
+// A settling period begins with each child's first mark, and with each absence that has a time.
+spec fn Day.began_period(self, start: Moment) -> Bool {
+  any _, child in @children {
+    child.since == start or any mark in child.marks {
+      mark.came == start and mark.stamp.status == :absent and mark.stamp.time is not none
+    }
+  }
+}
+
+// One of the absences that make the child away has been here for the settling period.
+spec fn Child.is_overdue(self, now: Moment, settle: Duration) -> Bool {
+  any mark in @marks {
+    @makes_away(mark.stamp) and not is_fresh(mark.came, now, settle)
+  }
 }
 
 // The notice hasn't gone, and has to wait for an absence that would be in it.
 spec fn Day.notice_must_wait(self, now: Moment, settle: Duration) -> Bool {
-  @sent.is_empty()
-    and any pupil, child in @children { @is_missing(pupil) and is_fresh(child, now, settle) }
+  (every letter in @sent { letter is not :notice(_) })
+    and any pupil, child in @children { @is_missing(pupil) and is_fresh(child.since, now, settle) }
 }
 
 // Adds a mark, and returns whether it was new. No mark replaces another, so the order that reports
@@ -213,38 +268,45 @@ pub fn Child.is_absent(self) -> Bool {
 
 // The distance counts in both directions. Otherwise a mark that came in while the clock was set
 // years ahead would wait for years.
-fn Child.has_settled(self, now: Moment, settle: Duration) -> Bool { (now - @since).abs() >= settle }
+fn has_settled(came: Moment, now: Moment, settle: Duration) -> Bool { (now - came).abs() >= settle }
 
-// Returns how long it is until another child's marks settle, or none if they all have.
+fn Child.period_starts(self) -> List<Moment> {
+  timed = @marks.filter(mark => mark.stamp.status == :absent and mark.stamp.time is not none)
+  timed.map(mark => mark.came) + [@since]
+}
+
+// Returns how long it is until another settling period ends, or none if they all have.
 pub fn Day.time_to_settle(self, now: Moment, settle: Duration) -> Duration? {
-  claim (result is none) == every _, child in @children { not is_fresh(child, now, settle) }
+  claim (result is none)
+    == every start: Moment { not (@began_period(start) and is_fresh(start, now, settle)) }
 
-  // A sender that sleeps for this long doesn't spin, and wakes just as somebody's period ends.
+  // A sender that sleeps for this long doesn't spin, and wakes just as a period ends.
   claim if result is some(left) {
-    left > 0s and any _, child in @children {
-      is_fresh(child, now, settle) and left == (child.since - now) + settle
+    left > 0s and any start: Moment {
+      @began_period(start) and is_fresh(start, now, settle) and left == (start - now) + settle
     }
   }
 
-  // Nobody's period ends while it sleeps.
-  claim every later: Moment {
+  // No period ends while it sleeps.
+  claim every start: Moment, later: Moment {
     if result is some(left) and 0s <= later - now < left {
-      every _, child in @children {
-        if is_fresh(child, now, settle) { is_fresh(child, later, settle) }
-      }
+      if @began_period(start) and is_fresh(start, now, settle) { is_fresh(start, later, settle) }
     }
   }
 
-  unsettled = @children.values().filter(child => not child.has_settled(now, settle))
-  unsettled.map(child => settle - (now - child.since)).min()
+  starts = @children.values().flat_map(child => child.period_starts())
+  unsettled = starts.filter(start => not has_settled(start, now, settle))
+  unsettled.map(start => settle - (now - start)).min()
 }
 
 // Says whether the letter has to wait. Good news never does.
 fn Day.is_settling(self, letter: Letter, now: Moment, settle: Duration) -> Bool {
   match letter {
-    :notice(listed) => listed.any(pupil => not @children[pupil].has_settled(now, settle))
-    :follow_up(pupil) => not @children[pupil].has_settled(now, settle)
-    :correction(_) | :all_clear(_) => false
+    :notice(listed) => listed.any(pupil => not has_settled(@children[pupil].since, now, settle))
+    :follow_up(pupil) => not has_settled(@children[pupil].since, now, settle)
+    :alert(pupil, _) =>
+      @children[pupil].absences_since_seen().all(mark => not has_settled(mark.came, now, settle))
+    :correction(_) | :all_clear(_) | :stand_down(_, _) => false
   }
 }
 
@@ -275,19 +337,42 @@ fn Day.officer_draft(self, pupil: Pupil) -> Letter? {
   if @sent.has(letter) { none } else { letter }
 }
 
-// Returns the letters that are owed, whether or not they've settled.
-pub fn Day.drafts(self) -> List<Letter> {
-  claim every letter in result { @is_warranted(letter) }
+// Returns the alert or the stand-down that's owed about a child.
+fn Day.away_draft(self, pupil: Pupil) -> Letter? {
+  claim if result is some(letter) { @is_warranted(letter) }
+  claim (result is none) == (@is_away(pupil) == @has_open_alert(pupil))
 
-  // When there are none, every absence has been reported, and every reversal corrected.
-  claim if result.is_empty() {
-    every pupil: Pupil { @is_dealt_with(pupil) }
+  child = try @children.get(pupil)
+  alerts = @sent.count(letter => letter is :alert(about, _) and about == pupil)
+  is_open = @sent.has(:alert(pupil, alerts)) and not @sent.has(:stand_down(pupil, alerts))
+  match (child.away_since(), is_open) {
+    (some(_), false) => :alert(pupil, alerts + 1)
+    (none, true) => :stand_down(pupil, alerts)
+    else => none
   }
+}
 
+// Returns the notice that's owed, or else the letters that come after it.
+fn Day.absence_drafts(self) -> List<Letter> {
   pupils = @children.keys()
   if @has_notice() { return pupils.filter_map(pupil => @officer_draft(pupil)) }
   absent = pupils.filter(pupil => @children[pupil].is_absent())
   if absent.is_empty() { [] } else { [:notice(absent)] }
+}
+
+// Returns the letters that are owed, whether or not they've settled.
+pub fn Day.drafts(self) -> List<Letter> {
+  claim every letter in result { @is_warranted(letter) }
+
+  // When there are none, every absence has been reported, and every reversal corrected. The open
+  // alerts are for just the children who are away.
+  claim if result.is_empty() {
+    every pupil: Pupil {
+      @is_dealt_with(pupil) and @is_away(pupil) == @has_open_alert(pupil)
+    }
+  }
+
+  @absence_drafts() + @children.keys().filter_map(pupil => @away_draft(pupil))
 }
 
 // Adds a draft to the letters that were sent and returns it, unless they're all still settling.
@@ -303,6 +388,17 @@ pub fn Day.seal(edit self, now: Moment, settle: Duration) -> Letter? {
     }
   }
 
+  claim every pupil, child in @children {
+    if result is some(:alert(about, _)) and about == pupil { child.is_overdue(now, settle) }
+  }
+
+  // A stand-down is never held back, and nor is an alert that has settled.
+  claim if result is none {
+    every pupil, child in @children {
+      if @has_open_alert(pupil) { child.is_away() } else { not child.is_overdue(now, settle) }
+    }
+  }
+
   // A correction or an all-clear is never held back.
   claim if result is none {
     every pupil: Pupil {
@@ -312,7 +408,7 @@ pub fn Day.seal(edit self, now: Moment, settle: Duration) -> Letter? {
 
   // An absence that has settled waits only to share the notice with one that hasn't.
   claim if result is none and not @notice_must_wait(now, settle) {
-    every pupil, child in @children { is_fresh(child, now, settle) or @is_dealt_with(pupil) }
+    every pupil, child in @children { is_fresh(child.since, now, settle) or @is_dealt_with(pupil) }
   }
 
   // Nothing is held back once the marks have all settled.

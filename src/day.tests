@@ -133,6 +133,11 @@ table Groundless | ben_has: Str      | sent: Str {
   still_missing  | `"absent"`        | `{"notice":[ANA,BEN]},{"correction":BEN}`
   reported_twice | `"absent"`        | `{"notice":[ANA,BEN]},{"follow_up":BEN}`
   no_follow_up   | `"absent","late"` | `{"notice":[ANA]},{"all_clear":BEN}`
+  before_notice  | `"absent"`        | `{"alert":[ANA,1]},{"follow_up":BEN},{"notice":[ANA]}`
+  never_seen     | `"absent"`        | `{"alert":[BEN,1]}`
+  two_open       | `"absent"`        | `{"alert":[ANA,1]},{"alert":[ANA,2]}`
+  number_skipped | `"absent"`        | `{"alert":[ANA,2]}`
+  no_alert       | `"absent"`        | `{"alert":[ANA,1]},{"stand_down":[ANA,2]}`
 }
 
 test "a saved day is refused if one of its letters has no grounds" {
@@ -181,4 +186,67 @@ test "a child is away by the times on their marks, and not by their order" {
   var day = Day.new()
   day.mark_all(0, ana, each(texts, texts.reversed()).join(", "))
   expect day.children[ana].away_since() == Time.read(timeline.since)
+}
+
+test "a day with times and alerts is read as it was first saved" {
+  marks = ["present 08:30", "absent 13:00"].map(stamp => `{"stamp":"` + stamp + `","came":CAME}`)
+  saved = `{"children":[[ANA,{"stet_version":2,"name":"Ana","marks":[MARKS],"since":CAME}]],`
+    + `"sent":[{"alert":[ANA,1]},{"stand_down":[ANA,1]}]}`
+  day = json.decode_saved<Day>(
+    saved
+      .replace("ANA", `{"school":"north","student":"1"}`)
+      .replace("MARKS", marks.join(","))
+      .replace("CAME", `"2027-01-06T08:19:09.810535Z"`)
+  )
+
+  expect day.drafts() == [:alert(ana, 2)]
+}
+
+test "an alert waits for the first to settle of the absences that make the child away" {
+  var day = Day.new()
+  day.mark_all(0, ana, "present 08:30, absent 08:00, absent")
+  day.mark_all(20, ana, "absent 14:00")
+  day.mark_all(25, ana, "absent 13:00, absent 14:00")
+  expect day.send(29) == [] and day.time_to_settle(at(29), 10m) == 1m
+  expect day.send(30) == [:alert(ana, 1)]
+  expect day.send(60) == []
+}
+
+test "an absence that the child came back from doesn't hurry an alert" {
+  var day = Day.new()
+  day.mark_all(0, ana, "present 08:30, absent 10:00")
+  day.mark_all(9, ana, "late 10:20, absent 11:00")
+  expect day.send(18) == []
+  expect day.send(19) == [:alert(ana, 1)]
+}
+
+test "nothing goes for a child who's back before the alert is due" {
+  var day = Day.new()
+  day.mark_all(0, ana, "present 08:30, absent 13:00")
+  day.mark_all(9, ana, each("late 13:00", "present", "excused 08:30"))
+  expect day.drafts().is_empty()
+}
+
+test "a stand-down goes at once, and the next alert has the next number" {
+  var day = Day.new()
+  day.mark_all(0, ana, "present 08:30, absent 13:00")
+  expect day.send(10) == [:alert(ana, 1)]
+  day.mark_all(11, ana, "excused 09:00")
+  expect day.send(11) == [:stand_down(ana, 1)]
+  day.mark_all(12, ana, "present 10:00")  // The absence has settled already.
+  expect day.send(12) == [:alert(ana, 2)]
+  day.mark_all(13, ana, "late 14:00, absent 15:00")
+  expect day.send(60) == []
+  day.mark_all(61, ana, "present")
+  expect day.send(61) == [:stand_down(ana, 2)]
+}
+
+test "an alert and the notice don't wait for each other, and the notice leaves that child out" {
+  var day = Day.new()
+  is_alert_first = each(true, false)
+  day.mark_all(if is_alert_first { 0 } else { 5 }, ana, "present 08:30, absent 13:00")
+  day.mark_all(if is_alert_first { 5 } else { 0 }, ben, "absent 13:00")
+  (alert, notice) = (Letter.alert(ana, 1), Letter.notice([ben]))
+  expect day.send(10) == [if is_alert_first { alert } else { notice }]
+  expect day.send(15) == [if is_alert_first { notice } else { alert }]
 }

@@ -1324,3 +1324,125 @@ test "missing doesn't wait for a stuck household" with scenarios {
     expect output(list_missing) == ana_is_away
   })
 }
+
+const ana_alert = "officer/2027-01-06.rivera.north.1.alert-1.txt"
+const ana_stand_down = "officer/2027-01-06.rivera.north.1.stand-down-1.txt"
+
+test "the officer is told when a child goes missing, and when they're back" with scenarios {
+  with_office(() => {
+    _ = import_timed(
+      ["rivera,north,1,Ana,late,10:05", "rivera,north,1,Ana,absent,14:00"] + ana_leaves
+    )
+    expect output(send_now) == "{ana_alert}\n"
+    expect read_file("office/{ana_alert}") == """
+      Attendance alert 1
+      Household: rivera
+      Date: 2027-01-06
+
+      Ana (north, student 1) has been away since 13:00.
+      Before that, this child was last marked late 10:05.
+
+      """
+
+    (rows, accounted) = each(
+      (["present,14:20", "late,14:10"], "present 14:20"),
+      (["late,14:20", "present,14:20"], "late 14:20"),
+      (["excused,10:05", "present,10:05"], "excused 10:05"),
+      (["present,", "late,14:20"], "present"),
+    )
+
+    for row in rows { _ = import_timed(["stone,north,1,Ana Stone,{row}"]) }
+    expect output("send office") == "{ana_stand_down}\n"
+    expect read_file("office/{ana_stand_down}") == """
+      Attendance stand-down 1
+      Household: rivera
+      Date: 2027-01-06
+
+      Ana (north, student 1) is now marked {accounted}.
+      Alert 1 about this child no longer stands.
+
+      """
+  })
+}
+
+test "a watching sender posts an alert when it settles, and a stand-down at once" with scenarios {
+  with_office(() => {
+    _ = import_timed(ana_leaves[..1])
+    sender = start_command("send office --watch")
+    wait(1h + 30s)
+    _ = import_timed(ana_leaves)
+    wait(598s)
+    expect sender.stdout() == ""
+    wait(4s)
+    expect sender.stdout() == "{ana_alert}\n"
+    add("ana-late")
+    wait(2s)
+    expect sender.stdout() == "{ana_alert}\n{ana_stand_down}\n" and sender.stderr() == ""
+  })
+}
+
+test "a day's notice, corrections, alerts and stand-downs go in order" with scenarios {
+  with_office(() => {
+    morning: List<Str> = [
+      "rivera,north,1001,Ana Rivera,absent,14:00",
+      "stone,north,1001,Ana Stone,present,08:30",
+      "rivera,north,1001,Ana Rivera,absent,13:00",
+      "rivera,north,1001,Ana Rivera,present,08:30",
+      "rivera,south,2002,Ben Rivera,absent,08:30",
+      "okafor,north,1002,Chi Okafor,excused,12:30",
+      "okafor,north,1002,Chi Okafor,present,12:30",
+      "okafor,north,1002,Chi Okafor,absent,13:00",
+      "lee,north,1003,Dan Lee,late,",
+      "lee,north,1003,Dan Lee,present,10:00",
+      "lee,north,1003,Dan Lee,absent,13:00",
+      "lee,north,1004,Eve Lee,present,09:00",
+      "lee,north,1004,Eve Lee,absent,09:00",
+      "lee,north,1004,Eve Lee,absent,",
+    ]
+
+    expect import_timed(morning) == "14 marks, 13 new\n"
+    expect output(list_missing) == """
+      Ana Rivera (north, student 1001), household rivera: away since 13:00
+      Ben Rivera (south, student 2002), household rivera: absent
+
+      """
+
+    expect output(send_now) == "{notice}\nofficer/2027-01-06.rivera.north.1001.alert-1.txt\n"
+    afternoon: List<Str> = [
+      "stone,north,1001,Ana Stone,late,14:20",
+      "rivera,north,1001,Ana Rivera,absent,13:00",
+      "rivera,south,2002,Ben Rivera,late,09:15",
+      "rivera,south,2002,Ben Rivera,absent,11:00",
+    ]
+
+    expect import_timed(afternoon) == "4 marks, 3 new\n"
+    expect output("send office --settle 1h") == """
+      officer/2027-01-06.rivera.south.2002.correction.txt
+      officer/2027-01-06.rivera.north.1001.stand-down-1.txt
+
+      """
+
+    expect import_timed(["rivera,north,1001,Ana Rivera,absent,15:00"]) == "1 mark, 1 new\n"
+    shown = """
+      Ana Rivera (north, student 1001): absent 14:00, present 08:30, absent 13:00, late 14:20, absent 15:00
+      Ben Rivera (south, student 2002): absent 08:30, late 09:15, absent 11:00
+      sent: notice about Ben Rivera
+      sent: alert 1 about Ana Rivera
+      sent: correction about Ben Rivera
+      sent: stand-down 1 about Ana Rivera
+      draft: alert 2 about Ana Rivera
+      draft: alert 1 about Ben Rivera
+
+      """
+
+    expect output(show) == shown
+    write_timed("bad.csv", [
+      "rivera,north,1001,Ana Rivera,present,23:59",
+      "rivera,south,2002,Ben Rivera,present,24:00",
+    ])
+    problem = "time: must be HH:MM, from 00:00 to 23:59, on line 3"
+    expect run_command("import office bad.csv")
+      == CommandResult { exit_code: 2, stderr: "absence: bad.csv: {problem}\n" }
+    expect output(show) == shown
+  })
+}

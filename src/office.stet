@@ -380,7 +380,7 @@ fn Office.find_missed(
   claim if succeeds
       and result is some(missed)
       and missed.is_empty()
-      and letter is :notice(_) | :follow_up(_) {
+      and letter is :notice(_) | :follow_up(_) | :alert(_, _) {
     every pupil in letter.pupils() {
       any register.find_stamps(_, asked, home) returned found {
         asked == pupil
@@ -390,7 +390,7 @@ fn Office.find_missed(
     }
   }
 
-  if letter is :correction(_) | :all_clear(_) { return List<Mark>() }
+  if letter is :correction(_) | :all_clear(_) | :stand_down(_, _) { return List<Mark>() }
   var missed = List<Mark>()
   for pupil in letter.pupils() {
     section = register.section_of(pupil)

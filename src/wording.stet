@@ -2,13 +2,16 @@
 import ./day { Day, Letter }
 import ./marks { Case, Name, Pupil }
 import ./roll_call { RollCall }
+import ./stamps { Stamp, Time }
 
-fn kind(letter: Letter) -> Str {
+fn kind(letter: Letter) -> Text {
   match letter {
     :notice(_) => "notice"
     :correction(_) => "correction"
     :follow_up(_) => "follow-up"
     :all_clear(_) => "all-clear"
+    :alert(_, number) => "alert {number}"
+    :stand_down(_, number) => "stand-down {number}"
   }
 }
 
@@ -16,10 +19,14 @@ fn kind(letter: Letter) -> Str {
 pub fn file_name(case: Case, letter: Letter) -> Text {
   child = match letter {
     :notice(_) => ""
-    :correction(pupil) | :follow_up(pupil) | :all_clear(pupil) => "{pupil.school}.{pupil.student}."
+    :correction(pupil)
+      | :follow_up(pupil)
+      | :all_clear(pupil)
+      | :alert(pupil, _)
+      | :stand_down(pupil, _) => "{pupil.school}.{pupil.student}."
   }
 
-  "{case.date}.{case.household}.{child}{kind(letter)}.txt"
+  "{case.date}.{case.household}.{child}{kind(letter).replace(" ", "-")}.txt"
 }
 
 fn identify(name: Name, pupil: Pupil) -> Text { "{name} ({pupil.school}, student {pupil.student})" }
@@ -29,6 +36,15 @@ fn describe(state: Day, pupil: Pupil) -> Text { identify(state.children[pupil].n
 fn reversal(state: Day, pupil: Pupil) -> Str {
   status = state.children[pupil].reversal() else panic("the letter is about a child who turned up")
   status.name
+}
+
+fn latest_reversal(state: Day, pupil: Pupil) -> Stamp {
+  state.children[pupil].latest_reversal()
+    else panic("the letter is about a child who had been seen")
+}
+
+fn away_since(state: Day, pupil: Pupil) -> Time {
+  state.children[pupil].away_since() else panic("the letter is about a child who's away")
 }
 
 pub fn letter_text(case: Case, state: Day, letter: Letter) -> Text {
@@ -50,6 +66,14 @@ pub fn letter_text(case: Case, state: Day, letter: Letter) -> Text {
     :all_clear(pupil) => """
       {describe(state, pupil)} is now marked {reversal(state, pupil)}.
       The follow-up about this child no longer stands.
+      """
+    :alert(pupil, _) => """
+      {describe(state, pupil)} has been away since {away_since(state, pupil)}.
+      Before that, this child was last marked {latest_reversal(state, pupil)}.
+      """
+    :stand_down(pupil, number) => """
+      {describe(state, pupil)} is now marked {latest_reversal(state, pupil)}.
+      Alert {number} about this child no longer stands.
       """
   }
 
