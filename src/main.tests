@@ -1446,3 +1446,51 @@ test "a day's notice, corrections, alerts and stand-downs go in order" with scen
     expect output(show) == shown
   })
 }
+
+test "a correction or an all-clear says if the child is away when it's sealed" with scenarios {
+  with_office(() => {
+    (reports, letter, last_line) = each(
+      (
+        "ana-absent",
+        ana_correction,
+        "The notice listed this child as absent. Please tell the household.",
+      ),
+      ("ben-absent ana-absent", ana_all_clear, "The follow-up about this child no longer stands."),
+    )
+
+    for report in reports.words() {
+      add(report)
+      _ = output(send_now)
+    }
+
+    _ = import_timed(ana_leaves)
+    is_back = each(false, true)
+    if is_back { _ = import_timed(["rivera,north,1,Ana,late,14:00"]) }
+    expect output("send office") == "{letter}\n"
+    away = if is_back { "" } else { "But this child has been away since 13:00.\n" }
+    expect read_file("office/{letter}")?.ends_with(" is now marked present.\n{last_line}\n{away}")
+      == true
+  })
+}
+
+// Gets rows as far as the register and the Stones, and kills the import before the Riveras get
+// them.
+fn strand(rows: [Str]) {
+  _stuck = hold("rivera")
+  write_timed("stranded.csv", rows)
+  importing = start_command("import office stranded.csv")
+  wait(1s)
+  importing.signal(:kill)
+}
+
+test "a correction counts a mark that's still on its way to that home" with scenarios {
+  with_office(() => {
+    add("ana-absent")
+    _ = output(send_now)
+    _ = import_timed(ana_leaves)
+    strand(["stone,north,1,Ana,late,14:00"])
+    _stuck = hold_ana_section()  // It doesn't wait for that.
+    expect output(send_now) == "{ana_correction}\n"
+    expect read_file("office/{ana_correction}")?.contains("away") == false
+  })
+}

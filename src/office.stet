@@ -364,9 +364,9 @@ spec fn has_synced_renames() -> Bool {
   }
 }
 
-// Returns the register's marks that the Day lacks, for the children that a letter calls absent. An
-// import has yet to bring those here, and may have been stopped. Their sections are left in `held`,
-// so that no more can come. Returns none if an import has claimed one.
+// Returns the register's marks that the Day lacks, for the children in a letter. An import has yet
+// to bring those here, and may have been stopped. If the letter reports an absence, their sections
+// are left in `held`, so that no more can come. Returns none if an import has claimed one.
 fn Office.find_missed(
   self,
   case: Case,
@@ -390,11 +390,15 @@ fn Office.find_missed(
     }
   }
 
-  if letter is :correction(_) | :all_clear(_) | :stand_down(_, _) { return List<Mark>() }
+  // Good news waits for no section, but it too says whether the child is away. They can't be, once
+  // a mark without a time accounts for them.
+  is_good_news = letter is :correction(_) | :all_clear(_) | :stand_down(_, _)
   var missed = List<Mark>()
   for pupil in letter.pupils() {
+    child = state.children[pupil]
+    if is_good_news and child.latest_reversal()?.time is none { continue }
     section = register.section_of(pupil)
-    if not held.has(section) {
+    if not is_good_news and not held.has(section) {
       io.make_folders(@section(section), durable: false)
       held[section] = io.lock(
         "{@section(section)}/",
@@ -405,7 +409,6 @@ fn Office.find_missed(
       }
     }
 
-    child = state.children[pupil]
     page = read_page(@page_file(section, case.date))
     lacked = register.find_stamps(page, pupil, case.household).filter(stamp => not child.has(stamp))
 

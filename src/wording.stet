@@ -47,6 +47,12 @@ fn away_since(state: Day, pupil: Pupil) -> Time {
   state.children[pupil].away_since() else panic("the letter is about a child who's away")
 }
 
+// Keeps good news from reading as if the child were in school now.
+fn away_line(state: Day, pupil: Pupil) -> Text {
+  since = state.children[pupil].away_since() else return ""
+  "\nBut this child has been away since {since}."
+}
+
 pub fn letter_text(case: Case, state: Day, letter: Letter) -> Text {
   body = match letter {
     :notice(listed) => """
@@ -57,7 +63,7 @@ pub fn letter_text(case: Case, state: Day, letter: Letter) -> Text {
       """
     :correction(pupil) => """
       {describe(state, pupil)} is now marked {reversal(state, pupil)}.
-      The notice listed this child as absent. Please tell the household.
+      The notice listed this child as absent. Please tell the household.{away_line(state, pupil)}
       """
     :follow_up(pupil) => """
       {describe(state, pupil)} is marked absent.
@@ -65,7 +71,7 @@ pub fn letter_text(case: Case, state: Day, letter: Letter) -> Text {
       """
     :all_clear(pupil) => """
       {describe(state, pupil)} is now marked {reversal(state, pupil)}.
-      The follow-up about this child no longer stands.
+      The follow-up about this child no longer stands.{away_line(state, pupil)}
       """
     :alert(pupil, _) => """
       {describe(state, pupil)} has been away since {away_since(state, pupil)}.
