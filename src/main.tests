@@ -1494,3 +1494,120 @@ test "a correction counts a mark that's still on its way to that home" with scen
     expect read_file("office/{ana_correction}")?.contains("away") == false
   })
 }
+
+const ana_back = "stone,north,1,Ana,late,14:00"
+
+// Takes the Riveras' first two alerts and stand-downs about Ana, and returns their kinds.
+fn collect_alerts() -> List<Text> {
+  var taken = List<Text>()
+  for kind in ["alert-1", "stand-down-1", "alert-2", "stand-down-2"] {
+    file = "office/officer/2027-01-06.rivera.north.1.{kind}.txt"
+    if read_file(file) is none { continue }
+    remove_file(file)
+    taken.push(kind)
+  }
+
+  taken
+}
+
+fn send_alerts() -> List<Text> {
+  _ = output(send_now)
+  collect_alerts()
+}
+
+test "a sender counts marks that are on their way before it seals an alert" with scenarios {
+  with_office(() => {
+    _ = import_timed(ana_leaves)
+    strand(["stone,north,1,Ana,absent,14:30", "rivera,north,1,Ana,absent,11:00", ana_back])
+    expect output(show).ends_with("absent 13:00\ndraft: alert 1 about Ana\n")
+    expect output(send_now) == "{ana_alert.replace("rivera", "stone")}\n"
+    expect output(show)
+      == "Ana (north, student 1): present 08:30, absent 13:00, absent 11:00, late 14:00\n"
+  })
+}
+
+test "an alert for a child who's still away gives the marks that were on their way" with scenarios {
+  with_office(() => {
+    _ = import_timed(ana_leaves)
+    strand([ana_back, "rivera,north,1,Ana,absent,15:00"])
+    expect output(send_now) == "{ana_alert}\n"
+    text = read_file("office/{ana_alert}") else panic("it was posted")
+    expect text.contains("away since 15:00") and text.contains("late 14:00")
+  })
+}
+
+test "an alert waits for a section that's claimed, and a stand-down doesn't" with scenarios {
+  with_office(() => {
+    _ = import_timed(ana_leaves)
+    stuck = hold_ana_section()
+    sending = start_command(send_now)
+    expect sending.wait_for_exit(5s) is none and collect_alerts() == []
+    _ = take stuck
+    expect sending.wait_for_exit(1s) == 0 and collect_alerts() == ["alert-1"]
+    _ = import_timed([ana_back])
+    _stuck_again = hold_ana_section()
+    expect send_alerts() == ["stand-down-1"]
+  })
+}
+
+test "a return that races senders cancels the alert or stands it down" with scenarios {
+  with_office(() => {
+    _ = import_timed(ana_leaves)
+    write_timed("back.csv", [ana_back])
+    commands = [send_now, "import office back.csv", send_now]
+    outcomes = simulate(only: [], () => tasks.map(commands, command => run_command(command)))
+    expect outcomes.all(outcome => outcome.exit_code == 0)
+    printed = outcomes.map(outcome => outcome.stdout).join("") + output(send_now)
+    letters = collect_alerts()
+    expect letters == [] or letters == ["alert-1", "stand-down-1"]
+    expect printed.count("officer/") == letters.size
+  })
+}
+
+test "whatever stops a sender, each alert and stand-down goes once" with scenarios {
+  with_office(() => {
+    steps: List<(List<Str>, Str)> = [
+      (ana_leaves, "alert-1"),
+      ([ana_back], "stand-down-1"),
+      (["rivera,north,1,Ana,absent,15:00"], "alert-2"),
+    ]
+
+    stopped_at = each(0..steps.size)
+    for at, (rows, kind) in steps {
+      _ = import_timed(rows)
+      if at == stopped_at { _ = simulate(() => run_command(send_now)) }
+      letters = collect_alerts() + send_alerts()
+      power_loss()
+      _ = import_timed(rows)
+      expect letters + send_alerts() == [kind]
+    }
+  })
+}
+
+test "whatever stops an import, a return that one home has gets no alert in the other"
+    with scenarios {
+  with_office(() => {
+    _ = import_timed(ana_leaves)
+    write_timed("back.csv", [ana_back])
+    _ = simulate(() => run_command("import office back.csv"))
+    was_marked = show_home("stone").contains("late")
+    if each(true, false) { power_loss() }
+    early = send_alerts()
+    expect early == [] or (early == ["alert-1"] and not was_marked)
+    add("back")
+    expect send_alerts() == if early.is_empty() { List<Text>() } else { ["stand-down-1"] }
+  })
+}
+
+test "whatever stops an import, running it again brings the alert that it called for"
+    with scenarios {
+  with_office(() => {
+    _ = import_timed(ana_leaves[1..])
+    write_timed("seen.csv", ["stone,north,1,Ana,present,08:30"])
+    outcome = simulate(() => run_command("import office seen.csv"))
+    early = send_alerts()
+    if outcome.exit_code != 0 { add("seen") }
+    power_loss()
+    expect early + send_alerts() == ["alert-1"]
+  })
+}
