@@ -1611,3 +1611,128 @@ test "whatever stops an import, running it again brings the alert that it called
     expect early + send_alerts() == ["alert-1"]
   })
 }
+
+// Hour 0 stands for a mark without a time.
+type Hour = Int where 0 <= it <= 9
+type Lesson { row: Reported, hour: Hour }
+type Event = report(Lesson) | pass_six_minutes | send
+
+// Works out alerts from the ticket's words. `rows` has the minute that each was imported.
+type AlertModel {
+  minute: Int = 0,
+  rows: List<(Lesson, Int)> = [],
+  alerts: Map<(Household, Sibling), Int> = Map(),
+  open: Set<(Household, Sibling)> = Set(),
+}
+
+// Returns the hour of each absence that makes a child away, and the minute that it was imported.
+fn AlertModel.absences(self, home: Household, child: Sibling) -> List<(Int, Int)> {
+  theirs = @rows.filter(((lesson, _)) => lesson.row.child == child)
+  seen = theirs.map(((lesson, _)) => lesson).filter(lesson => lesson.row.status != :absent)
+  latest = seen.map(lesson => lesson.hour).max() else return []
+  if seen.any(lesson => lesson.hour == 0) { return [] }
+  if seen.any(lesson => lesson.hour == latest and lesson.row.status == :excused) { return [] }
+  later = theirs.filter(((lesson, _)) => lesson.row.home == home and lesson.hour > latest)
+  later.map(((lesson, minute)) => (Int(lesson.hour), minute))
+}
+
+fn AlertModel.away(self, home: Household, child: Sibling) -> Text? {
+  (hour, _) = try @absences(home, child).min()
+  "away since 0{hour}:00"
+}
+
+// Returns a home's alerts and stand-downs that are due, in order.
+fn AlertModel.send(edit self, home: Household) -> List<Text> {
+  var due = List<Text>()
+  own = @rows.map(((lesson, _)) => lesson.row).filter(row => row.home == home)
+  for child in Set.of(own.map(row => row.child)) {
+    key = (home, child)
+    absences = @absences(home, child)
+    place = "officer/2027-01-06.{home.name}.{child.school()}.1"
+    if @open.has(key) and absences.is_empty() {
+      _ = @open.swap_remove(key)
+      due.push("{place}.stand-down-{@alerts[key]}.txt")
+    } else if not @open.has(key) and absences.any(((_, came)) => @minute - came >= 10) {
+      @open.add(key)
+      @alerts.increment(key)
+      due.push("{place}.alert-{@alerts[key]}.txt")
+    }
+  }
+
+  due
+}
+
+fn AlertModel.missing(self) -> Text {
+  var lines = ""
+  for child in Sibling.all {
+    for home in Household.all.sorted_by(home => home.name) {
+      is_absent = marks_in(home, child, @rows.map(((lesson, _)) => lesson.row)) == [:absent]
+      status = if is_absent { "absent" } else { @away(home, child) else continue }
+      lines.add(
+        "{child.name_in(home)} ({child.school()}, student 1), household {home.name}: {status}\n"
+      )
+    }
+  }
+
+  if lines.is_empty() { "nobody is missing\n" } else { lines }
+}
+
+// Expects just these of a home's letters to say that a child is away, and since when.
+fn AlertModel.check_text(self, home: Household, place: Str) {
+  child = Sibling.all.first_where(sibling => place.contains(sibling.school()))
+  text = read_file("office/{place}") else panic("it was posted")
+  if child is some(about) and @away(home, about) is some(away) {
+    expect text.contains("has been {away}.\n")
+  } else {
+    expect not text.contains("away")
+  }
+}
+
+test "whatever the marks' times, letters and the missing list match a simple model" (
+  events: List<Event>,
+) with scenarios {
+  with_office(() => {
+    var model = AlertModel {}, untimed = Household.all.map(_ => Model {})
+    settle_and_send: List<Event> = [:pass_six_minutes, :pass_six_minutes, :send]
+
+    // Few drawn days get as far as an alert, so some begin with one for each child.
+    both_leave = Sibling.all.flat_map(child => {
+      seen = Lesson { row: Reported { home: :stone, child, status: :present }, hour: 1 }
+      gone = Lesson { row: Reported { home: :rivera, child, status: :absent }, hour: 4 }
+      [Event.report(gone)] + settle_and_send + [Event.report(seen)]
+    })
+
+    for event in each(List<Event>(), both_leave + settle_and_send) + events + settle_and_send {
+      match event {
+        :report(lesson) => {
+          made = if lesson.hour == 0 { "" } else { "0{lesson.hour}:00" }
+          _ = import_timed(["{lesson.row.text()},{made}"])
+          model.rows.push((lesson, model.minute))
+          rows = model.rows.map(((earlier, _)) => earlier.row)
+          for home in Household.all {
+            for status in marks_in(home, lesson.row.child, rows) {
+              untimed[Int(home)].mark(lesson.row.child, status)
+            }
+          }
+
+          expect output(list_missing) == model.missing()
+        }
+        :pass_six_minutes => {
+          wait(6m)
+          model.minute += 6
+          for edit other in untimed { other.minute += 6 }
+        }
+        :send => {
+          printed = output("send office")
+          for home in Household.all {
+            places = printed.lines().filter(place => place.contains(home.name))
+            for place in places { model.check_text(home, place) }
+            first = collect(home.name)
+            expect first == untimed[Int(home)].send()
+            expect places[first.size..].map(place => copy place) == model.send(home)
+          }
+        }
+      }
+    }
+  })
+}
