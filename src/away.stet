@@ -19,6 +19,8 @@ spec fn Child.was_last_seen(self, seen: Time) -> Bool {
 }
 
 spec fn Child.makes_away(self, absence: Stamp) -> Bool {
+  opaque
+
   absence.status == :absent and absence.time is some(gone) and any mark in @marks {
     mark.stamp.time is some(seen) and seen < gone and @was_last_seen(seen)
   }

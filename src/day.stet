@@ -155,7 +155,8 @@ spec fn Day.is_warranted(self, letter: Letter) -> Bool {
     :all_clear(pupil) => @sent.has(:follow_up(pupil)) and @turned_up(pupil)
     :alert(pupil, number) =>
       @is_away(pupil) and not @has_open_alert(pupil) and number == count_alerts(@sent, pupil) + 1
-    :stand_down(pupil, number) => @is_open(pupil, number) and not @is_away(pupil)
+    :stand_down(pupil, number) =>
+      @is_open(pupil, number) and @turned_up(pupil) and not @is_away(pupil)
   }
 }
 
@@ -173,12 +174,14 @@ spec fn is_fresh(came: Moment, now: Moment, settle: Duration) -> Bool {
 }
 
 // A settling period begins with each child's first mark, and with each absence that has a time.
-spec fn Day.began_period(self, start: Moment) -> Bool {
-  any _, child in @children {
-    child.since == start or any mark in child.marks {
-      mark.came == start and mark.stamp.status == :absent and mark.stamp.time is not none
-    }
+spec fn Child.began_period(self, start: Moment) -> Bool {
+  @since == start or any mark in @marks {
+    mark.came == start and mark.stamp.status == :absent and mark.stamp.time is not none
   }
+}
+
+spec fn Day.began_period(self, start: Moment) -> Bool {
+  any _, child in @children { child.began_period(start) }
 }
 
 // One of the absences that make the child away has been here for the settling period.
@@ -271,8 +274,16 @@ pub fn Child.is_absent(self) -> Bool {
 fn has_settled(came: Moment, now: Moment, settle: Duration) -> Bool { (now - came).abs() >= settle }
 
 fn Child.period_starts(self) -> List<Moment> {
+  claim every start: Moment { result.has(start) == @began_period(start) }
+
   timed = @marks.filter(mark => mark.stamp.status == :absent and mark.stamp.time is not none)
   timed.map(mark => mark.came) + [@since]
+}
+
+fn Day.period_starts(self) -> List<Moment> {
+  claim every start: Moment { result.has(start) == @began_period(start) }
+
+  @children.values().flat_map(child => child.period_starts())
 }
 
 // Returns how long it is until another settling period ends, or none if they all have.
@@ -294,18 +305,34 @@ pub fn Day.time_to_settle(self, now: Moment, settle: Duration) -> Duration? {
     }
   }
 
-  starts = @children.values().flat_map(child => child.period_starts())
-  unsettled = starts.filter(start => not has_settled(start, now, settle))
+  unsettled = @period_starts().filter(start => not has_settled(start, now, settle))
   unsettled.map(start => settle - (now - start)).min()
+}
+
+fn Child.has_settled_away(self, now: Moment, settle: Duration) -> Bool {
+  claim result == @is_overdue(now, settle)
+
+  // Until then, a child who's away has a period running, which a sender can wait for.
+  claim if @is_away() and not result {
+    any mark in @marks {
+      @began_period(mark.came) and is_fresh(mark.came, now, settle)
+    }
+  }
+
+  @absences_since_seen().any(mark => has_settled(mark.came, now, settle))
 }
 
 // Says whether the letter has to wait. Good news never does.
 fn Day.is_settling(self, letter: Letter, now: Moment, settle: Duration) -> Bool {
+  // A letter that waits has a period to wait for.
+  claim if result and @is_warranted(letter) {
+    any start: Moment { @began_period(start) and is_fresh(start, now, settle) }
+  }
+
   match letter {
     :notice(listed) => listed.any(pupil => not has_settled(@children[pupil].since, now, settle))
     :follow_up(pupil) => not has_settled(@children[pupil].since, now, settle)
-    :alert(pupil, _) =>
-      @children[pupil].absences_since_seen().all(mark => not has_settled(mark.came, now, settle))
+    :alert(pupil, _) => not @children[pupil].has_settled_away(now, settle)
     :correction(_) | :all_clear(_) | :stand_down(_, _) => false
   }
 }
@@ -318,7 +345,15 @@ fn Day.is_in_notice(self, pupil: Pupil) -> Bool {
 
 // Returns what the officer has yet to be told about a child, now that the notice has gone.
 fn Day.officer_draft(self, pupil: Pupil) -> Letter? {
-  claim if result is some(letter) { @is_warranted(letter) } else { @is_dealt_with(pupil) }
+  claim if result is some(letter) {
+    @is_warranted(letter) and not @sent.has(letter)
+  } else {
+    @is_dealt_with(pupil)
+  }
+
+  claim if result is some(letter) {
+    letter is :correction(about) | :follow_up(about) | :all_clear(about) and about == pupil
+  }
 
   child = try @children.get(pupil)
   letter: Letter = if child.is_absent() {
@@ -339,7 +374,11 @@ fn Day.officer_draft(self, pupil: Pupil) -> Letter? {
 
 // Returns the alert or the stand-down that's owed about a child.
 fn Day.away_draft(self, pupil: Pupil) -> Letter? {
-  claim if result is some(letter) { @is_warranted(letter) }
+  claim if result is some(letter) { @is_warranted(letter) and not @sent.has(letter) }
+  claim if result is some(letter) {
+    letter is :alert(about, _) | :stand_down(about, _) and about == pupil
+  }
+
   claim (result is none) == (@is_away(pupil) == @has_open_alert(pupil))
 
   child = try @children.get(pupil)
@@ -354,6 +393,23 @@ fn Day.away_draft(self, pupil: Pupil) -> Letter? {
 
 // Returns the notice that's owed, or else the letters that come after it.
 fn Day.absence_drafts(self) -> List<Letter> {
+  claim every letter in result {
+    @is_warranted(letter)
+      and not @sent.has(letter)
+      and letter is not :alert(_, _) | :stand_down(_, _)
+  }
+
+  claim if result.is_empty() {
+    every pupil: Pupil { @is_dealt_with(pupil) }
+  }
+
+  claim every letter in result { (letter is :notice(_)) != @has_notice() }
+  claim if @has_notice() {
+    every pupil, _ in @children {
+      if @officer_draft(pupil) is some(letter) { result.has(letter) }
+    }
+  }
+
   pupils = @children.keys()
   if @has_notice() { return pupils.filter_map(pupil => @officer_draft(pupil)) }
   absent = pupils.filter(pupil => @children[pupil].is_absent())
@@ -362,7 +418,7 @@ fn Day.absence_drafts(self) -> List<Letter> {
 
 // Returns the letters that are owed, whether or not they've settled.
 pub fn Day.drafts(self) -> List<Letter> {
-  claim every letter in result { @is_warranted(letter) }
+  claim every letter in result { @is_warranted(letter) and not @sent.has(letter) }
 
   // When there are none, every absence has been reported, and every reversal corrected. The open
   // alerts are for just the children who are away.
@@ -422,7 +478,59 @@ pub fn Day.seal(edit self, now: Moment, settle: Duration) -> Letter? {
   }
 
   drafts = @drafts()
-  letter = try drafts.first_where(draft => not @is_settling(draft, now, settle))
+  letter = drafts.first_where(draft => not @is_settling(draft, now, settle)) else {
+    prove every draft in @absence_drafts() { @is_settling(draft, now, settle) }
+    prove every pupil, _ in @children {
+      if @away_draft(pupil) is some(draft) {
+        drafts.has(draft) and @is_settling(draft, now, settle)
+      }
+    }
+
+    prove every pupil, child in @children {
+      if @has_notice() {
+        @is_dealt_with(pupil) or (@is_missing(pupil) and is_fresh(child.since, now, settle))
+      }
+    }
+
+    prove if not @has_notice() {
+      every pupil: Pupil {
+        if @turned_up(pupil) { @is_dealt_with(pupil) }
+      }
+    }
+
+    prove if not @has_notice() and not @absence_drafts().is_empty() {
+      @absence_drafts()[0] is :notice(_) and @notice_must_wait(now, settle)
+    }
+
+    prove every draft in drafts { @is_settling(draft, now, settle) and @is_warranted(draft) }
+    prove if not drafts.is_empty() {
+      @is_settling(drafts[0], now, settle) and @is_warranted(drafts[0])
+    }
+
+    return none
+  }
+
+  prove @is_warranted(letter)
+  prove if letter is :notice(_) { not @has_notice() }
+  prove if letter is not :notice(_) | :alert(_, _) | :stand_down(_, _) { @has_notice() }
+  prove if letter is :alert(pupil, _) { @was_marked(pupil, :absent) and @turned_up(pupil) }
+  spec before = @sent
   @sent.push(letter)
+  prove every pupil: Pupil {
+    count_alerts(@sent, pupil)
+      == count_alerts(before, pupil)
+        + if letter is :alert(about, _) and about == pupil { 1 } else { 0 }
+  }
+
+  prove every pupil: Pupil {
+    letter is :notice(_) or is_listed(@sent, pupil) == is_listed(before, pupil)
+  }
+
+  prove if letter is :notice(_) {
+    every earlier in before { earlier is :alert(_, _) | :stand_down(_, _) }
+  }
+
+  prove has_grounds(letter, @children, @sent)
+  prove every earlier in before { has_grounds(earlier, @children, @sent) }
   letter
 }
