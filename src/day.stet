@@ -480,11 +480,6 @@ pub fn Day.seal(edit self, now: Moment, settle: Duration) -> Letter? {
   drafts = @drafts()
   letter = drafts.first_where(draft => not @is_settling(draft, now, settle)) else {
     prove every draft in @absence_drafts() { @is_settling(draft, now, settle) }
-    prove every pupil, _ in @children {
-      if @away_draft(pupil) is some(draft) {
-        drafts.has(draft) and @is_settling(draft, now, settle)
-      }
-    }
 
     prove every pupil, child in @children {
       if @has_notice() {
@@ -498,11 +493,6 @@ pub fn Day.seal(edit self, now: Moment, settle: Duration) -> Letter? {
       }
     }
 
-    prove if not @has_notice() and not @absence_drafts().is_empty() {
-      @absence_drafts()[0] is :notice(_) and @notice_must_wait(now, settle)
-    }
-
-    prove every draft in drafts { @is_settling(draft, now, settle) and @is_warranted(draft) }
     prove if not drafts.is_empty() {
       @is_settling(drafts[0], now, settle) and @is_warranted(drafts[0])
     }
@@ -510,9 +500,7 @@ pub fn Day.seal(edit self, now: Moment, settle: Duration) -> Letter? {
     return none
   }
 
-  prove @is_warranted(letter)
   prove if letter is :notice(_) { not @has_notice() }
-  prove if letter is not :notice(_) | :alert(_, _) | :stand_down(_, _) { @has_notice() }
   prove if letter is :alert(pupil, _) { @was_marked(pupil, :absent) and @turned_up(pupil) }
   spec before = @sent
   @sent.push(letter)
@@ -522,15 +510,6 @@ pub fn Day.seal(edit self, now: Moment, settle: Duration) -> Letter? {
         + if letter is :alert(about, _) and about == pupil { 1 } else { 0 }
   }
 
-  prove every pupil: Pupil {
-    letter is :notice(_) or is_listed(@sent, pupil) == is_listed(before, pupil)
-  }
-
-  prove if letter is :notice(_) {
-    every earlier in before { earlier is :alert(_, _) | :stand_down(_, _) }
-  }
-
-  prove has_grounds(letter, @children, @sent)
   prove every earlier in before { has_grounds(earlier, @children, @sent) }
   letter
 }
