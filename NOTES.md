@@ -38,9 +38,10 @@
 - A report is UTF-8. Its columns may be in any order, others are ignored, and spaces around a cell are dropped. One bad row refuses all of it, and so does a repeat of one of its seven columns.
 - Household, school and student ids are 1 to 64 ASCII letters, digits, hyphens or underscores, and are compared exactly, so `North` isn't `north`. A name is one line, with no tabs or marks of text direction, and each home keeps the day's first spelling from its own rows.
 - When an import exits with 0, its marks count in every home, even one that another import was naming at the same moment. So it waits for a child's other home if that's claimed, and fails if that's damaged.
-- An import saves a household's rows for a day together, but one that's interrupted may have reached only some households, and running it again finishes the job. Until then a correction, an alert or a stand-down may be missing. Once its row is in the register, every letter about that child counts it, though `show` and `missing` may not.
+- An import saves a household's rows for a day together, but one that's interrupted may have reached only some households, and running it again finishes the job. Until then a correction, an alert or a stand-down may be missing. Once its row is in the register, a sender counts it before it seals a letter about that child, though `show` and `missing` may not.
+- A mark that was saved before there were times has none, even if its report had a `time` column. Importing that report again adds its marks with their times, and one without still covers the whole day.
 - A day that was saved before there was a register is linked to a child's other homes when one of that child's rows for it is imported again.
-- An import, or a sender without `--watch`, does the free households first, and then keeps trying those that another process has claimed. After 10 s it logs which they are. A household also counts as claimed while another process holds one of its children's sections of the register, each of which has about one child in 64.
+- An import, or a sender without `--watch`, does the free households first, and then keeps trying those that another process has claimed. After 10 s it logs which they are. A household also counts as claimed while another process holds one of its children's sections of the register, each of which has about one child in 64. A correction, an all-clear or a stand-down waits for no section.
 - A sender that can't print a letter's place logs it instead, and carries on. Without `--watch` it then exits with 1. If a pipe for its output or its log is full, it waits, and holds no household meanwhile.
 - A watching sender logs a household that fails, and tries it again within a minute. It exits with 1 if it can't read waiting/.
 - A draft that a crash left unsealed is thrown away and made afresh, so it takes in any marks that came meanwhile.
