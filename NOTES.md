@@ -1,17 +1,20 @@
 # Notes
 
 ## Open questions about the spec
-- A correction or an all-clear goes at once, so its line "But this child has been away since 13:00." can tell the officer of an absence that hasn't settled. If the child is back before the alert is due, no alert or stand-down follows it. Is that wanted? We follow the ticket, and take rule 5 to be about notices, follow-ups and alerts.
+- What should a purge do with an old record that still owes a letter? Removing it would break rule 3, 5 or 6. So we keep it, log it and exit with 1, and a purge after the letter has gone removes it.
+- What should an import do with rows for a day that has been purged? Nothing is left to say which are repeats, or who turned up, so taking them in would break rules 1, 2 and 4. We leave them out, log the day and exit with 0. The cost is that a mark which really is new brings no letter, not even a correction. So DATE should be well before any day that a school may still report on.
 
 ## Rules that must always hold
 1. We get at most one notice for each school day, and it names all of our children who are missing when it's sealed.
 2. A child who was marked present, late or excused, under any household, before a notice was sealed is never listed in it.
 3. A child who turns up later gets exactly one correction for each notice that listed them, and no other.
 4. Importing the same marks again sends nothing new.
-5. No absence is reported before it has had time to settle, and none that still stands goes unreported.
+5. No absence is reported in a notice, a follow-up or an alert before it has had time to settle, and none that still stands goes unreported.
 6. A child who stays away gets exactly one open alert in that home, and one who's no longer away gets exactly one stand-down for it.
 7. No alert is sealed for a child who isn't away, counting every mark imported by then under any household.
-8. All of that holds when reports race, repeat or come out of order, however many imports and senders run at once, and if any is killed or the power fails.
+8. All of that holds when reports race, repeat or come out of order, however many imports, senders and purges run at once, and if any is killed or the power fails.
+9. When a purge exits with 0, no child's name, number or marks from a day before its DATE are left anywhere in the folder, apart from posted letters.
+10. A purge changes nothing about its DATE or any later day.
 
 ## Other rules
 - A child is known by school and student number, across households, and names aren't compared. Their homes for a day are all the households that their rows for that date name.
@@ -21,7 +24,7 @@
 - Latest goes by time, never by arrival, and a mark without a time covers the whole day, so it's later than any. In a tie, `excused` is latest, and then `late`. That's the mark that an alert or a stand-down gives.
 - An alert goes to the officer when a child is away and has no open alert in that home, once any one of the absences that make them away has been in that home for the settling period. Its stand-down goes at once when they're no longer away. Both are numbered from 1, for each child, home and day.
 - A sender goes by the marks as it finds them. So a child who comes back and goes missing again between two of its visits keeps the one open alert.
-- Notices, corrections, follow-ups and all-clears ignore times. But a correction or an all-clear that's sealed while the child is away ends by saying since when.
+- Notices, corrections, follow-ups and all-clears ignore times. But a correction or an all-clear that's sealed while the child is away ends by saying since when. That absence needn't have settled, and no letter has to follow it.
 - Of a household's letters for one day, those four kinds go first, and then alerts and stand-downs, in the order that `show` lists the children.
 - `missing` goes by the marks that have reached each home, as `show` does, and waits for no household that's claimed. It logs one that it can't read, prints the rest and exits with 1, and then never says that nobody is missing.
 - No letter, and nothing that `show` prints, names a child's other home.
@@ -34,17 +37,22 @@
 - A follow-up settles as a notice does. Corrections and all-clears go at once, and give the first mark that accounted for the child.
 - Each sender applies its own `--settle`, so the shortest one wins.
 - If the clock is set back by more than the settling period, marks from before that count as settled.
-- A report's date only names the school day. It's never compared with the clock, so an old or a future absence is reported like any other.
+- A report's date only names the school day. It's never compared with the clock, so an old or a future absence is reported like any other, unless a purge has closed that day.
 - A report is UTF-8. Its columns may be in any order, others are ignored, and spaces around a cell are dropped. One bad row refuses all of it, and so does a repeat of one of its seven columns.
 - Household, school and student ids are 1 to 64 ASCII letters, digits, hyphens or underscores, and are compared exactly, so `North` isn't `north`. A name is one line, with no tabs or marks of text direction, and each home keeps the day's first spelling from its own rows.
-- When an import exits with 0, its marks count in every home, even one that another import was naming at the same moment. So it waits for a child's other home if that's claimed, and fails if that's damaged.
+- When an import exits with 0, its marks for days that aren't closed count in every home, even one that another import was naming at the same moment. So it waits for a child's other home if that's claimed, and fails if that's damaged.
 - An import saves a household's rows for a day together, but one that's interrupted may have reached only some households, and running it again finishes the job. Until then a correction, an alert or a stand-down may be missing. Once its row is in the register, a sender counts it before it seals a letter about that child, though `show` and `missing` may not.
 - A mark that was saved before there were times has none, even if its report had a `time` column. Importing that report again adds its marks with their times, and one without still covers the whole day.
 - A day that was saved before there was a register is linked to a child's other homes when one of that child's rows for it is imported again.
-- An import, or a sender without `--watch`, does the free households first, and then keeps trying those that another process has claimed. After 10 s it logs which they are. A household also counts as claimed while another process holds one of its children's sections of the register, each of which has about one child in 64. A correction, an all-clear or a stand-down waits for no section.
+- An import, a purge, or a sender without `--watch`, does the free households first, and then keeps trying those that another process has claimed. After 10 s it logs which they are. A household also counts as claimed while another process holds one of its children's sections of the register, each of which has about one child in 64. A correction, an all-clear or a stand-down waits for no section.
 - A sender that can't print a letter's place logs it instead, and carries on. Without `--watch` it then exits with 1. If a pipe for its output or its log is full, it waits, and holds no household meanwhile.
 - A watching sender logs a household that fails, and tries it again within a minute. It exits with 1 if it can't read waiting/.
 - A draft that a crash left unsealed is thrown away and made afresh, so it takes in any marks that came meanwhile.
 - The office folder has to exist already. New files follow the umask, so that folder's permissions decide who can read about the children.
-- Nothing in households/ or register/ is ever purged. If a day's file is removed and its marks are imported again, they're sent again, unless the register has the child as having turned up. Its alerts start again from 1.
+- A purge *closes* each day before its DATE that has had a report, for good, before it removes anything of that day's. It keeps only the date. A day that had no report stays open.
+- On a closed day, a mark counts only for a child in a record that's still there. An import logs each closed day in its report. Once the register's page has gone, none of its rows is new.
+- A purge removes a record with its drafts, and any other file of that household's or of the register's whose name begins with `DATE.` or `.DATE.`, such as a save that was cut short. It counts only records.
+- A purge removes a damaged record too, unless waiting/ says that it may owe a letter. While any record of a day may owe one, the register keeps that whole day, since a sender has to search it.
+- A purge claims every household in turn, and then every section of the register, so it waits even for one that has no old records. If an old day gets its first report meanwhile, it logs that day and exits with 1.
+- If a day's file is removed by hand and its marks are imported again, they're sent again, unless the register has the child as having turned up. Its alerts start again from 1.
 - A damaged page of the register fails an import for the households of that section's children. Removing it and importing the day's reports again makes a new one.
