@@ -34,6 +34,13 @@ pub fn add_all(shared_folder: Office, report: [Row]) -> Int? {
     job.undelivered.keys()
   })
 
+  // This comes last, since a purge may have closed a day meanwhile.
+  for date in Set.of(report.map(row => row.case.date)) {
+    if shared_folder.is_closed(date) {
+      Log.line("absence: {date} has been purged, so its marks count only in records that were kept")
+    }
+  }
+
   if job.has_failed { none } else { job.added }
 }
 

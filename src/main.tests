@@ -1736,3 +1736,36 @@ test "whatever the marks' times, letters and the missing list match a simple mod
     }
   })
 }
+
+fn left_out(date: Str) -> Text {
+  "absence: {date} has been purged, so its marks count only in records that were kept\n"
+}
+
+test "a closed day takes no new record, and the report's other days are imported" with scenarios {
+  with_office(() => {
+    write_file("office/closed/2027-01-05", "")
+    rows = "2027-01-05,rivera,south,1,Ben,absent\n2027-01-06,rivera,north,1,Ana,absent\n"
+    expect run_command("import office -", input: header + rows)
+      == CommandResult { stdout: "2 marks, 1 new\n", stderr: left_out("2027-01-05") }
+    expect output(send_now) == "{notice}\n"
+    for status in Status.all { remove_file("ben-{status.name}.csv") }
+    expect scenarios.count_files_containing("Ben") == 0
+  })
+}
+
+test "a closed day's record still hears of its own children, under any home" with scenarios {
+  with_office(() => {
+    _ = import_rows([ana_absent_twice[0], "rivera,south,1,Ben,absent"])
+    write_file("office/closed/2027-01-06", "")
+    write_rows("more.csv", ["stone,north,1,Ana Stone,late", "rivera,north,2,Eva,absent"])
+    outcome = run_command("import office more.csv")
+    expect outcome.exit_code == 0 and outcome.stderr == left_out("2027-01-06")
+    expect show_home("stone") == "no marks\n"
+    expect output(show) == """
+      Ana Rivera (north, student 1): absent, late
+      Ben (south, student 1): absent
+      draft: notice about Ben
+
+      """
+  })
+}

@@ -6,6 +6,7 @@
 //   register/SECTION/                is locked by whoever works on that section's children
 //   register/SECTION/DATE.csv        is a Page, which gets each row before any Day does
 //   waiting/DATE.HOUSEHOLD           is an empty file, there whenever the Day owes a letter
+//   closed/DATE                      is an empty file, there once a purge has begun on that day
 //   TRAY/                            has the letters, until somebody takes them
 //   TRAY/.DATE.HOUSEHOLD.draft       is a letter that's about to go
 //
@@ -13,6 +14,9 @@
 // DATE.next without its draft means that the letter went, even if it has since been taken. The
 // draft has to be in the tray already, since a power cut can leave a move between folders with both
 // names.
+//
+// A closed day gets no new Day or Page, since those that it had may be gone, along with what they
+// knew of its letters. That's checked under each folder's lock, so none can appear behind a purge.
 import backoff
 import file_watch
 import io
@@ -125,7 +129,7 @@ pub fn Office.open(top: Path) -> Office {
 // `make_folders` syncs only the deepest of those that an interrupted run has left.
 pub fn Office.prepare(top: Path) -> Office {
   opened = Office.open(top)
-  for name in ["households", "register", "waiting"] { io.make_folders("{top}/{name}") }
+  for name in ["households", "register", "waiting", "closed"] { io.make_folders("{top}/{name}") }
   for tray in Tray.all { io.make_folders(opened.tray(tray)) }
   opened
 }
@@ -136,6 +140,7 @@ fn Office.next_file(self, case: Case) -> Path { "{@household(case)}/{case.date}.
 fn Office.section(self, section: Int) -> Path { "{@top}/register/{section}" }
 fn Office.waiting(self) -> Path { "{@top}/waiting" }
 fn Office.flag(self, case: Case) -> Path { "{@waiting()}/{case.date}.{case.household}" }
+fn Office.closed_file(self, date: time.Date) -> Path { "{@top}/closed/{date}" }
 fn Office.tray(self, tray: Tray) -> Path { "{@top}/{tray.name}" }
 
 fn Office.draft_file(self, tray: Tray, case: Case) -> Path {
@@ -159,6 +164,8 @@ pub fn Office.households(self) -> List<Id> {
   names = io.list_names("{@top}/households") catch io.Error { reason: :missing, .. } { return [] }
   names.filter_map(name => Id.of(name))
 }
+
+pub fn Office.is_closed(self, date: time.Date) -> Bool { io.exists(@closed_file(date)) }
 
 // Returns the cases that may owe a letter.
 pub fn Office.waiting_cases(self) -> List<Case> { flagged_cases(@waiting()) }
@@ -221,7 +228,12 @@ fn Office.enter_day(self, section: Int, date: time.Date, batch: Batch) -> Entere
     if page.add(row.case.household, row.mark) { added += 1 }
   }
 
-  if page.text != saved { io.save(file, page.text) }
+  if saved == register.blank_page and @is_closed(date) {
+    added = 0
+  } else if page.text != saved {
+    io.save(file, page.text)
+  }
+
   pupils = Set.of(batch.reported.map(row => row.mark.pupil))
   Entered { date, added, children: page.into_histories(pupils) }
 }
@@ -268,8 +280,10 @@ pub fn Office.add_marks(self, case: Case, reported: [Mark]) -> Int? {
   io.sync_parent(@household(case))  // After the lock, so that a busy household costs no sync.
   @recover(case)
   var state = load(@day_file(case)), added = 0
-  now = Clock.now()
+  (now, is_closed) = (Clock.now(), @is_closed(case.date))
   for mark in reported {
+    // A Day that outlasts a purge may owe a letter, so it still has to hear of its own children.
+    if is_closed and not state.children.has(mark.pupil) { continue }
     if state.record(mark, now) { added += 1 }
   }
 
