@@ -27,12 +27,16 @@ pub fn add_all(shared_folder: Office, report: [Row]) -> Int? {
   }
 
   for case in job.undelivered.keys() { job.find_saved_marks(shared_folder, case) }
-  retry_claimed(job.undelivered.keys(), _ => {
-    // One section at a time, since an import that's stopped keeps others out of those it holds.
-    for section in job.unentered.keys() { job.enter(shared_folder, section) }
-    job.deliver(shared_folder)
-    job.undelivered.keys()
-  })
+  retry_claimed(
+    job.undelivered.keys(),
+    case => case.household,
+    _ => {
+      // One section at a time, since an import that's stopped keeps others out of those it holds.
+      for section in job.unentered.keys() { job.enter(shared_folder, section) }
+      job.deliver(shared_folder)
+      job.undelivered.keys()
+    },
+  )
 
   // This comes last, since a purge may have closed a day meanwhile.
   for date in Set.of(report.map(row => row.case.date)) {

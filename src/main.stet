@@ -2,13 +2,16 @@
 // absence send FOLDER [--settle DURATION] [--watch]
 // absence show FOLDER HOUSEHOLD DATE
 // absence missing FOLDER DATE
+// absence purge FOLDER DATE
 import cli
 import io
 import system
 import time
+import zone
 import ./importer
 import ./marks { Case, Id }
 import ./office { Office }
+import ./purger
 import ./roll_call
 import ./sender
 import ./wording
@@ -19,6 +22,7 @@ type Command =
   | send(folder: cli.File, Sending)  // post the letters that are due
   | show(folder: cli.File, household: Id, date: time.Date)  // print a household's day
   | missing(folder: cli.File, date: time.Date)  // list the children who are away or absent
+  | purge(folder: cli.File, date: time.Date)  // remove the records of every day before DATE
 
 data Sending {
   settle: Settle = 10m,  // how long an absence waits before it's reported
@@ -38,10 +42,14 @@ claim never uses files except [
   Office.add_marks,
   Office.post_next,
   Office.look_up,
+  Office.close,
+  Office.purge_household,
+  Office.sync_unfinished,
+  Office.purge_section,
 ]
 
-// An import or a sender never waits inside a lock. It has only so many tasks, and one that waited
-// for a stuck household would be kept from the free ones.
+// An import, a sender or a purge never waits inside a lock. It has only so many tasks, and one that
+// waited for a stuck household would be kept from the free ones.
 claim before io.lock(_, wait, is_shared) { is_shared or wait == 0s }
 
 // Exit codes.
@@ -66,6 +74,17 @@ fn import_report(shared_folder: Office, report: cli.FileOrDash) -> u8 {
   0
 }
 
+fn purge_before(folder: cli.File, cutoff: time.Date) -> u8 {
+  today = zone.local(system.time_zone()).to_local(Clock.now()).date
+  if cutoff > today {
+    return io.report(bad_input, "absence: {cutoff} is after today, {today}")
+  }
+
+  purged = purger.purge(Office.prepare(folder.path()), cutoff)
+  io.write_stdout("{purged.removed.with_noun("record", "records")} removed\n")
+  if purged.is_complete { 0 } else { work_failed }
+}
+
 fn run(command: Command) -> u8 {
   match command {
     :add(folder, report) => import_report(Office.prepare(folder.path()), report)
@@ -88,6 +107,7 @@ fn run(command: Command) -> u8 {
       io.write_stdout(wording.missing_list(roll))
       if roll.is_complete { 0 } else { work_failed }
     }
+    :purge(folder, date) => purge_before(folder, date)
   }
 }
 

@@ -1769,3 +1769,196 @@ test "a closed day's record still hears of its own children, under any home" wit
       """
   })
 }
+
+const purge = "purge office 2027-01-06"
+
+// Imports rows that have their own dates. It leaves no report on the disk to name the children.
+fn import_dated(rows: [Str]) -> CommandResult {
+  run_command("import office -", input: timed_header + rows.map(row => "{row}\n").join(""))
+}
+
+fn add_dated(rows: [Str]) {
+  outcome = import_dated(rows)
+  expect outcome.stderr == "" and outcome.exit_code == 0
+}
+
+// Returns the place and the text of each of the office's files.
+fn office_files() -> List<(Text, Text)> {
+  entries = main_host().run_function(() => {
+    io.walk("office", _ => true) catch _ { panic("the disk works") }
+  })
+
+  entries.filter_map(entry => ("{entry.name}", try read_file("office/{entry.name}")))
+}
+
+// Returns the places of the files for days before 2027, apart from letters and closed/.
+fn old_files() -> List<Text> {
+  office_files().map(((place, _)) => place).filter(place => {
+    place.contains("2026-") and not place.ends_with(".txt") and not place.starts_with("closed/")
+  })
+}
+
+test "a purge removes the days before its date, and leaves the rest and the letters"
+    with scenarios {
+  with_office(() => {
+    add_dated([
+      "2024-03-04,rivera,north,1001,Ana Rivera,absent,",
+      "2024-03-04,rivera,south,2002,Ben Rivera,present,",
+      "2024-03-04,lee,north,1003,Dan Lee,present,",
+      "2024-03-05,rivera,north,1001,Ana Rivera,present,08:30",
+      "2024-03-05,stone,north,1001,Ana Stone,excused,12:00",
+      "2024-03-06,lee,north,1003,Dan Lee,present,08:30",
+    ])
+
+    posted = "outbox/2024-03-04.rivera.notice.txt"
+    expect output(send_now) == "{posted}\n"
+    add_dated(["2024-03-06,lee,north,1003,Dan Lee,absent,13:00"])
+    files = office_files()
+    refusal = run_command("purge office 9999-12-31")
+    expect refusal.exit_code == 2 and refusal.stdout == "" and refusal.stderr.contains("today")
+    expect office_files() == files
+
+    expect output("purge office 2024-03-06") == "4 records removed\n"
+    expect office_files().filter(((place, _)) => not place.starts_with("closed/")) == files.filter(
+      ((place, _)) => place == posted
+        or not place.contains("2024-03-0")
+        or place.contains("2024-03-06")
+    )
+    expect output("show office rivera 2024-03-04") == "no marks\n"
+    expect output("missing office 2024-03-04") == "nobody is missing\n"
+    expect output("purge office 2024-03-06") == "0 records removed\n"
+    expect output(send_now) == "officer/2024-03-06.lee.north.1003.alert-1.txt\n"
+  })
+}
+
+test "a purge takes today's date, but not tomorrow's or a mistyped folder" with scenarios {
+  with_office(() => {
+    today = time.date(Clock.now())
+    tomorrow = today.plus_days(1) else panic("the calendar goes on")
+    expect run_command("purge office {tomorrow}")
+      == CommandResult { exit_code: 2, stderr: "absence: {tomorrow} is after today, {today}\n" }
+    expect output("purge office {today}") == "0 records removed\n"
+    expect run_command("purge ofice {today}")
+      == CommandResult { exit_code: 1, stderr: "absence: \"ofice\": no such file or folder\n" }
+  })
+}
+
+const zoe_absent = "2026-12-01,rivera,north,7007,Zoe,absent,"
+const zoe_late = "2026-12-01,stone,north,7007,Zoe,late,"
+const yan_present = "2026-12-01,chen,north,8008,Yan,present,"
+const zoe_notice = "outbox/2026-12-01.rivera.notice.txt"
+
+test "a purged day's reports send nothing again, but a day that had none is open" with scenarios {
+  with_office(() => {
+    add_dated([zoe_absent])
+    expect output(send_now) == "{zoe_notice}\n"
+    expect output(purge) == "1 record removed\n"
+    expect import_dated([zoe_absent])
+      == CommandResult { stdout: "1 mark, 0 new\n", stderr: left_out("2026-12-01") }
+    expect output(send_now) == "" and old_files() == []
+    add_dated([zoe_absent.replace("12-01", "11-30")])
+    expect output(send_now) == "outbox/2026-11-30.rivera.notice.txt\n"
+  })
+}
+
+test "a record that owes a letter is kept until that has gone" with scenarios {
+  with_office(() => {
+    add_dated([zoe_absent, yan_present, "2026-12-02,rivera,north,7007,Zoe,present,"])
+    correction = "officer/2026-12-01.rivera.north.7007.correction.txt"
+    letter = each(zoe_notice, correction)
+    if letter == correction {
+      _ = output(send_now)
+      add_dated([zoe_late.replace("stone", "rivera")])
+    }
+
+    expect run_command(purge) == CommandResult {
+      exit_code: 1,
+      stdout: "2 records removed\n",
+      stderr: """
+        absence: rivera on 2026-12-01: it still owes a letter, so run a sender and then purge again
+        absence: the register still has 2026-12-01
+
+        """,
+    }
+
+    expect old_files().all(place => place.contains("2026-12-01") and not place.contains("chen"))
+    expect output(send_now) == "{letter}\n"
+    expect output(purge) == "1 record removed\n" and old_files() == []
+  })
+}
+
+test "a child who turns up isn't listed in the notice that a purge kept a record for"
+    with scenarios {
+  with_office(() => {
+    add_dated([zoe_absent])
+    is_stranded = each(false, true)
+    if is_stranded {
+      _stuck = hold("rivera")
+      write_file("late.csv", "{timed_header}{zoe_late}\n")
+      importing = start_command("import office late.csv")
+      wait(1s)
+      importing.signal(:kill)
+    }
+
+    expect run_command(purge).exit_code == 1
+    if not is_stranded { expect import_dated([zoe_late]).exit_code == 0 }
+    expect output(send_now) == ""
+    expect output(purge) == "1 record removed\n" and old_files() == []
+  })
+}
+
+test "a purge removes a record whose flag is stale, and files that have no record" with scenarios {
+  with_office(() => {
+    add_dated([zoe_absent])
+    add_dated([zoe_late])
+    for place in [
+      "households/rivera/2026-12-01.json.bak",
+      "households/lee/.2026-12-02.json.0f7f6f44e98edf10.saving~",
+      "register/9/.2026-12-03.csv.015e624286148086.saving~",
+      "waiting/2026-12-04.okafor",
+      "officer/.2026-12-05.chen.draft",
+    ] {
+      write_file("office/{place}", "Zoe")
+    }
+
+    expect output(purge) == "2 records removed\n" and old_files() == []
+  })
+}
+
+test "a purge closes and removes a day from before there was a register" with scenarios {
+  with_office(() => {
+    write_old_day("rivera", `"absent"`)
+    expect output("purge office 2027-01-07") == "1 record removed\n"
+    expect run_command("import office ana-absent.csv").stderr == left_out("2027-01-06")
+    expect output(send_now) == "" and output(show) == "no marks\n"
+  })
+}
+
+test "a damaged record is removed, unless it may owe a letter" with scenarios {
+  with_office(() => {
+    add_dated([zoe_absent, yan_present])
+    for home in ["chen", "rivera"] {
+      write_file("office/households/{home}/2026-12-01.json", "oops")
+    }
+
+    outcome = run_command(purge)
+    expect outcome.exit_code == 1 and outcome.stdout == "1 record removed\n"
+    expect outcome.stderr.contains("rivera/2026-12-01.json\" is damaged")
+    expect read_file("office/households/rivera/2026-12-01.json") == "oops"
+  })
+}
+
+test "what a purge can't remove is logged, and it goes on with the rest" with scenarios {
+  with_office(() => {
+    add_dated([yan_present, yan_present.replace("12-01", "12-02"), zoe_late])
+    (blocker, logged) = each(
+      ("households/chen/2026-11-30.json/x", "absence: chen on 2026-11-30: "),
+      ("register/9/2026-11-30.csv/x", "absence: \"office/register/9/2026-11-30.csv\": "),
+    )
+
+    write_file("office/{blocker}", "")
+    outcome = run_command(purge)
+    expect outcome.exit_code == 1 and outcome.stdout == "3 records removed\n"
+    expect outcome.stderr.starts_with(logged) and old_files() == [blocker]
+  })
+}

@@ -1,4 +1,4 @@
-// The folder that all imports and senders share.
+// The folder that all imports, senders and purges share.
 //
 //   households/HOUSEHOLD/            is locked by whoever works on that household
 //   households/HOUSEHOLD/DATE.json   is the Day
@@ -17,6 +17,8 @@
 //
 // A closed day gets no new Day or Page, since those that it had may be gone, along with what they
 // knew of its letters. That's checked under each folder's lock, so none can appear behind a purge.
+part removal
+
 import backoff
 import file_watch
 import io
@@ -82,15 +84,18 @@ pub fn work_on_cases<T: Owned>(
 // Most claims last for a few syncs, so one that lasts this long is worth a line in the log.
 const stuck_after = 10s
 
-// Goes round the cases until none is left. `try_each` returns those that another process has
+// Goes round the jobs until none is left. `try_each` returns those that another process has
 // claimed. They're all tried in every round, so one that's let go never queues behind a stuck one.
-pub fn retry_claimed(cases: [Case], try_each: fn([Case]) -> List<Case>) {
-  var claimed = try_each(cases), rounds = 1, has_warned = false
+// `place` names what a job has to claim.
+pub fn retry_claimed<T: Owned>(jobs: [T], place: fn(T) -> Text, try_each: fn([T]) -> List<T>) {
+  var claimed = try_each(jobs), rounds = 1, has_warned = false
   began = Clock.monotonic()
   while not claimed.is_empty() {
     if not has_warned and Clock.monotonic() - began >= stuck_after {
-      for household in Set.of(claimed.map(case => case.household)) {
-        Log.line("absence: waiting for {household}, which another process has claimed")
+      for name in Set.of(claimed.map(job => place(job))) {
+        Log.line(
+          "absence: waiting for {system.unquoted_line(name)}, which another process has claimed"
+        )
       }
 
       has_warned = true
@@ -134,7 +139,8 @@ pub fn Office.prepare(top: Path) -> Office {
   opened
 }
 
-fn Office.household(self, case: Case) -> Path { "{@top}/households/{case.household}" }
+fn Office.household_folder(self, household: Id) -> Path { "{@top}/households/{household}" }
+fn Office.household(self, case: Case) -> Path { @household_folder(case.household) }
 fn Office.day_file(self, case: Case) -> Path { "{@household(case)}/{case.date}.json" }
 fn Office.next_file(self, case: Case) -> Path { "{@household(case)}/{case.date}.next" }
 fn Office.section(self, section: Int) -> Path { "{@top}/register/{section}" }

@@ -55,11 +55,15 @@ fn visit_all(shared_folder: Office, cases: [Case], settle: Duration) -> Round<Vi
 pub fn send_due(shared_folder: Office, settle: Duration) -> Bool {
   // Households that others have claimed are left for last, so that senders spread out.
   var has_failed = false
-  retry_claimed(shared_folder.waiting_cases(), cases => {
-    visits = visit_all(shared_folder, cases, settle)
-    if visits.has_problems { has_failed = true }
-    visits.outcomes.filter(((_, ending)) => ending is :busy).map(((case, _)) => case)
-  })
+  retry_claimed(
+    shared_folder.waiting_cases(),
+    case => case.household,
+    cases => {
+      visits = visit_all(shared_folder, cases, settle)
+      if visits.has_problems { has_failed = true }
+      visits.outcomes.filter(((_, ending)) => ending is :busy).map(((case, _)) => case)
+    },
+  )
 
   not has_failed
 }

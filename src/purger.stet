@@ -1,0 +1,90 @@
+// Clears the days before a cutoff out of the office. It closes them first, so that no import can
+// bring them back, and then goes through the households, and last the register.
+import system
+import tasks
+import time
+import ./office { Office, Plan, Tally, cases_at_once, retry_claimed }
+
+// It isn't complete if something of an old day may be left, which has been logged.
+pub data Purge { removed: Int = 0, is_complete: Bool = true }
+
+pub fn purge(shared_folder: Office, cutoff: time.Date) -> Purge {
+  var job = Purge {}
+  job.run(shared_folder, cutoff) catch e { job.report("{e}") }
+  job
+}
+
+fn Purge.report(edit self, problem: LogLine) {
+  Log.line("absence: {problem}")
+  @is_complete = false
+}
+
+fn Purge.run(edit self, shared_folder: Office, cutoff: time.Date) {
+  closed = registered_days(shared_folder, cutoff)
+  for date in closed { shared_folder.close(date) }
+
+  var plan = Plan { cutoff, closed, unfinished: Map() }
+  for case in shared_folder.unfinished_cases() {
+    if case.date < cutoff {
+      plan.unfinished.get_or_insert(case.household, Set()).add(case.date)
+    }
+  }
+
+  households = Set.of(shared_folder.households() + plan.unfinished.keys()).keys()
+  @sweep(
+    households,
+    household => household,
+    (household, edit tally) => { shared_folder.purge_household(household, plan, edit tally) },
+  )
+
+  shared_folder.sync_unfinished()
+
+  // A sender has to search the register before it seals a letter that's still owed.
+  finished = closed.difference(Set.of(shared_folder.waiting_cases().map(case => case.date)))
+  @sweep(
+    shared_folder.sections(),
+    section => "section {section} of the register",
+    (section, edit tally) => shared_folder.purge_section(section, cutoff, finished, edit tally),
+  )
+
+  // This also finds a day whose first report came while the purge was running.
+  for date in registered_days(shared_folder, cutoff) { @report("the register still has {date}") }
+}
+
+// Every row goes in the register first, so these are all the old days that imports have worked on.
+fn registered_days(shared_folder: Office, cutoff: time.Date) -> Set<time.Date> {
+  Set.of(shared_folder.sections().flat_map(section => {
+    // A section that can't be listed is reported when its turn comes.
+    shared_folder.old_pages(section, cutoff) catch _ { List<time.Date>() }
+  }))
+}
+
+// Clears each place, and comes back to those where `clear` returns false. Problems are logged after
+// each round, when no lock is held.
+fn Purge.sweep<T: Owned + Copy, E: Shown>(
+  edit self,
+  places: [T],
+  name: readonly fn(T) -> Text,
+  clear: concurrent fn(T, edit Tally) -> Bool fails E,
+) {
+  retry_claimed(places, name, round => {
+    attempts = tasks.map(round, max_tasks: cases_at_once, place => {
+      var tally = Tally {}
+      is_done = clear(place, edit tally) catch e {
+        tally.problems.push("{system.unquoted_line(name(place))}: {e}")
+        true
+      }
+
+      (is_done, tally)
+    })
+
+    var claimed = List<T>()
+    for at, (is_done, tally) in attempts {
+      if not is_done { claimed.push(round[at]) }
+      @removed += tally.removed
+      for problem in tally.problems { @report(problem) }
+    }
+
+    claimed
+  })
+}

@@ -1,0 +1,122 @@
+// Removes the files of old days. Folders stay, since other processes lock them.
+part of office
+
+// A purge removes the days before `cutoff`. `closed` has those that it has closed already, and
+// `unfinished` has the days that each household had a flag or a draft for.
+pub data Plan { cutoff: time.Date, closed: Set<time.Date>, unfinished: Map<Id, Set<time.Date>> }
+
+// How many records have gone, and what went wrong.
+pub data Tally { removed: Int = 0, problems: List<LogLine> = [] }
+
+// Returns the day that a file belongs to. A save that was killed leaves a hidden copy, whose name
+// begins with a dot and then the name of the file.
+fn date_in(name: Str) -> time.Date? { time.Date.read(name.trim_prefix(".").cut('.').0) }
+
+// Returns the names of a folder's files for each day before the cutoff.
+fn old_files(folder: Path, cutoff: time.Date) -> Map<time.Date, List<Text>> {
+  var found = Map<time.Date, List<Text>>()
+  for name in take io.list_names(folder) {
+    date = date_in(name) else continue
+    if date < cutoff { found.get_or_insert(date, []).push(name) }
+  }
+
+  found
+}
+
+pub fn Office.sections(self) -> List<Int> {
+  io.list_names("{@top}/register").filter_map(name => name.parse_digits(10))
+}
+
+pub fn Office.old_pages(self, section: Int, cutoff: time.Date) -> List<time.Date> {
+  old_files(@section(section), cutoff).keys()
+}
+
+fn drafted_case(name: Str) -> Case? {
+  flagged_case(try (try name.strip_prefix(".")).strip_suffix(".draft"))
+}
+
+// Returns the cases that have a flag or a draft. Such a case may have no Day.
+pub fn Office.unfinished_cases(self) -> List<Case> {
+  names = Tray.all.flat_map(tray => io.list_names(@tray(tray)))
+  @waiting_cases() + names.filter_map(name => drafted_case(name))
+}
+
+pub fn Office.close(self, date: time.Date) { io.open_to_write(@closed_file(date)).close() }
+
+// Removes a household's old records. Returns false if another process has claimed it.
+pub fn Office.purge_household(self, household: Id, plan: Plan, edit tally: Tally) -> Bool {
+  folder = @household_folder(household)
+  if plan.unfinished.has(household) { io.make_folders(folder, durable: false) }
+  _lock = io.lock("{folder}/", 0s) catch io.Error { reason: :busy, .. } { return false }
+  var days = old_files(folder, plan.cutoff)
+  if plan.unfinished.get(household) is some(dates) {
+    for date in dates { _ = days.get_or_insert(date, []) }
+  }
+
+  for date, names in days {
+    // A day from before there was a register is only found here.
+    if not plan.closed.has(date) { @close(date) }
+    case = Case { date, household }
+    had_record = @remove_record(case, names) catch e {
+      tally.problems.push("{system.unquoted_line(household)} on {date}: {e}")
+      continue
+    }
+
+    if had_record { tally.removed += 1 }
+  }
+
+  io.sync(folder)  // Even if nothing went, since an earlier purge may have been stopped here.
+  true
+}
+
+data OwesLetter {}
+
+OwesLetter is Shown {
+  fn text(self) -> LogLine {
+    "it still owes a letter, so run a sender and then purge again"
+  }
+}
+
+// Removes a case's flag and drafts, and these files from its household. Says if it had a Day.
+// Day.
+fn Office.remove_record(self, case: Case, names: [Text]) -> Bool {
+  is_flagged = io.exists(@flag(case))
+  if is_flagged or @has_draft(case) { @recover(case) }
+
+  // Without a flag it owes nothing, so it needn't be read, and may be damaged.
+  if is_flagged {
+    if not load(@day_file(case)).drafts().is_empty() { fail OwesLetter {} }
+    io.remove(@flag(case), durable: false)
+  }
+
+  has_day = io.exists(@day_file(case))
+  for name in names { io.remove("{@household(case)}/{name}", durable: false) }
+  has_day
+}
+
+// Makes it last that flags and drafts have gone, whichever process removed them.
+pub fn Office.sync_unfinished(self) {
+  io.sync(@waiting())
+  for tray in Tray.all { io.sync(@tray(tray)) }
+}
+
+// Removes a section's pages for these old days. Returns false if another process has claimed it.
+pub fn Office.purge_section(
+  self,
+  section: Int,
+  cutoff: time.Date,
+  dates: Set<time.Date>,
+  edit tally: Tally,
+) -> Bool {
+  folder = @section(section)
+  _lock = io.lock("{folder}/", 0s) catch io.Error { reason: :busy, .. } { return false }
+  for date, names in old_files(folder, cutoff) {
+    if not dates.has(date) { continue }
+    for name in names {
+      io.remove("{folder}/{name}", durable: false) catch e { tally.problems.push("{e}") }
+    }
+  }
+
+  io.sync(folder)
+  true
+}
