@@ -44,7 +44,7 @@ claim never uses files except [
   Office.look_up,
   Office.close,
   Office.purge_household,
-  Office.sync_unfinished,
+  Office.sync_removals,
   Office.purge_section,
 ]
 

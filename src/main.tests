@@ -1962,3 +1962,17 @@ test "what a purge can't remove is logged, and it goes on with the rest" with sc
     expect outcome.stderr.starts_with(logged) and old_files() == [blocker]
   })
 }
+
+// Beyond 32 folders, they're synced in another way.
+test "what a purge has removed stays gone after a power cut" with scenarios {
+  with_office(() => {
+    homes = each(1, 40)
+    add_dated(
+      List.filled_by(homes, home => "2026-12-01,h{home},north,7007,Zoe,late,").map(row => row[..])
+    )
+    expect output(purge) == "{homes.with_noun("record", "records")} removed\n"
+    expect scenarios.count_files_containing("Zoe") == 0
+    power_loss()
+    expect old_files() == []
+  })
+}

@@ -1,9 +1,9 @@
 // Clears the days before a cutoff out of the office. It closes them first, so that no import can
 // bring them back, and then goes through the households, and last the register.
+import cores
 import system
-import tasks
 import time
-import ./office { Office, Plan, Tally, cases_at_once, retry_claimed }
+import ./office { Office, Plan, Tally, retry_claimed }
 
 // It isn't complete if something of an old day may be left, which has been logged.
 pub data Purge { removed: Int = 0, is_complete: Bool = true }
@@ -37,7 +37,7 @@ fn Purge.run(edit self, shared_folder: Office, cutoff: time.Date) {
     (household, edit tally) => { shared_folder.purge_household(household, plan, edit tally) },
   )
 
-  shared_folder.sync_unfinished()
+  shared_folder.sync_removals(households) catch e { @report("{e}") }
 
   // A sender has to search the register before it seals a letter that's still owed.
   finished = closed.difference(Set.of(shared_folder.waiting_cases().map(case => case.date)))
@@ -68,7 +68,8 @@ fn Purge.sweep<T: Owned + Copy, E: Shown>(
   clear: concurrent fn(T, edit Tally) -> Bool fails E,
 ) {
   retry_claimed(places, name, round => {
-    attempts = tasks.map(round, max_tasks: cases_at_once, place => {
+    // Removing a file can wait for the disk, and no other task on that core runs meanwhile.
+    attempts = cores.map(round, place => {
       var tally = Tally {}
       is_done = clear(place, edit tally) catch e {
         tally.problems.push("{system.unquoted_line(name(place))}: {e}")

@@ -65,7 +65,6 @@ pub fn Office.purge_household(self, household: Id, plan: Plan, edit tally: Tally
     if had_record { tally.removed += 1 }
   }
 
-  io.sync(folder)  // Even if nothing went, since an earlier purge may have been stopped here.
   true
 }
 
@@ -94,10 +93,11 @@ fn Office.remove_record(self, case: Case, names: [Text]) -> Bool {
   has_day
 }
 
-// Makes it last that flags and drafts have gone, whichever process removed them.
-pub fn Office.sync_unfinished(self) {
-  io.sync(@waiting())
-  for tray in Tray.all { io.sync(@tray(tray)) }
+// Makes it last that records, flags and drafts have gone, even if a purge that was stopped removed
+// them. A sync for each household would take as long as importing did.
+pub fn Office.sync_removals(self, households: [Id]) {
+  folders = households.map(household => @household_folder(household))
+  io.sync_all(folders + Tray.all.map(tray => @tray(tray)) + [@waiting()])
 }
 
 // Removes a section's pages for these old days. Returns false if another process has claimed it.
