@@ -1976,3 +1976,194 @@ test "what a purge has removed stays gone after a power cut" with scenarios {
     expect old_files() == []
   })
 }
+
+fn files_from_2027() -> List<(Text, Text)> {
+  office_files().filter(((place, _)) => place.contains("2027-"))
+}
+
+// Takes Zoe's notice, as a mailer would, and returns how many it found.
+fn take_zoe_notice() -> Int {
+  if read_file("office/{zoe_notice}") is none { return 0 }
+  remove_file("office/{zoe_notice}")
+  1
+}
+
+// This also looks at what a power cut could bring back.
+fn check_erased() {
+  expect old_files() == []
+  for text in ["Zoe", "7007", "Yan", "8008"] { expect scenarios.count_files_containing(text) == 0 }
+}
+
+test "whatever stops a purge, no notice repeats, and running it again finishes" with scenarios {
+  with_office(() => {
+    add_dated([zoe_absent, yan_present])
+    _ = output(send_now)
+    expect take_zoe_notice() == 1
+    add("ana-absent")
+    later = files_from_2027()
+    outcome = simulate(() => run_command(purge))
+    if each(true, false) { power_loss() }
+    expect files_from_2027() == later
+    if outcome.exit_code == 0 { check_erased() }
+    if each(true, false) {
+      expect import_dated([zoe_absent, yan_present]).stdout == "2 marks, 0 new\n"
+      expect output(send_now) == "{notice}\n"
+    }
+
+    _ = output(purge)
+    check_erased()
+  })
+}
+
+test "whatever stops a purge, a letter that's owed still goes" with scenarios {
+  with_office(() => {
+    add_dated([zoe_absent, yan_present])
+    expect simulate(() => run_command(purge)).exit_code != 0
+    expect output(send_now) == "{zoe_notice}\n"
+  })
+}
+
+test "whatever stops an import, a purge leaves nothing of it" with scenarios {
+  with_office(() => {
+    _ = simulate(() => import_dated([zoe_absent, zoe_late]))
+    _ = output(purge)
+    check_erased()
+  })
+}
+
+test "whatever stops a sender, a purge loses no notice and leaves no draft" with scenarios {
+  with_office(() => {
+    add_dated([zoe_absent])
+    _ = simulate(() => run_command(send_now))
+    early = take_zoe_notice()
+    expect run_command(purge).exit_code == if early == 1 { 0 } else { 1 }
+    if early == 1 { check_erased() }
+    _ = output(send_now)
+    expect early + take_zoe_notice() == 1
+    _ = output(purge)
+    check_erased()
+  })
+}
+
+test "a purge and an import act as if one ran after the other" with scenarios {
+  with_office(() => {
+    add_dated([zoe_absent])
+    _ = output(send_now)
+    write_file("again.csv", "{timed_header}{zoe_absent}\n2027-01-06,rivera,north,7007,Zoe,late,\n")
+    again = "import office again.csv"
+    (first, second) = each((purge, again), (again, purge))
+    check_concurrent(first, second, reads: [show, "show office rivera 2026-12-01"])
+  })
+}
+
+test "purges that race an import and a sender leave nothing, and repeat no letter" with scenarios {
+  with_office(() => {
+    add_dated([zoe_absent, yan_present])
+    _ = output(send_now)
+    expect take_zoe_notice() == 1
+    rows = [zoe_absent, yan_present.replace("chen", "lee"), "2027-01-06,rivera,north,1,Ana,absent,"]
+    write_file("again.csv", timed_header + rows.join("\n"))
+    commands = [purge, "import office again.csv", send_now, purge]
+    outcomes = simulate(only: [], () => tasks.map(commands, command => run_command(command)))
+    expect outcomes.all(outcome => outcome.exit_code == 0)
+    remove_file("again.csv")
+    check_erased()
+    expect outcomes[2].stdout + output(send_now) == "{notice}\n"
+  })
+}
+
+test "an import that was waiting for a household brings nothing back after a purge" with scenarios {
+  with_office(() => {
+    add_dated([yan_present])
+    stuck = hold("chen")
+    write_file("zoe.csv", "{timed_header}{zoe_absent.replace("rivera", "chen")}\n")
+    importing = start_command("import office zoe.csv")
+    wait(1s)
+    importing.signal(:stop)
+    _ = take stuck
+    expect output(purge) == "1 record removed\n"
+    importing.signal(:cont)
+    expect importing.wait_for_exit(1s) == 0 and importing.stderr() == left_out("2026-12-01")
+    remove_file("zoe.csv")
+    check_erased()
+  })
+}
+
+test "a purge waits for what's claimed, and holds up nothing meanwhile" with scenarios {
+  with_office(() => {
+    add_dated([yan_present, "2026-12-01,rivera,north,1,Ana,late,"])
+    is_section = each(false, true)
+    stuck = if is_section { hold_ana_section() } else { hold("chen") }
+    purging = start_command(purge)
+    expect purging.wait_for_exit(9s) is none and purging.stderr() == ""
+    expect output("show office rivera 2026-12-01") == "no marks\n"
+    add("ben-absent")
+    expect output(send_now) == "{notice}\n"
+    expect purging.wait_for_exit(30s) is none
+    _ = take stuck
+    expect purging.wait_for_exit(1s) == 0 and purging.stdout() == "2 records removed\n"
+    place = if is_section { "section {ana_section} of the register" } else { "chen" }
+    expect purging.stderr() == "absence: waiting for {place}, which another process has claimed\n"
+    check_erased()
+  })
+}
+
+test "a purge doesn't call it success if an old day is first reported behind it" with scenarios {
+  with_office(() => {
+    add_dated([yan_present])
+    stuck = hold("chen")
+    purging = start_command(purge)
+    wait(1s)
+    add_dated([zoe_late.replace("12-01", "12-02")])
+    _ = take stuck
+    expect purging.wait_for_exit(1s) == 1
+    expect purging.stderr() == "absence: the register still has 2026-12-02\n"
+    expect output(purge) == "1 record removed\n"
+    check_erased()
+  })
+}
+
+type DayOfMonth = Int where 1 <= it <= 3
+type Chore = report(DayOfMonth, Reported) | send | purge(DayOfMonth)
+
+fn files_from(first: DayOfMonth) -> List<(Text, Text)> {
+  office_files().filter(((place, _)) => any day in first..=3 { place.contains("2026-12-0{day}") })
+}
+
+test "any week's purges remove just the old records, and repeat no letter" (chores: List<Chore>)
+    with scenarios {
+  with_office(() => {
+    var records = Set<(Int, Household)>(), closed = Set<Int>(), posted = List<Text>()
+    ending: List<Chore> = [:purge(2), :send, :purge(3)]
+    for chore in chores + ending + chores + ending {
+      match chore {
+        :report(day, row) => {
+          expect import_dated(["2026-12-0{day},{row.text()},"]).exit_code == 0
+          if not closed.has(day) { records.add((day, row.home)) }
+        }
+        :send => posted += output(send_now).lines().map(line => copy line)
+        :purge(cutoff) => {
+          old = records.keys().filter(((day, _)) => day < cutoff)
+          owing = old.filter(((day, home)) => {
+            output("show office {home.name} 2026-12-0{day}").contains("draft: ")
+          })
+
+          later = files_from(cutoff)
+          outcome = run_command("purge office 2026-12-0{cutoff}")
+          expect outcome.stdout
+            == "{(old.size - owing.size).with_noun("record", "records")} removed\n"
+          expect outcome.exit_code == if owing.is_empty() { 0 } else { 1 }
+          expect files_from(cutoff) == later
+          if owing.is_empty() {
+            expect old_files().all(place => later.any(((kept, _)) => kept == place))
+          }
+
+          closed.extend(old.map(((day, _)) => day))
+          records.retain(record => owing.has(record) or not old.has(record))
+        }
+      }
+    }
+
+    expect Set.of(posted).size == posted.size
+  })
+}
