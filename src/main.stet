@@ -75,6 +75,9 @@ fn import_report(shared_folder: Office, report: cli.FileOrDash) -> u8 {
 }
 
 fn purge_before(folder: cli.File, cutoff: time.Date) -> u8 {
+  // Nothing is purged for a date that's after the local one.
+  claim before purger.purge(_, asked) { last zone.Zone.to_local returned now and asked <= now.date }
+
   today = zone.local(system.time_zone()).to_local(Clock.now()).date
   if cutoff > today {
     return io.report(bad_input, "absence: {cutoff} is after today, {today}")

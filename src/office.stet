@@ -268,6 +268,12 @@ pub fn Office.add_marks(self, case: Case, reported: [Mark]) -> Int? {
       and (owed.is_empty() or io.open_to_write(durable: true) returned _)
   }
 
+  // A closed day takes marks only for the children that it has, and that's asked under the lock.
+  claim before Office.is_closed(_, _) { io.lock(shared: false) returned _ }
+  claim before Day.record(state, mark, _) {
+    Office.is_closed(date: case.date) returned false or state.children.has(mark.pupil)
+  }
+
   // What's owed is worked out from all of the marks.
   claim before Day.record(_, _, _) { Day.drafts never called }
 

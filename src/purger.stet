@@ -25,9 +25,7 @@ fn Purge.run(edit self, shared_folder: Office, cutoff: time.Date) {
 
   var plan = Plan { cutoff, closed, unfinished: Map() }
   for case in shared_folder.unfinished_cases() {
-    if case.date < cutoff {
-      plan.unfinished.get_or_insert(case.household, Set()).add(case.date)
-    }
+    plan.unfinished.get_or_insert(case.household, Set()).add(case.date)
   }
 
   households = Set.of(shared_folder.households() + plan.unfinished.keys()).keys()

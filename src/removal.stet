@@ -12,10 +12,20 @@ pub data Tally { removed: Int = 0, problems: List<LogLine> = [] }
 // begins with a dot and then the name of the file.
 fn date_in(name: Str) -> time.Date? { time.Date.read(name.trim_prefix(".").cut('.').0) }
 
+spec fn are_old(days: Map<time.Date, List<Text>>, cutoff: time.Date) -> Bool {
+  every date, names in days {
+    date < cutoff and every name in names { date_in(name) == date }
+  }
+}
+
 // Returns the names of a folder's files for each day before the cutoff.
 fn old_files(folder: Path, cutoff: time.Date) -> Map<time.Date, List<Text>> {
+  claim if succeeds { are_old(result, cutoff) }
+
   var found = Map<time.Date, List<Text>>()
   for name in take io.list_names(folder) {
+    invariant are_old(found, cutoff)
+
     date = date_in(name) else continue
     if date < cutoff { found.get_or_insert(date, []).push(name) }
   }
@@ -45,12 +55,35 @@ pub fn Office.close(self, date: time.Date) { io.open_to_write(@closed_file(date)
 
 // Removes a household's old records. Returns false if another process has claimed it.
 pub fn Office.purge_household(self, household: Id, plan: Plan, edit tally: Tally) -> Bool {
+  claim never uses files except [
+    files.read,
+    io.make_folders,
+    io.lock,
+    Office.close,
+    Office.remove_record,
+  ]
+  claim never uses Log except [io.lock]
+
+  // It looks only once it has the lock, so it can't miss a Day that an import was saving.
+  claim before old_files(_, _) { io.lock(shared: false) returned _ }
+
+  // It removes only days before the cutoff, and files that are named for them, once they're closed.
+  claim before Office.remove_record(_, case, names) {
+    case.date < plan.cutoff
+      and (every name in names { date_in(name) == case.date })
+      and (plan.closed.has(case.date) or Office.close(date: case.date) returned _)
+  }
+
   folder = @household_folder(household)
   if plan.unfinished.has(household) { io.make_folders(folder, durable: false) }
   _lock = io.lock("{folder}/", 0s) catch io.Error { reason: :busy, .. } { return false }
   var days = old_files(folder, plan.cutoff)
   if plan.unfinished.get(household) is some(dates) {
-    for date in dates { _ = days.get_or_insert(date, []) }
+    for date in dates {
+      invariant are_old(days, plan.cutoff)
+
+      if date < plan.cutoff { _ = days.get_or_insert(date, []) }
+    }
   }
 
   for date, names in days {
@@ -68,6 +101,8 @@ pub fn Office.purge_household(self, household: Id, plan: Plan, edit tally: Tally
   true
 }
 
+fn Office.is_flagged(self, case: Case) -> Bool { io.exists(@flag(case)) }
+
 data OwesLetter {}
 
 OwesLetter is Shown {
@@ -77,20 +112,28 @@ OwesLetter is Shown {
 }
 
 // Removes a case's flag and drafts, and these files from its household. Says if it had a Day.
-// Day.
 fn Office.remove_record(self, case: Case, names: [Text]) -> Bool {
-  is_flagged = io.exists(@flag(case))
+  // Apart from recovery, nothing goes while the case has a flag and owes a letter.
+  claim never uses files except [files.read, Office.recover, Office.discard]
+  claim before load(_) { Office.recover(case: case) returned _ }
+  claim before Office.discard(_, _, _) {
+    Office.is_flagged(case: case) returned false
+      or (last Day.drafts returned owed and owed.is_empty())
+  }
+
+  is_flagged = @is_flagged(case)
   if is_flagged or @has_draft(case) { @recover(case) }
 
   // Without a flag it owes nothing, so it needn't be read, and may be damaged.
-  if is_flagged {
-    if not load(@day_file(case)).drafts().is_empty() { fail OwesLetter {} }
-    io.remove(@flag(case), durable: false)
-  }
-
+  if is_flagged and not load(@day_file(case)).drafts().is_empty() { fail OwesLetter {} }
   has_day = io.exists(@day_file(case))
-  for name in names { io.remove("{@household(case)}/{name}", durable: false) }
+  @discard(case, names)
   has_day
+}
+
+fn Office.discard(self, case: Case, names: [Text]) {
+  io.remove(@flag(case), durable: false)
+  for name in names { io.remove("{@household(case)}/{name}", durable: false) }
 }
 
 // Makes it last that records, flags and drafts have gone, even if a purge that was stopped removed
@@ -108,6 +151,9 @@ pub fn Office.purge_section(
   dates: Set<time.Date>,
   edit tally: Tally,
 ) -> Bool {
+  claim never uses Log except [io.lock]
+  claim before old_files(_, _) { io.lock(shared: false) returned _ }
+
   folder = @section(section)
   _lock = io.lock("{folder}/", 0s) catch io.Error { reason: :busy, .. } { return false }
   for date, names in old_files(folder, cutoff) {
