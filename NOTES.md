@@ -1,15 +1,11 @@
 # Notes
 
-## Open questions about the spec
-- What should a purge do with an old record that still owes a letter? Removing it would break rule 3, 5 or 6. So we keep it, log it and exit with 1, and a purge after the letter has gone removes it.
-- What should an import do with rows for a day that has been purged? Nothing is left to say which are repeats, or who turned up, so taking them in would break rules 1, 2 and 4. We leave them out, log the day and exit with 0. The cost is that a mark which really is new brings no letter, not even a correction. So DATE should be well before any day that a school may still report on.
-
 ## Rules that must always hold
 1. We get at most one notice for each school day, and it names all of our children who are missing when it's sealed.
 2. A child who was marked present, late or excused, under any household, before a notice was sealed is never listed in it.
-3. A child who turns up later gets exactly one correction for each notice that listed them, and no other.
+3. A child who turns up later gets exactly one correction for each notice that listed them, and no other. This stops at a purged record, which gets no more letters.
 4. Importing the same marks again sends nothing new.
-5. No absence is reported in a notice, a follow-up or an alert before it has had time to settle, and none that still stands goes unreported.
+5. No absence is reported in a notice, a follow-up or an alert before it has had time to settle, and none that still stands goes unreported. This too stops at a purged record, or one that its day was closed without.
 6. A child who stays away gets exactly one open alert in that home, and one who's no longer away gets exactly one stand-down for it.
 7. No alert is sealed for a child who isn't away, counting every mark imported by then under any household.
 8. All of that holds when reports race, repeat or come out of order, however many imports, senders and purges run at once, and if any is killed or the power fails.
@@ -49,8 +45,9 @@
 - A watching sender logs a household that fails, and tries it again within a minute. It exits with 1 if it can't read waiting/.
 - A draft that a crash left unsealed is thrown away and made afresh, so it takes in any marks that came meanwhile.
 - The office folder has to exist already. New files follow the umask, so that folder's permissions decide who can read about the children.
+- A purge keeps a record that owes a letter, logs it and exits with 1. A purge after the letter has gone removes it.
 - A purge *closes* each day before its DATE that has had a report, for good, before it removes anything of that day's. It keeps only the date. A day that had no report stays open.
-- On a closed day, a mark counts only for a child in a record that's still there. An import logs each closed day in its report. Once the register's page has gone, none of its rows is new.
+- On a closed day, a mark counts only for a child in a record that's still there. An import leaves its other rows out, logs each closed day in its report, and still exits with 0. Once the register's page has gone, none of its rows is new.
 - A purge removes a record with its drafts, and any other file of that household's or of the register's whose name begins with `DATE.` or `.DATE.`, such as a save that was cut short. It counts only records.
 - A purge doesn't finish an interrupted import. Rows that reached only the register go with their day, so run that import again first.
 - A purge removes a damaged record too, unless waiting/ says that it may owe a letter. While any record of a day may owe one, the register keeps that whole day, since a sender has to search it.
