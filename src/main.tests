@@ -1290,6 +1290,32 @@ test "missing lists each home where a child is away or absent, in ASCII order" w
   })
 }
 
+test "a report whose times are headed Time is refused, and can be mended" with scenarios {
+  with_office(() => {
+    rows = """
+      2024-03-04,rivera,north,1001,Ana Rivera,present,08:30
+      2024-03-04,rivera,north,1001,Ana Rivera,absent,13:00
+
+      """
+    report = timed_header.replace("time", "Time") + rows
+    problem = "time: the heading has to be in lower case, on line 1"
+    expect run_command("import office -", input: report)
+      == CommandResult { exit_code: 2, stderr: "absence: -: {problem}\n" }
+    expect office_files() == [(".keep", "")]
+
+    mended = """
+      date,household,school,student,name,mark,TIME,time
+      2024-03-04,rivera,north,1001,Ana Rivera,present,first lesson,08:30
+      2024-03-04,rivera,north,1001,Ana Rivera,absent,fifth lesson,13:00
+
+      """
+    expect run_command("import office -", input: mended)
+      == CommandResult { stdout: "2 marks, 2 new\n" }
+    expect output("missing office 2024-03-04")
+      == "Ana Rivera (north, student 1001), household rivera: away since 13:00\n"
+  })
+}
+
 test "nobody is missing in a new office, but a mistyped one is an error" with scenarios {
   with_office(() => {
     expect output(list_missing) == "nobody is missing\n"
