@@ -60,10 +60,13 @@ const ana_late: List<(Text, Text)> = [
   ("time", "09:15"),
 ]
 
-// Writes a report with the row `ana_late`, and these other headings and cells.
-fn lay_out(layouts: [Layout; 7], others: [(Layout, Text, Text)]) -> Text {
-  needed = List.filled_by(7, at => (layouts[at], copy ana_late[at].0, copy ana_late[at].1))
-  columns = (needed + others).sorted_by(column => column.0.rank)
+fn ana_late_in(layouts: [Layout; 7]) -> List<(Layout, Text, Text)> {
+  List.filled_by(7, at => (layouts[at], copy ana_late[at].0, copy ana_late[at].1))
+}
+
+// Writes a report of one row, from each column's heading and cell.
+fn lay_out(unsorted: [(Layout, Text, Text)]) -> Text {
+  columns = unsorted.sorted_by(column => column.0.rank)
   headings = columns.map(((layout, heading, _)) => layout.cell(heading))
   cells = columns.map(((layout, _, text)) => layout.cell(text))
   "{each("", "\u{feff}")}{headings.join(",")}\n{cells.join(",")}{each("", "\n", "\r\n")}"
@@ -74,13 +77,45 @@ test "a report's layout doesn't change its marks" (
   ignored: List<(Layout, Ignored, Text)>,
 ) {
   others = ignored.map(((layout, heading, text)) => (layout, "{heading.name}", copy text))
-  expect summary(lay_out(layouts, others))
+  expect summary(lay_out(ana_late_in(layouts) + others))
     == [`2027-01-06 rivera: north/1 Rivera, Ana "Nita" late 09:15`]
 }
 
 test "a column that's read can't come twice" (layouts: [Layout; 7], repeat: Layout) {
   (heading, text) = each(ana_late)
-  expect read_report(lay_out(layouts, [(repeat, heading, text)])) fails _
+  expect read_report(lay_out(ana_late_in(layouts) + [(repeat, heading, text)])) fails _
+}
+
+// Puts one letter of a heading in upper case, and any others that the mask has a bit for.
+fn recase(heading: Str, letter: u8, mask: u16) -> Text {
+  letters = List.filled_by(heading.size, at => {
+    is_upper = at == Int(letter) % heading.size or (Int(mask) >> at) % 2 == 1
+    if is_upper { heading[at..at + 1].upper_ascii() } else { copy heading[at..at + 1] }
+  })
+
+  letters.join("")
+}
+
+test "no column is lost to the case of its heading, and one beside the real column is ignored" (
+  layouts: [Layout; 7],
+  other: Layout,
+  letter: u8,
+  mask: u16,
+) {
+  var columns = ana_late_in(layouts)
+  at = each(0..7)
+  (heading, cell) = ana_late[at]
+  respelled = recase(heading, letter, mask)
+  expect summary(lay_out(columns + [(other, respelled, "a note")]))
+    == [`2027-01-06 rivera: north/1 Rivera, Ana "Nita" late 09:15`]
+
+  columns[at] = (other, respelled, cell)
+  _ = read_report(lay_out(columns)) catch e {
+    expect "{e}".contains(heading)
+    return
+  }
+
+  expect false
 }
 
 test "an ignored cell may be of any length" {
