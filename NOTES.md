@@ -35,6 +35,7 @@
 - If the clock is set back by more than the settling period, marks from before that count as settled.
 - A report's date only names the school day. It's never compared with the clock, so an old or a future absence is reported like any other, unless a purge has closed that day.
 - A report is UTF-8. Its columns may be in any order, others are ignored, and spaces around a cell are dropped. One bad row refuses all of it, and so does a repeat of one of its seven columns.
+- A report with no `time` column is refused if it has a heading that differs from `time` only in case. Beside a real `time` column, such a heading is ignored.
 - Household, school and student ids are 1 to 64 ASCII letters, digits, hyphens or underscores, and are compared exactly, so `North` isn't `north`. A name is one line, with no tabs or marks of text direction, and each home keeps the day's first spelling from its own rows.
 - When an import exits with 0, its marks for days that aren't closed count in every home, even one that another import was naming at the same moment. So it waits for a child's other home if that's claimed, and fails if that's damaged.
 - An import saves a household's rows for a day together, but one that's interrupted may have reached only some households, and running it again finishes the job. Until then a correction, an alert or a stand-down may be missing. Once its row is in the register, a sender counts it before it seals a letter about that child, though `show` and `missing` may not.

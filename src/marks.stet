@@ -51,6 +51,16 @@ fn read_cells(report: Str) -> List<Cells> {
     }
   }
 
+  // A report may have no times, so one that misspells their heading would lose them unnoticed.
+  near_time = headings.row.filter(heading => heading.trim().equals_no_case_ascii("time"))
+  if not near_time.is_empty() and not near_time.any(heading => heading.trim() == "time") {
+    fail csv.RecordError {
+      column: "time",
+      line: headings.line,
+      message: "the heading has to be in lower case",
+    }
+  }
+
   options = csv.Options {
     header_rules: csv.HeaderRules { duplicate_names: :first },
     max_row_bytes: strict.size,
