@@ -1933,6 +1933,55 @@ test "a child who turns up isn't listed in the notice that a purge kept a record
   })
 }
 
+// Runs a purge that's kept waiting for the Chens until a sender has posted all that's owed.
+fn purge_beside_sender(command: Str) -> Int? {
+  stuck = hold("chen")
+  purging = start_command(command)
+  wait(1s)
+  _ = output(send_now)
+  _ = take stuck
+  purging.wait_for_exit(1s)
+}
+
+test "a kept record hears of its child, though its notice went during the purge" with scenarios {
+  with_office(() => {
+    add_dated([zoe_absent, zoe_absent.replace("rivera", "stone"), yan_present])
+    expect purge_beside_sender(purge) == 1
+    expect import_dated([zoe_late])
+      == CommandResult { stdout: "1 mark, 1 new\n", stderr: left_out("2026-12-01") }
+    expect send_sorted()
+      == ["rivera", "stone"].map(home => "officer/2026-12-01.{home}.north.7007.correction.txt")
+    expect output("missing office 2026-12-01") == "nobody is missing\n"
+    expect output(purge) == "2 records removed\n"
+    check_erased()
+  })
+}
+
+// Leaves the office's records as if they had been saved before there was a register.
+fn remove_register() {
+  for (place, _) in office_files() {
+    if place.starts_with("register/") { remove_file("office/{place}") }
+  }
+}
+
+test "a kept record from before the register hears of its child's other home" with scenarios {
+  with_office(() => {
+    add_dated([zoe_absent])
+    remove_register()
+    expect run_command(purge).exit_code == 1
+    for row in each([zoe_absent, zoe_late], [zoe_late, zoe_absent]) {
+      summary = "1 mark, {if row == zoe_late { 1 } else { 0 }} new\n"
+      expect import_dated([row])
+        == CommandResult { stdout: summary, stderr: left_out("2026-12-01") }
+    }
+
+    expect output(send_now) == ""
+    expect output("show office rivera 2026-12-01") == "Zoe (north, student 7007): absent, late\n"
+    expect output(purge) == "1 record removed\n"
+    check_erased()
+  })
+}
+
 test "a purge removes a record whose flag is stale, and files that have no record" with scenarios {
   with_office(() => {
     add_dated([zoe_absent])
