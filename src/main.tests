@@ -1934,9 +1934,9 @@ test "a child who turns up isn't listed in the notice that a purge kept a record
 }
 
 // Runs a purge that's kept waiting for the Chens until a sender has posted all that's owed.
-fn purge_beside_sender(command: Str) -> Int? {
+fn purge_beside_sender() -> Int? {
   stuck = hold("chen")
-  purging = start_command(command)
+  purging = start_command(purge)
   wait(1s)
   _ = output(send_now)
   _ = take stuck
@@ -1946,7 +1946,7 @@ fn purge_beside_sender(command: Str) -> Int? {
 test "a kept record hears of its child, though its notice went during the purge" with scenarios {
   with_office(() => {
     add_dated([zoe_absent, zoe_absent.replace("rivera", "stone"), yan_present])
-    expect purge_beside_sender(purge) == 1
+    expect purge_beside_sender() == 1
     expect import_dated([zoe_late])
       == CommandResult { stdout: "1 mark, 1 new\n", stderr: left_out("2026-12-01") }
     expect send_sorted()
@@ -2240,5 +2240,56 @@ test "any week's purges remove just the old records, and repeat no letter" (chor
     }
 
     expect Set.of(posted).size == posted.size
+  })
+}
+
+type Errand = report(Reported) | send | purge | purge_beside_sender
+
+// Expects each child in a home's record to have every mark that `linked` gives them there, and none
+// that `rows` doesn't.
+fn check_kept_record(home: Household, linked: [Reported], rows: [Reported]) {
+  shown = output("show office {home.name} 2026-12-01")
+  for child in Sibling.all {
+    line = shown.lines().first_where(text => text.contains("({child.school()},")) else continue
+    statuses = Status.all.filter(status => line.contains(status.name))
+    expect marks_in(home, child, linked).all(status => statuses.has(status))
+    expect statuses.all(status => marks_in(home, child, rows).has(status))
+  }
+}
+
+test "however purges fall, a mark reaches every record that still has its child" (
+  errands: List<Errand>,
+) with scenarios {
+  with_office(() => {
+    _ = import_rows(["chen,north,2,Li,present"])
+    var rows = Household.all[..2].map(home => Reported { home, child: :ana, status: :absent })
+    for row in rows { add_dated(["2026-12-01,{row.text()},"]) }
+
+    // Rows from before the register link a child's homes only once they're imported again.
+    var linked = copy rows
+    if each(false, true) {
+      remove_register()
+      linked = []
+    }
+
+    opening = each(List<Errand>(), [Errand.purge], [Errand.purge_beside_sender])
+    again = rows.map(row => Errand.report(row))
+    for errand in opening + errands + again {
+      match errand {
+        :report(row) => {
+          expect import_dated(["2026-12-01,{row.text()},"]).exit_code == 0
+          rows.push(row)
+          linked.push(row)
+          for home in Household.all { check_kept_record(home, linked, rows) }
+        }
+        :send => _ = output(send_now)
+        :purge => if run_command(purge).exit_code == 0 { expect old_files() == [] }
+        :purge_beside_sender => if purge_beside_sender() == 0 { expect old_files() == [] }
+      }
+    }
+
+    _ = output(send_now)
+    _ = output(purge)
+    expect old_files() == []
   })
 }
