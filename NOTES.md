@@ -51,7 +51,7 @@
 - On a closed day, a mark counts only for a child in a record that's still there. An import leaves its other rows out, logs each closed day in its report, and still exits with 0. Once the register's page has gone, none of its rows is new.
 - A purge removes a record with its drafts, and any other file of that household's or of the register's whose name begins with `DATE.` or `.DATE.`, such as a save that was cut short. It counts only records.
 - A purge doesn't finish an interrupted import. Rows that reached only the register go with their day, so run that import again first.
-- A purge removes a damaged record too, unless waiting/ says that it may owe a letter. While any record of a day may owe one, the register keeps that whole day, since a sender has to search it.
+- A purge removes a damaged record too, unless waiting/ says that it may owe a letter. If a purge leaves any record of a day, for whatever reason, the register keeps that whole day, since marks reach the record through it.
 - A purge claims every household in turn, and then every section of the register, so it waits even for one that has no old records. If an old day gets its first report meanwhile, it logs that day and exits with 1.
 - If a day's file is removed by hand and its marks are imported again, they're sent again, unless the register has the child as having turned up. Its alerts start again from 1.
 - A damaged page of the register fails an import for the households of that section's children. Removing it and importing the day's reports again makes a new one.

@@ -1952,8 +1952,7 @@ test "a kept record hears of its child, though its notice went during the purge"
     expect send_sorted()
       == ["rivera", "stone"].map(home => "officer/2026-12-01.{home}.north.7007.correction.txt")
     expect output("missing office 2026-12-01") == "nobody is missing\n"
-    expect output(purge) == "2 records removed\n"
-    check_erased()
+    expect output(purge) == "2 records removed\n" and old_files() == []
   })
 }
 

@@ -172,6 +172,7 @@ pub fn Office.households(self) -> List<Id> {
 }
 
 pub fn Office.is_closed(self, date: time.Date) -> Bool { io.exists(@closed_file(date)) }
+pub fn Office.has_record(self, case: Case) -> Bool { io.exists(@day_file(case)) }
 
 // Returns the cases that may owe a letter.
 pub fn Office.waiting_cases(self) -> List<Case> { flagged_cases(@waiting()) }

@@ -3,6 +3,7 @@
 import cores
 import system
 import time
+import ./marks { Case }
 import ./office { Office, Plan, Tally, retry_claimed }
 
 // It isn't complete if something of an old day may be left, which has been logged.
@@ -29,7 +30,7 @@ fn Purge.run(edit self, shared_folder: Office, cutoff: time.Date) {
   }
 
   households = Set.of(shared_folder.households() + plan.unfinished.keys()).keys()
-  @sweep(
+  uncleared = @sweep(
     households,
     household => household,
     (household, edit tally) => { shared_folder.purge_household(household, plan, edit tally) },
@@ -37,9 +38,14 @@ fn Purge.run(edit self, shared_folder: Office, cutoff: time.Date) {
 
   shared_folder.sync_removals(households) catch e { @report("{e}") }
 
-  // A sender has to search the register before it seals a letter that's still owed.
-  finished = closed.difference(Set.of(shared_folder.waiting_cases().map(case => case.date)))
-  @sweep(
+  // A record that's left needs its day's pages, even if it owes nothing by now. Marks reach it
+  // through them.
+  var finished = closed
+  finished.retain(date => not uncleared.any(household => {
+    shared_folder.has_record(Case { date, household }) catch _ { true }
+  }))
+
+  _ = @sweep(
     shared_folder.sections(),
     section => "section {section} of the register",
     (section, edit tally) => shared_folder.purge_section(section, cutoff, finished, edit tally),
@@ -58,13 +64,14 @@ fn registered_days(shared_folder: Office, cutoff: time.Date) -> Set<time.Date> {
 }
 
 // Clears each place, and comes back to those where `clear` returns false. Problems are logged after
-// each round, when no lock is held.
+// each round, when no lock is held. Returns the places that had any.
 fn Purge.sweep<T: Owned + Copy, E: Shown>(
   edit self,
   places: [T],
   name: readonly fn(T) -> Text,
   clear: concurrent fn(T, edit Tally) -> Bool fails E,
-) {
+) -> List<T> {
+  var uncleared = List<T>()
   retry_claimed(places, name, round => {
     // Removing a file can wait for the disk, and no other task on that core runs meanwhile.
     attempts = cores.map(round, place => {
@@ -80,10 +87,13 @@ fn Purge.sweep<T: Owned + Copy, E: Shown>(
     var claimed = List<T>()
     for at, (is_done, tally) in attempts {
       if not is_done { claimed.push(round[at]) }
+      if not tally.problems.is_empty() { uncleared.push(round[at]) }
       @removed += tally.removed
       for problem in tally.problems { @report(problem) }
     }
 
     claimed
   })
+
+  uncleared
 }

@@ -126,7 +126,7 @@ fn Office.remove_record(self, case: Case, names: [Text]) -> Bool {
 
   // Without a flag it owes nothing, so it needn't be read, and may be damaged.
   if is_flagged and not load(@day_file(case)).drafts().is_empty() { fail OwesLetter {} }
-  has_day = io.exists(@day_file(case))
+  has_day = @has_record(case)
   @discard(case, names)
   has_day
 }
