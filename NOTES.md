@@ -11,6 +11,7 @@
 8. All of that holds when reports race, repeat or come out of order, however many imports, senders and purges run at once, and if any is killed or the power fails.
 9. When a purge exits with 0, no child's name, number or marks from a day before its DATE are left anywhere in the folder, apart from posted letters.
 10. A purge changes nothing about its DATE or any later day.
+11. No purge stops a mark from reaching a record that still has that child.
 
 ## Other rules
 - A child is known by school and student number, across households, and names aren't compared. Their homes for a day are all the households that their rows for that date name.
@@ -48,7 +49,8 @@
 - The office folder has to exist already. New files follow the umask, so that folder's permissions decide who can read about the children.
 - A purge keeps a record that owes a letter, logs it and exits with 1. A purge after the letter has gone removes it.
 - A purge *closes* each day before its DATE that has had a report, for good, before it removes anything of that day's. It keeps only the date. A day that had no report stays open.
-- On a closed day, a mark counts only for a child in a record that's still there. An import leaves its other rows out, logs each closed day in its report, and still exits with 0. Once the register's page has gone, none of its rows is new.
+- On a closed day, a mark counts only for a child in a record that's still there. An import leaves its other rows out, logs each closed day in its report, and still exits with 0. Once the register's page has gone, none of its rows is new, unless a kept record has one of the report's children from that page. The page is then made again.
+- An import of a closed day looks for its children in every record that's left, so it links even a home from before the register. A mark that only a purged record had is gone, until its row is imported again.
 - A purge removes a record with its drafts, and any other file of that household's or of the register's whose name begins with `DATE.` or `.DATE.`, such as a save that was cut short. It counts only records.
 - A purge doesn't finish an interrupted import. Rows that reached only the register go with their day, so run that import again first.
 - A purge removes a damaged record too, unless waiting/ says that it may owe a letter. If a purge leaves any record of a day, for whatever reason, the register keeps that whole day, since marks reach the record through it.

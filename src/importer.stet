@@ -3,9 +3,10 @@
 // The register puts racing imports in order. Of one that reverses an absence and one that names
 // another home, the later sees what the earlier did, and takes the child's marks to that home.
 import time
+import ./day { Child }
 import ./history { History }
 import ./marks { Case, Mark, Pupil, Row }
-import ./office { Batch, Office, retry_claimed, work_on_cases }
+import ./office { Batch, Damaged, Office, retry_claimed, work_on_cases }
 import ./register { section_of }
 
 type Import {
@@ -20,6 +21,22 @@ type Import {
 // Returns how many marks were new, or none if some may not have been saved. A household that fails,
 // or that a stuck process has claimed, doesn't keep the others' marks out.
 pub fn add_all(shared_folder: Office, report: [Row]) -> Int? {
+  dates = Set.of(report.map(row => row.case.date)).keys()
+  closed_at_first = dates.filter(date => shared_folder.is_closed(date))
+  added = add_rows(shared_folder, report, closed_at_first)
+
+  // If a purge has closed a day meanwhile, its kept records have yet to be searched.
+  closed = dates.filter(date => shared_folder.is_closed(date))
+  overtaken = closed.filter(date => not closed_at_first.has(date))
+  again = add_rows(shared_folder, report.filter(row => overtaken.has(row.case.date)), overtaken)
+  for date in closed {
+    Log.line("absence: {date} has been purged, so its marks count only in records that were kept")
+  }
+
+  (try added) + (try again)
+}
+
+fn add_rows(shared_folder: Office, report: [Row], closed: [time.Date]) -> Int? {
   var job = Import {}
   for row in report {
     job.batch_for(row).reported.push(row)
@@ -27,6 +44,7 @@ pub fn add_all(shared_folder: Office, report: [Row]) -> Int? {
   }
 
   for case in job.undelivered.keys() { job.find_saved_marks(shared_folder, case) }
+  if not closed.is_empty() { job.find_kept_marks(shared_folder, report, closed) }
   retry_claimed(
     job.undelivered.keys(),
     case => case.household,
@@ -37,13 +55,6 @@ pub fn add_all(shared_folder: Office, report: [Row]) -> Int? {
       job.undelivered.keys()
     },
   )
-
-  // This comes last, since a purge may have closed a day meanwhile.
-  for date in Set.of(report.map(row => row.case.date)) {
-    if shared_folder.is_closed(date) {
-      Log.line("absence: {date} has been purged, so its marks count only in records that were kept")
-    }
-  }
 
   if job.has_failed { none } else { job.added }
 }
@@ -59,11 +70,41 @@ fn Import.find_saved_marks(edit self, shared_folder: Office, case: Case) {
   // elsewhere.
   children = shared_folder.saved_children(case) catch _ { return }
   for pupil in Set.of(@undelivered[case]) {
-    child = children.get(pupil) else continue
-    for mark in child.marks {
-      row = Row { case, mark: Mark { pupil, name: child.name, stamp: mark.stamp } }
-      @batch_for(row).saved.push(row)
+    if children.get(pupil) is some(child) { @add_saved(case, pupil, child) }
+  }
+}
+
+// A closed day keeps no row for a home to find later. So every record that it still has is searched
+// for the report's children, in case the register doesn't know of that home.
+fn Import.find_kept_marks(edit self, shared_folder: Office, report: [Row], closed: [time.Date]) {
+  reported = Set.of(report.map(row => (row.case.date, row.mark.pupil)))
+  for household in shared_folder.households() {
+    for date in closed {
+      case = Case { date, household }
+      children = {
+        if not shared_folder.has_record(case) { continue }
+        shared_folder.saved_children(case)
+      } catch e {
+        // A damaged record takes no marks, and is reported if any are delivered to it.
+        if e is not Damaged(_) {
+          Log.line("absence: {household} on {date}: {e}")
+          @has_failed = true
+        }
+
+        continue
+      }
+
+      for pupil, child in children {
+        if reported.has((date, pupil)) { @add_saved(case, pupil, child) }
+      }
     }
+  }
+}
+
+fn Import.add_saved(edit self, case: Case, pupil: Pupil, child: Child) {
+  for mark in child.marks {
+    row = Row { case, mark: Mark { pupil, name: child.name, stamp: mark.stamp } }
+    @batch_for(row).saved.push(row)
   }
 }
 

@@ -5,8 +5,8 @@ import tasks
 import ./register
 import ./stamps { Status }
 import server/scenarios {
-  CommandResult, check_all_or_nothing, check_concurrent, read_file, run_command, start_command,
-  wait, write_file, power_loss, remove_file, main_host, move_clock,
+  CommandResult, HostProcess, check_all_or_nothing, check_concurrent, read_file, run_command,
+  start_command, wait, write_file, power_loss, remove_file, main_host, move_clock,
 }
 
 const header = "date,household,school,student,name,mark\n"
@@ -1978,6 +1978,69 @@ test "a kept record from before the register hears of its child's other home" wi
     expect output("show office rivera 2026-12-01") == "Zoe (north, student 7007): absent, late\n"
     expect output(purge) == "1 record removed\n"
     check_erased()
+  })
+}
+
+const old_ana_absent = "2026-12-01,rivera,north,1,Ana,absent,"
+
+// Starts an import of a late mark under Ana's other home, and stops it just short of the register.
+fn stop_late_import() -> HostProcess {
+  _stuck = hold_ana_section()
+  write_file("late.csv", "{timed_header}2026-12-01,stone,north,1,Ana,late,\n")
+  importing = start_command("import office late.csv")
+  wait(1s)
+  importing.signal(:stop)
+  importing
+}
+
+test "a mark reaches a kept record, though its day was closed during the import" with scenarios {
+  with_office(() => {
+    add_dated([old_ana_absent])
+    remove_register()
+    importing = stop_late_import()
+    expect run_command(purge).exit_code == 1
+    importing.signal(:cont)
+    expect importing.wait_for_exit(1s) == 0 and importing.stdout() == "1 mark, 1 new\n"
+    expect importing.stderr() == left_out("2026-12-01") and output(send_now) == ""
+  })
+}
+
+test "an import makes no page for a kept record that a purge has since removed" with scenarios {
+  with_office(() => {
+    add_dated([old_ana_absent])
+    remove_register()
+    expect run_command(purge).exit_code == 1
+    _ = output(send_now)
+    importing = stop_late_import()
+    expect output(purge) == "1 record removed\n"
+    importing.signal(:cont)
+    expect importing.wait_for_exit(1s) == 0 and importing.stdout() == "1 mark, 0 new\n"
+    expect old_files() == []
+  })
+}
+
+test "whatever fails, an import that exits with 0 has reached a kept record" with scenarios {
+  with_office(() => {
+    add_dated([zoe_absent])
+    remove_register()
+    expect run_command(purge).exit_code == 1
+    if simulate(() => import_dated([zoe_late])).exit_code != 0 {
+      expect import_dated([zoe_late]).exit_code == 0
+    }
+
+    power_loss()
+    expect output(send_now) == ""
+  })
+}
+
+test "another family's damaged record, or a stray file, fails no import of a closed day"
+    with scenarios {
+  with_office(() => {
+    add_dated([zoe_absent])
+    expect run_command(purge).exit_code == 1
+    write_file("office/households/{each("chen/2026-12-01.json", "notes")}", "oops")
+    expect import_dated([zoe_late])
+      == CommandResult { stdout: "1 mark, 1 new\n", stderr: left_out("2026-12-01") }
   })
 }
 

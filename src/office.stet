@@ -15,8 +15,9 @@
 // draft has to be in the tray already, since a power cut can leave a move between folders with both
 // names.
 //
-// A closed day gets no new Day or Page, since those that it had may be gone, along with what they
-// knew of its letters. That's checked under each folder's lock, so none can appear behind a purge.
+// A closed day gets no new Day, since those that it had may be gone, along with what they knew of
+// its letters. It gets a new Page only while one of its Days has a child who belongs there. That's
+// checked under each folder's lock, so neither can appear behind a purge.
 part removal
 
 import backoff
@@ -235,7 +236,9 @@ fn Office.enter_day(self, section: Int, date: time.Date, batch: Batch) -> Entere
     if page.add(row.case.household, row.mark) { added += 1 }
   }
 
-  if saved == register.blank_page and @is_closed(date) {
+  if saved == register.blank_page
+      and @is_closed(date)
+      and not batch.saved.any(row => @has_record(row.case)) {
     added = 0
   } else if page.text != saved {
     io.save(file, page.text)
