@@ -1324,6 +1324,27 @@ test "nobody is missing in a new office, but a mistyped one is an error" with sc
   })
 }
 
+fn not_an_office(folder: Str) -> CommandResult {
+  problem = "is not an office, since no import or sender has been run in it"
+  CommandResult { exit_code: 1, stderr: "absence: \"{folder}\" {problem}\n" }
+}
+
+test "the wrong folder doesn't pass for an office with nobody missing" with scenarios {
+  with_office(() => {
+    write_file("canteen/menu.txt", "Soup\n")
+    for command in [
+      "purge canteen 2024-03-06",
+      "missing canteen 2024-03-04",
+      "show canteen rivera 2024-03-04",
+    ] {
+      expect run_command(command) == not_an_office("canteen")
+    }
+
+    expect run_command("purge canteen 9999-12-31").exit_code == 2
+    expect run_command("missing canteen yesterday").exit_code == 2
+  })
+}
+
 test "missing logs a damaged household, and prints just the rest" with scenarios {
   with_office(() => {
     has_others = each(false, true)
