@@ -1345,6 +1345,58 @@ test "the wrong folder doesn't pass for an office with nobody missing" with scen
   })
 }
 
+// Returns the names of all that's in a folder, and below it.
+fn names_below(folder: Path) -> List<Text> {
+  entries = main_host().run_function(() => {
+    io.walk(folder, _ => true) catch _ { panic("the disk works") }
+  })
+
+  entries.map(entry => "{entry.name}")
+}
+
+// What another folder may happen to have.
+table Clutter    | place: Str {
+  menu           | "menu.txt"
+  mail           | "outbox/letter.txt"
+  staff          | "officer/rota.txt"
+  class_register | "register/7/2027-01-06.csv"
+  holidays       | "closed/2026-12-25"
+  real_office    | "office/households/rivera/2027-01-06.json"
+}
+
+test "a folder is an office only once an import or a sender has been run in it" (
+  clutter: Set<Clutter>,
+) with scenarios {
+  with_office(() => {
+    write_file("other/.keep", "")
+    remove_file("other/.keep")
+    for item in clutter { write_file("other/{item.place}", "") }
+
+    // With folders of both these names, it couldn't be told from an office that has had no marks.
+    lookalikes: List<Str> = each(
+      [],
+      ["households", "waiting/2027-01-06.rivera"],
+      ["households/list.csv", "households/notes", "households/rivera/address.txt", "waiting"],
+    )
+
+    for place in lookalikes { write_file("other/{place}", "") }
+    names = names_below("other")
+    answers = [
+      ("missing other 2027-01-05", "nobody is missing\n"),
+      ("show other rivera 2027-01-05", "no marks\n"),
+      ("purge other 2026-01-01", "0 records removed\n"),
+    ]
+
+    for (command, _) in answers {
+      expect run_command(command) == not_an_office("other") and names_below("other") == names
+    }
+
+    for place in lookalikes { remove_file("other/{place}") }
+    expect run_command(each("import other -", "send other"), input: header).exit_code == 0
+    for (command, answer) in answers { expect output(command) == answer }
+  })
+}
+
 test "missing logs a damaged household, and prints just the rest" with scenarios {
   with_office(() => {
     has_others = each(false, true)
