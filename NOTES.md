@@ -46,6 +46,8 @@
 - A sender that can't print a letter's place logs it instead, and carries on. Without `--watch` it then exits with 1. If a pipe for its output or its log is full, it waits, and holds no household meanwhile.
 - A watching sender logs a household that fails, and tries it again within a minute. It exits with 1 if it can't read waiting/.
 - A draft that a crash left unsealed is thrown away and made afresh, so it takes in any marks that came meanwhile.
+- A folder is an office once an import or a sender has been run in it, even an older build's, or an import whose report was refused. In any other, `missing`, `show` and `purge` print nothing, change nothing, log that it's `not an office` and exit with 1. A bad command line, or a purge's DATE after today, exits with 2 first.
+- An office is known by its households/ folder, along with waiting/ or any day's file in a household.
 - The office folder has to exist already. New files follow the umask, so that folder's permissions decide who can read about the children.
 - A purge keeps a record that owes a letter, logs it and exits with 1. A purge after the letter has gone removes it.
 - A purge *closes* each day before its DATE that has had a report, for good, before it removes anything of that day's. It keeps only the date. A day that had no report stays open.

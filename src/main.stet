@@ -83,16 +83,23 @@ fn purge_before(folder: cli.File, cutoff: time.Date) -> u8 {
     return io.report(bad_input, "absence: {cutoff} is after today, {today}")
   }
 
-  purged = purger.purge(Office.prepare(folder.path()), cutoff)
+  shared_folder = Office.open(folder.path())
+  shared_folder.prepare()
+  purged = purger.purge(shared_folder, cutoff)
   io.write_stdout("{purged.removed.with_noun("record", "records")} removed\n")
   if purged.is_complete { 0 } else { work_failed }
 }
 
 fn run(command: Command) -> u8 {
+  // Only an import or a sender can make an office of a folder.
+  claim before Office.prepare(_) {
+    command is :add(_, _) | :send(_, _) or Office.open returned _
+  }
+
   match command {
-    :add(folder, report) => import_report(Office.prepare(folder.path()), report)
+    :add(folder, report) => import_report(Office.start(folder.path()), report)
     :send(folder, sending) => {
-      shared_folder = Office.prepare(folder.path())
+      shared_folder = Office.start(folder.path())
       if sending.watch {
         sender.watch(shared_folder, sending.settle)
       } else if not sender.send_due(shared_folder, sending.settle) {

@@ -20,7 +20,8 @@ const ana_all_clear = "officer/2027-01-06.rivera.north.1.all-clear.txt"
 const ben_follow_up = "officer/2027-01-06.rivera.south.1.follow-up.txt"
 const ben_all_clear = "officer/2027-01-06.rivera.south.1.all-clear.txt"
 
-// Runs a scene with an empty office, and reports about Ana and Ben Rivera such as ana-absent.csv.
+// Runs a scene with an empty folder for the office, and reports about Ana and Ben Rivera such as
+// ana-absent.csv.
 fn with_office(scene: fn()) {
   scenarios.run(main, autostart: false, files: [("office/.keep", "")], () => {
     for status in ["absent", "present", "late", "excused"] {
@@ -30,6 +31,11 @@ fn with_office(scene: fn()) {
 
     scene()
   })
+}
+
+// Makes just enough of an office to be opened, and leaves its other folders to the commands.
+fn begin_office() {
+  for folder in ["households", "waiting"] { write_file("office/{folder}/.keep", "") }
 }
 
 // Runs a command that has to succeed, and returns what it printed.
@@ -43,6 +49,7 @@ fn add(report: Str) { _ = output("import office {report}.csv") }
 
 test "marks from several schools gather in one household, once each" with scenarios {
   with_office(() => {
+    begin_office()
     expect output(show) == "no marks\n"
     expect output("import office ana-absent.csv") == "1 mark, 1 new\n"
     expect output("import office ana-absent.csv") == "1 mark, 0 new\n"
@@ -125,6 +132,7 @@ test "two schools can import at once" with scenarios {
 
 test "whatever fails, a household's marks are saved whole or not at all" with scenarios {
   with_office(() => {
+    begin_office()
     write_file(
       "both.csv",
       "{header}2027-01-06,rivera,north,1,Ana,absent\n2027-01-06,rivera,north,1,Ana,late\n",
@@ -411,6 +419,7 @@ test "a notice that a mailer has taken isn't posted again after a power cut" wit
 
 test "a mark that has been shown outlasts a power cut" with scenarios {
   with_office(() => {
+    begin_office()
     _ = simulate(only: [:crash, :error], () => run_command("import office ana-absent.csv"))
     shown = output(show)
     power_loss()
@@ -1318,6 +1327,7 @@ test "a report whose times are headed Time is refused, and can be mended" with s
 
 test "nobody is missing in a new office, but a mistyped one is an error" with scenarios {
   with_office(() => {
+    begin_office()
     expect output(list_missing) == "nobody is missing\n"
     expect run_command("missing ofice 2027-01-06")
       == CommandResult { exit_code: 1, stderr: "absence: \"ofice\": no such file or folder\n" }
@@ -1932,6 +1942,7 @@ test "a purge removes the days before its date, and leaves the rest and the lett
 
 test "a purge takes today's date, but not tomorrow's or a mistyped folder" with scenarios {
   with_office(() => {
+    begin_office()
     today = time.date(Clock.now())
     tomorrow = today.plus_days(1) else panic("the calendar goes on")
     expect run_command("purge office {tomorrow}")
@@ -2235,6 +2246,7 @@ test "whatever stops a purge, a letter that's owed still goes" with scenarios {
 
 test "whatever stops an import, a purge leaves nothing of it" with scenarios {
   with_office(() => {
+    begin_office()
     _ = simulate(() => import_dated([zoe_absent, zoe_late]))
     _ = output(purge)
     check_erased()
@@ -2343,6 +2355,7 @@ fn files_from(first: DayOfMonth) -> List<(Text, Text)> {
 test "any week's purges remove just the old records, and repeat no letter" (chores: List<Chore>)
     with scenarios {
   with_office(() => {
+    begin_office()
     var records = Set<(Int, Household)>(), closed = Set<Int>(), posted = List<Text>()
     ending: List<Chore> = [:purge(2), :send, :purge(3)]
     for chore in chores + ending + chores + ending {

@@ -124,20 +124,53 @@ pub Damaged is Shown {
   fn text(self) -> LogLine { "{@file} is damaged: {system.unquoted_line(@problem)}" }
 }
 
+data NotAnOffice { folder: Text }
+
+NotAnOffice is Shown {
+  fn text(self) -> LogLine {
+    "{@folder} is not an office, since no import or sender has been run in it"
+  }
+}
+
 // The folder has to exist, so that a mistyped name can't start an office that nobody watches.
-pub fn Office.open(top: Path) -> Office {
+fn Office.at(top: Path) -> Office {
   found = io.stat(top) else fail io.error(top, :missing)
   if found.kind != :folder { fail io.error(top, :not_folder) }
   Office { top }
 }
 
-// Opens the office, and makes the folders that it needs. Each has a call of its own, since
-// `make_folders` syncs only the deepest of those that an interrupted run has left.
-pub fn Office.prepare(top: Path) -> Office {
-  opened = Office.open(top)
-  for name in ["households", "register", "waiting", "closed"] { io.make_folders("{top}/{name}") }
-  for tray in Tray.all { io.make_folders(opened.tray(tray)) }
+// Opens a folder as an office, whether or not it was one.
+pub fn Office.start(top: Path) -> Office {
+  opened = Office.at(top)
+  opened.prepare()
   opened
+}
+
+// Opens a folder that's an office already. Any other would look like one where all is well.
+pub fn Office.open(top: Path) -> Office {
+  claim never uses files except [files.read]
+
+  // Every build's imports and senders make both folders. But waiting/ is often empty, and may have
+  // been tidied away.
+  opened = Office.at(top)
+  is_office = is_folder("{top}/households")
+    and (is_folder(opened.waiting()) or opened.households().any(home => opened.has_any_day(home)))
+  if not is_office { fail NotAnOffice { folder: top.display() } }
+  opened
+}
+
+fn is_folder(path: Path) -> Bool { io.stat(path)?.kind == :folder }
+
+fn Office.has_any_day(self, household: Id) -> Bool {
+  folder = @household_folder(household)
+  is_folder(folder) and io.list_names(folder).any(name => date_in(name) is not none)
+}
+
+// Makes the folders that the office needs. Each has a call of its own, since `make_folders` syncs
+// only the deepest of those that an interrupted run has left.
+pub fn Office.prepare(self) {
+  for name in ["households", "register", "waiting", "closed"] { io.make_folders("{@top}/{name}") }
+  for tray in Tray.all { io.make_folders(@tray(tray)) }
 }
 
 fn Office.household_folder(self, household: Id) -> Path { "{@top}/households/{household}" }
@@ -168,8 +201,7 @@ fn flagged_cases(folder: Path) -> List<Case> {
 }
 
 pub fn Office.households(self) -> List<Id> {
-  names = io.list_names("{@top}/households") catch io.Error { reason: :missing, .. } { return [] }
-  names.filter_map(name => Id.of(name))
+  io.list_names("{@top}/households").filter_map(name => Id.of(name))
 }
 
 pub fn Office.is_closed(self, date: time.Date) -> Bool { io.exists(@closed_file(date)) }

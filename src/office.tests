@@ -6,7 +6,7 @@ with Fs, Disk, Disks, FileInfo, FileControl = FakeDisk.new(), Watch = FakeWatch.
 
 fn new_office() -> Office {
   io.make_folders("office")
-  Office.prepare("office")
+  Office.start("office")
 }
 
 fn case_of(household: Id) -> Case {

@@ -23,7 +23,11 @@ collect() {
 told() { sed -n "s/^2027-01-06\.b[0-9]*\.north\.\([0-9]*\)\.$1\.txt$/\1/p" letters | sort -n; }
 
 mkdir office mailed
-test "$("$PROGRAM" missing office 2027-01-06)" = "nobody is missing"
+status=0
+"$PROGRAM" missing office 2027-01-06 > listed 2> refusal || status=$?
+test $status = 1
+grep -q 'not an office' refusal
+test ! -s listed
 test -z "$(ls -A office)"
 
 report a present 08:30 1 | "$PROGRAM" import office - > /dev/null

@@ -22,6 +22,7 @@ TZ=WEST12 "$PROGRAM" purge office "$ahead" 2> refusal || status=$?
 test $status = 2
 grep -q 'is after today' refusal
 test -z "$(ls -A office)"
+"$PROGRAM" send office
 test "$(TZ=EAST-14 "$PROGRAM" purge office "$ahead")" = "0 records removed"
 
 for date in 2024-03-04 2024-03-05; do
