@@ -5,8 +5,8 @@ import tasks
 import ./register
 import ./stamps { Status }
 import server/scenarios {
-  CommandResult, HostProcess, check_all_or_nothing, check_concurrent, read_file, run_command,
-  start_command, wait, write_file, power_loss, remove_file, main_host, move_clock,
+  CommandResult, HostProcess, check_all_or_nothing, check_concurrent, read_file, read_file_bytes,
+  run_command, start_command, wait, write_file, power_loss, remove_file, main_host, move_clock,
 }
 
 const header = "date,household,school,student,name,mark\n"
@@ -901,6 +901,45 @@ test "a damaged page is left alone, and fails only its children's households" wi
     expect outcome.exit_code == 1 and outcome.stderr.contains("\"{page}\" is damaged")
     expect read_file(page) == "oops"
     expect show_home("chen") == "Li (north, student 2): late\n" and output(show) == shown
+  })
+}
+
+const ana_page = "office/register/{ana_section}/2027-01-06.csv"
+
+// Cuts a page short by that many bytes, and returns what's left.
+fn cut_page(page: Str, lost: Int) -> List<u8> {
+  saved = read_file_bytes(page) else panic("an import saved it")
+  left = copy saved[..saved.size - lost]
+  write_file(page, left)
+  left
+}
+
+test "an import leaves a page alone that has lost its last line end" with scenarios {
+  with_office(() => {
+    page = "office/register/47/2024-03-04.csv"
+    saved = "{register.blank_page}south,2002,absent,rivera,Ben Rivera"
+    write_file(page, saved)
+    row = "2024-03-04,stone,south,2002,Ben Stone,absent\n"
+    outcome = run_command("import office -", input: header + row)
+    expect outcome.exit_code == 1 and outcome.stdout == ""
+    expect outcome.stderr.contains("\"{page}\" is damaged") and read_file(page) == saved
+  })
+}
+
+test "no notice is sealed from a page that's cut inside the child's late row" with scenarios {
+  with_office(() => {
+    add("ana-absent")
+    strand(["stone,north,1,Ana,late,"])
+    left = cut_page(ana_page, "te,stone,Ana\n".size)
+    outcome = run_command(send_now)
+    expect outcome.exit_code == 1 and outcome.stdout == "" and collect() == []
+    expect outcome.stderr.contains("\"{ana_page}\" is damaged")
+    expect read_file_bytes(ana_page) == left
+
+    // README.md says how to recover.
+    remove_file(ana_page)
+    for report in ["ana-absent", "stranded"] { add(report) }
+    expect output(send_now) == ""
   })
 }
 
