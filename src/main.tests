@@ -943,6 +943,51 @@ test "no notice is sealed from a page that's cut inside the child's late row" wi
   })
 }
 
+// Expects an import and a sender to report Ana's page, and neither to change it or post anything.
+fn check_page_refused() {
+  damaged = read_file_bytes(ana_page)
+  for command in ["import office ana-late.csv", send_now] {
+    outcome = run_command(command)
+    expect outcome.exit_code == 1 and outcome.stdout == ""
+    expect outcome.stderr.contains("\"{ana_page}\" is damaged")
+    expect read_file_bytes(ana_page) == damaged
+  }
+}
+
+test "wherever a page is cut within a line, no absence is reported until it's whole"
+    with scenarios {
+  with_office(() => {
+    letter = each(notice, ana_follow_up, ana_alert)
+    if letter == ana_follow_up {
+      add("ben-absent")
+      _ = output(send_now)
+    }
+
+    if letter == ana_alert { _ = import_timed(ana_leaves[..1]) }
+    _ = import_timed([ana_leaves[1], "stone,north,1,Aña,absent,08:00"])
+    remove_file("office/waiting/2027-01-06.stone")  // So that only the Riveras' letter is due.
+    whole = read_file_bytes(ana_page) else panic("the import saved it")
+    for size in 0..whole.size {
+      if whole[..size].ends_with("\n") { continue }
+      write_file(ana_page, whole[..size])
+      check_page_refused()
+    }
+
+    write_file(ana_page, whole)
+    expect output(send_now) == "{letter}\n"
+  })
+}
+
+test "no notice is sealed from a child's row that can't be read, though it has a line end"
+    with scenarios {
+  with_office(() => {
+    add("ana-absent")
+    row = each("north,1,la", "north,1,absent,rivera,Ananorth,1,late,stone,Ana")
+    write_file(ana_page, "{register.blank_page}{row}\n")
+    check_page_refused()
+  })
+}
+
 // Writes a day as it was saved before there was a register, with Ana in a notice that has gone.
 fn write_old_day(household: Str, statuses: Str) {
   ana = `{"school":"north","student":"1"}`

@@ -69,3 +69,34 @@ test "a page keeps any name that a report can give" {
 test "a damaged page is refused" {
   expect Page.read(each("", "oops", "{blank_page}north,1,here,rivera,Ana\n")) fails _
 }
+
+// What a failed copy, an editor or a spreadsheet may do to a page.
+type Mishap = cut(u8) | add_line_end | use_crlf | add_byte_order_mark | swap_ids | add_column
+
+fn Mishap.apply(self, text: Str) -> Text {
+  match self {
+    :cut(lost) => text.first_bytes(max(text.size - Int(lost), 0))
+    :add_line_end => "{text}\n"
+    :use_crlf => text.replace("\n", "\r\n")
+    :add_byte_order_mark => "\u{feff}{text}"
+    :swap_ids => text.replace("school,student", "student,school")
+    :add_column => text.replace("\n", ",note\n")
+  }
+}
+
+test "whatever befell a page, it's refused or it reads back with the row that's added" (
+  rows: List<Drawn>,
+  mishaps: List<Mishap>,
+) {
+  var text = page_of(rows).text
+  for mishap in mishaps { text = mishap.apply(text) }
+  var page = Page.read(text) catch _ { return }
+  expect page.add("rivera", Mark { pupil: ana, name: "Ana", stamp: late })
+  expect Page.read(page.text) == page
+}
+
+test "a page still opens if only its line ends or its byte order mark have changed" {
+  saved = "{blank_page}north,1001,late,rivera,Ana\n"
+  changed = each(Mishap.add_line_end, :use_crlf, :add_byte_order_mark).apply(saved)
+  expect Page.read(changed).children == Page.read(saved).children
+}
