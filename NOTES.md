@@ -12,6 +12,7 @@
 9. When a purge exits with 0, no child's name, number or marks from a day before its DATE are left anywhere in the folder, apart from posted letters.
 10. A purge changes nothing about its DATE or any later day.
 11. No purge stops a mark from reaching a record that still has that child.
+12. No import that succeeds leaves the register unreadable.
 
 ## Other rules
 - A child is known by school and student number, across households, and names aren't compared. Their homes for a day are all the households that their rows for that date name.
@@ -58,4 +59,5 @@
 - A purge removes a damaged record too, unless waiting/ says that it may owe a letter. If a purge leaves any record of a day, for whatever reason, the register keeps that whole day, since marks reach the record through it.
 - A purge claims every household in turn, and then every section of the register, so it waits even for one that has no old records. If an old day gets its first report meanwhile, it logs that day and exits with 1.
 - If a day's file is removed by hand and its marks are imported again, they're sent again, unless the register has the child as having turned up. Its alerts start again from 1.
-- A damaged page of the register fails an import for the households of that section's children. Removing it and importing the day's reports again makes a new one.
+- A page of the register is damaged if it doesn't end with a line end, isn't UTF-8, has other columns or has a row that can't be read. It's logged and left alone, and fails an import for the households of that page's children.
+- A sender seals no notice, follow-up or alert about a damaged page's children, and fails. But of the page's rows it reads only those about the children in the letter, so it doesn't notice another child's bad row.

@@ -268,11 +268,11 @@ fn Office.enter_day(self, section: Int, date: time.Date, batch: Batch) -> Entere
     if page.add(row.case.household, row.mark) { added += 1 }
   }
 
-  if saved == register.blank_page
+  if saved == register.blank_page.bytes
       and @is_closed(date)
       and not batch.saved.any(row => @has_record(row.case)) {
     added = 0
-  } else if page.text != saved {
+  } else if page.text.bytes != saved {
     io.save(file, page.text)
   }
 
@@ -280,8 +280,8 @@ fn Office.enter_day(self, section: Int, date: time.Date, batch: Batch) -> Entere
   Entered { date, added, children: page.into_histories(pupils) }
 }
 
-fn read_page(file: Path) -> Text {
-  io.read_text(file) catch io.Error { reason: :missing, .. } { register.blank_page }
+fn read_page(file: Path) -> List<u8> {
+  io.read(file) catch io.Error { reason: :missing, .. } { copy register.blank_page.bytes }
 }
 
 // Whoever last held the household may have been stopped before a sync. Nothing may be decided or
@@ -452,6 +452,12 @@ fn Office.find_missed(
     }
   }
 
+  // An absence isn't reported from a page that has failed its check.
+  claim before register.find_stamps(_, asked, _) {
+    letter is :correction(_) | :all_clear(_) | :stand_down(_, _)
+      or last register.check_for(pupil: asked) returned _
+  }
+
   // Good news waits for no section, but it too says whether the child is away. They can't be, once
   // a mark without a time accounts for them.
   is_good_news = letter is :correction(_) | :all_clear(_) | :stand_down(_, _)
@@ -471,7 +477,15 @@ fn Office.find_missed(
       }
     }
 
-    page = read_page(@page_file(section, case.date))
+    file = @page_file(section, case.date)
+    saved = read_page(file)
+    if not is_good_news {
+      register.check_for(saved, pupil) catch e {
+        fail Damaged { file: file.display(), problem: "{e}" }
+      }
+    }
+
+    page = saved.utf8_lossy()
     lacked = register.find_stamps(page, pupil, case.household).filter(stamp => not child.has(stamp))
 
     // The import may have been stopped before its sync, and the other homes rely on the register.

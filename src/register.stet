@@ -20,7 +20,29 @@ pub const blank_page = "school,student,mark,household,name\n"
 // `text` is what's saved, and `children` is what its rows add up to.
 pub type Page { pub readonly text: Text, pub readonly children: Map<Pupil, History> }
 
-pub fn Page.read(text: Str) -> Page {
+pub table Flaw  | message: LogLine {
+  cut_short     | "it doesn't end with a line end"
+  not_utf8      | "it isn't UTF-8"
+  other_columns | "it doesn't have the register's columns, in their order"
+  bad_row       | "it has a row that can't be read"
+}
+
+pub Flaw is Shown {
+  fn text(self) -> LogLine { @message }
+}
+
+// Rows are added to a page's text, and searched for in it, so it has to be laid out as we write it.
+fn checked_text(saved: [u8]) -> Str {
+  claim if succeeds { saved.ends_with("\n") }
+
+  if not saved.ends_with("\n") { fail Flaw.cut_short }
+  text = saved.utf8() else fail Flaw.not_utf8
+  if csv.named_reader(text, ',').names != csv.column_names<Entry>() { fail Flaw.other_columns }
+  text
+}
+
+pub fn Page.read(saved: [u8]) -> Page {
+  text = checked_text(saved)
   var children = Map<Pupil, History>()
   for entry in csv.decode_with<Entry>(text, csv.Options { max_row_bytes: text.size }) {
     pupil = Pupil { school: entry.school, student: entry.student }
@@ -52,11 +74,30 @@ pub fn Page.into_histories(take self, pupils: Set<Pupil>) -> Map<Pupil, History>
   children
 }
 
-// Returns the marks in a page's text that count in one of a child's homes, in order. A sender asks
-// this for each child in a letter, so it searches for their rows and doesn't read the others.
+// Returns a child's rows, from their marks on. A sender asks this for each child in a letter, so it
+// searches for their rows and doesn't read the others.
+fn rows_about(text: Str, pupil: Pupil) -> List<Str> {
+  text.split_text("\n{pupil.school},{pupil.student},")[1..].map(rest => rest.cut('\n').0)
+}
+
+// Fails if a saved page is damaged in a way that could hide one of this child's marks.
+pub fn check_for(saved: [u8], pupil: Pupil) {
+  claim if succeeds { saved.ends_with("\n") }
+
+  rows = rows_about(checked_text(saved), pupil)
+  theirs = rows.map(row => "{pupil.school},{pupil.student},{row}\n").join("")
+  _ = csv.decode_with<Entry>(blank_page + theirs, csv.Options {
+    max_row_bytes: saved.size,
+  }) catch _ {
+    fail Flaw.bad_row
+  }
+}
+
+// Returns the marks in a page's text that count in one of a child's homes, in order. In a damaged
+// page, it finds those that can still be made out.
 pub fn find_stamps(text: Str, pupil: Pupil, household: Id) -> List<Stamp> {
   var found = List<Stamp>()
-  for row in text.split_text("\n{pupil.school},{pupil.student},")[1..] {
+  for row in rows_about(text, pupil) {
     (mark, some(rest)) = row.cut(',') else continue
     stamp = Stamp.read(mark) else continue
     if stamp.status != :absent or rest.starts_with("{household},") { found.push_unique(stamp) }
