@@ -867,11 +867,13 @@ test "a stuck home doesn't hold up the child's other one, but the import waits" 
 
 const ana_section = register.section_of(marks.Pupil { school: "north", student: "1" })
 
-fn hold_ana_section() -> io.Lock {
+fn hold_section(section: Int) -> io.Lock {
   main_host().run_function(() => {
-    io.lock("office/register/{ana_section}/") catch _ { panic("the section is there, and free") }
+    io.lock("office/register/{section}/") catch _ { panic("the section is there, and free") }
   })
 }
+
+fn hold_ana_section() -> io.Lock { hold_section(ana_section) }
 
 const ana_ben_and_li: [Str] = [ana_late, "rivera,south,1,Ben,absent", "chen,north,2,Li,late"]
 
@@ -1740,6 +1742,42 @@ test "an alert waits for a section that's claimed, and a stand-down doesn't" wit
     _ = import_timed([ana_back])
     _stuck_again = hold_ana_section()
     expect send_alerts() == ["stand-down-1"]
+  })
+}
+
+const ben_page = "office/register/47/2027-01-06.csv"
+const ana_1001_stand_down = "officer/2027-01-06.rivera.north.1001.stand-down-1.txt"
+
+// Leaves the Riveras owed a notice about Ben, and then a stand-down about Ana.
+fn owe_notice_and_stand_down() {
+  ana = "rivera,north,1001,Ana Rivera"
+  _ = import_timed(["{ana},present,08:30", "{ana},absent,10:00"])
+  _ = output(send_now)
+  _ = import_timed(["{ana},late,11:00", "rivera,south,2002,Ben Rivera,absent,"])
+}
+
+test "a stand-down doesn't wait for the section that a brother's notice needs" with scenarios {
+  with_office(() => {
+    owe_notice_and_stand_down()
+    stuck = hold_section(47)
+    sending = start_command(send_now)
+    expect sending.wait_for_exit(5s) is none and sending.stdout() == "{ana_1001_stand_down}\n"
+    _ = take stuck
+    expect sending.wait_for_exit(1s) == 0 and sending.stderr() == ""
+    expect sending.stdout() == "{ana_1001_stand_down}\n{notice}\n"
+  })
+}
+
+test "a stand-down doesn't fail with the page that a brother's notice needs" with scenarios {
+  with_office(() => {
+    owe_notice_and_stand_down()
+    write_file(ben_page, "{register.blank_page}south,2002,absent,rivera,Ben Rivera\nsouth,2002,la")
+    problem = "\"{ben_page}\" is damaged: it doesn't end with a line end"
+    expect run_command(send_now) == CommandResult {
+      exit_code: 1,
+      stdout: "{ana_1001_stand_down}\n",
+      stderr: "absence: rivera on 2027-01-06: {problem}\n",
+    }
   })
 }
 
