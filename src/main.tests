@@ -1781,6 +1781,117 @@ test "a stand-down doesn't fail with the page that a brother's notice needs" wit
   })
 }
 
+// What a child's marks call for, once the first two rounds of them have had their letters.
+table Story  | first: Str                   | second: Str | third: Str {
+  absent     | ""                           | ""          | "absent,"
+  corrected  | "absent,"                    | ""          | "late,09:00"
+  cleared    | ""                           | "absent,"   | "late,09:00"
+  leaves     | "present,08:30"              | ""          | "absent,10:00"
+  comes_back | "present,08:30 absent,10:00" | ""          | "late,11:00"
+}
+
+// Returns the round that has the child's first mark, which decides their place in the household.
+fn Story.began(self) -> Int {
+  if @first != "" { 1 } else if @second != "" { 2 } else { 3 }
+}
+
+type Obstacle = clear | claimed | cut_short | not_utf8 | unreadable
+
+// Imports one round of marks for the Riveras' children, who are numbered from 0.
+fn import_round(marks: [Str]) {
+  var rows = List<Text>()
+  for student, theirs in marks {
+    for mark in theirs.words() { rows.push("rivera,north,{student},Child,{mark}") }
+  }
+
+  _ = import_timed(rows.map(row => row[..]))
+}
+
+// Returns the letters that a sender has printed, without their trays and days.
+fn letters_in(printed: Str) -> List<Text> {
+  printed.lines().map(line => copy line.split_text("rivera.")[1].trim_suffix(".txt"))
+}
+
+test "only a letter that needs a claimed or damaged section waits, and the rest keep their order" (
+  children: [(Story, Obstacle); 4],
+) with scenarios {
+  with_office(() => {
+    for round in [children.map(child => child.0.first), children.map(child => child.0.second)] {
+      import_round(round)
+      _ = output(send_now)
+    }
+
+    import_round(children.map(child => child.0.third))
+
+    // Each letter that's owed, in order, with the obstacles to it.
+    had_notice = children.any(child => child.0 is :corrected | :cleared)
+    had_follow_ups = children.any(child => child.0 is :corrected)
+    absent = children.filter(child => child.0 is :absent)
+    var owed = List<(Text, List<Obstacle>)>(), about_away = List<(Text, List<Obstacle>)>()
+    if not had_notice and not absent.is_empty() {
+      owed.push(("notice", absent.map(child => child.1)))
+    }
+
+    students: List<Int> = [0, 1, 2, 3]
+    for student in students.sorted_by(at => children[at].0.began()) {
+      (story, obstacle) = children[student]
+      about = "north.{student}"
+      match story {
+        :absent => if had_notice { owed.push(("{about}.follow-up", [obstacle])) }
+        :cleared if had_follow_ups => owed.push(("{about}.all-clear", []))
+        :corrected | :cleared => owed.push(("{about}.correction", []))
+        :leaves => about_away.push(("{about}.alert-1", [obstacle]))
+        :comes_back => about_away.push(("{about}.stand-down-1", []))
+      }
+    }
+
+    owed += about_away
+    var held = List<io.Lock>(), spoiled = List<(Text, Text)>()
+    for student, (_, obstacle) in children {
+      section = register.section_of(marks.Pupil { school: "north", student: "{student}" })
+      page = "office/register/{section}/2027-01-06.csv"
+      saved = read_file(page) else panic("an import saved it")
+      if obstacle is not :clear | :claimed { spoiled.push((page, saved)) }
+      match obstacle {
+        :clear => {}
+        :claimed => held.push(hold_section(section))
+        :cut_short => _ = cut_page(page, 1)
+        :not_utf8 => write_file(page, concat([saved, [u8(0xc3)], "\n"]))
+        :unreadable => {
+          remove_file(page)
+          write_file("{page}/x", "")
+        }
+      }
+    }
+
+    free = owed.filter(letter => letter.1.all(obstacle => obstacle is :clear))
+    failing = owed.filter(letter => letter.1.any(obstacle => obstacle is not :clear | :claimed))
+    waiting = owed.filter(letter => not free.has(letter) and not failing.has(letter))
+    is_watching = each(false, true)
+    sending = start_command(if is_watching { "{send_now} --watch" } else { send_now })
+    wait(3s)
+    expect letters_in(sending.stdout()) == free.map(letter => letter.0)
+
+    held.clear()
+    exit_code = if failing.is_empty() { 0 } else { 1 }
+    expect sending.wait_for_exit(3s) == if is_watching { none } else { exit_code }
+    expect letters_in(sending.stdout()).sorted()
+      == (free + waiting).map(letter => letter.0).sorted()
+    expect sending.stderr().lines().size == failing.size
+
+    if is_watching { sending.signal(:kill) }
+    for (page, saved) in spoiled {
+      main_host().run_function(() => {
+        io.remove_tree(system.any_path(page)) catch _ { panic("the disk works") }
+      })
+
+      write_file(page, saved)
+    }
+
+    expect letters_in(output(send_now)) == failing.map(letter => letter.0)
+  })
+}
+
 test "a return that races senders cancels the alert or stands it down" with scenarios {
   with_office(() => {
     _ = import_timed(ana_leaves)
