@@ -13,6 +13,7 @@
 10. A purge changes nothing about its DATE or any later day.
 11. No purge stops a mark from reaching a record that still has that child.
 12. No import that succeeds leaves the register unreadable.
+13. No claimed or damaged section holds up a correction, an all-clear or a stand-down that's owed.
 
 ## Other rules
 - A child is known by school and student number, across households, and names aren't compared. Their homes for a day are all the households that their rows for that date name.
@@ -23,7 +24,9 @@
 - An alert goes to the officer when a child is away and has no open alert in that home, once any one of the absences that make them away has been in that home for the settling period. Its stand-down goes at once when they're no longer away. Both are numbered from 1, for each child, home and day.
 - A sender goes by the marks as it finds them. So a child who comes back and goes missing again between two of its visits keeps the one open alert.
 - Notices, corrections, follow-ups and all-clears ignore times. But a correction or an all-clear that's sealed while the child is away ends by saying since when. That absence needn't have settled, and no letter has to follow it.
-- Of a household's letters for one day, those four kinds go first, and then alerts and stand-downs, in the order that `show` lists the children.
+- Of a household's letters for one day, those four kinds go first, and then alerts and stand-downs, in the order that `show` lists the children. But a notice, a follow-up or an alert that needs a claimed section or a damaged page is skipped, and those behind it still go.
+- A correction, an all-clear or a stand-down needs no section. It counts the marks that can still be made out in a damaged page, and doesn't log the damage.
+- If one of a household's letters waits for a claimed section and another's page is damaged, the damage is logged once the wait is over.
 - `missing` goes by the marks that have reached each home, as `show` does, and waits for no household that's claimed. It logs one that it can't read, prints the rest and exits with 1, and then never says that nobody is missing.
 - No letter, and nothing that `show` prints, names a child's other home.
 - An import's summary counts rows. A `present`, `late` or `excused` row isn't new if the child already had that mark, with that time, that day under any household. Nor is any row that's in the register, so one that an interrupted or failed import got that far with isn't new the second time.
@@ -43,7 +46,7 @@
 - An import saves a household's rows for a day together, but one that's interrupted may have reached only some households, and running it again finishes the job. Until then a correction, an alert or a stand-down may be missing. Once its row is in the register, a sender counts it before it seals a letter about that child, though `show` and `missing` may not.
 - A mark that was saved before there were times has none, even if its report had a `time` column. Importing that report again adds its marks with their times, and one without still covers the whole day.
 - A day that was saved before there was a register is linked to a child's other homes when one of that child's rows for it is imported again.
-- An import, a purge, or a sender without `--watch`, does the free households first, and then keeps trying those that another process has claimed. After 10 s it logs which they are. A household also counts as claimed while another process holds one of its children's sections of the register, each of which has about one child in 64. A correction, an all-clear or a stand-down waits for no section.
+- An import, a purge, or a sender without `--watch`, does the free households first, and then keeps trying those that another process has claimed. After 10 s it logs which they are. A household also counts as claimed while its import, or one of its letters, waits for a section of the register, each of which has about one child in 64.
 - A sender that can't print a letter's place logs it instead, and carries on. Without `--watch` it then exits with 1. If a pipe for its output or its log is full, it waits, and holds no household meanwhile.
 - A watching sender logs a household that fails, and tries it again within a minute. It exits with 1 if it can't read waiting/.
 - A draft that a crash left unsealed is thrown away and made afresh, so it takes in any marks that came meanwhile.

@@ -43,6 +43,10 @@ pub fn Letter.pupils(self) -> List<Pupil> {
   }
 }
 
+pub fn Letter.is_good_news(self) -> Bool {
+  self is :correction(_) | :all_clear(_) | :stand_down(_, _)
+}
+
 pub type Day { pub readonly children: Map<Pupil, Child>, pub readonly sent: List<Letter> }
   // A household gets at most one notice.
   claim @sent.count(letter => letter is :notice(_)) <= 1
@@ -166,6 +170,10 @@ spec fn Day.is_dealt_with(self, pupil: Pupil) -> Bool {
   if not @turned_up(pupil) { return true }
   if @was_announced(pupil) { return @sent.has(:correction(pupil)) }
   @sent.has(:all_clear(pupil)) or not @sent.has(:follow_up(pupil))
+}
+
+spec fn is_about(letters: [Letter], pupil: Pupil) -> Bool {
+  any letter in letters { letter.pupils().has(pupil) }
 }
 
 // The clock is less than the settling period from when a mark came.
@@ -431,11 +439,14 @@ pub fn Day.drafts(self) -> List<Letter> {
   @absence_drafts() + @children.keys().filter_map(pupil => @away_draft(pupil))
 }
 
-// Adds a draft to the letters that were sent and returns it, unless they're all still settling.
-pub fn Day.seal(edit self, now: Moment, settle: Duration) -> Letter? {
+// Adds a draft to the letters that were sent and returns it, unless they're all still settling. It
+// passes over the `skipped` letters, which report absences and can't go just now.
+pub fn Day.seal(edit self, now: Moment, settle: Duration, skipped: [Letter] = []) -> Letter? {
+  proved require every letter in skipped { letter is :notice(_) | :follow_up(_) | :alert(_, _) }
+
   claim identical(@children, old @children)
   claim @sent == if result is some(letter) { old @sent + [letter] } else { old @sent }
-  claim if result is some(letter) { (old self).is_warranted(letter) }
+  claim if result is some(letter) { (old self).is_warranted(letter) and not skipped.has(letter) }
 
   // No absence is reported before it has settled.
   claim every pupil, child in @children {
@@ -448,10 +459,14 @@ pub fn Day.seal(edit self, now: Moment, settle: Duration) -> Letter? {
     if result is some(:alert(about, _)) and about == pupil { child.is_overdue(now, settle) }
   }
 
-  // A stand-down is never held back, and nor is an alert that has settled.
+  // A stand-down is never held back, and nor is an alert that has settled, unless it's skipped.
   claim if result is none {
     every pupil, child in @children {
-      if @has_open_alert(pupil) { child.is_away() } else { not child.is_overdue(now, settle) }
+      if @has_open_alert(pupil) {
+        child.is_away()
+      } else {
+        not child.is_overdue(now, settle) or is_about(skipped, pupil)
+      }
     }
   }
 
@@ -462,28 +477,49 @@ pub fn Day.seal(edit self, now: Moment, settle: Duration) -> Letter? {
     }
   }
 
-  // An absence that has settled waits only to share the notice with one that hasn't.
+  // An absence that has settled waits only to share the notice with one that hasn't, or because its
+  // own letter is skipped.
   claim if result is none and not @notice_must_wait(now, settle) {
-    every pupil, child in @children { is_fresh(child.since, now, settle) or @is_dealt_with(pupil) }
+    every pupil, child in @children {
+      is_fresh(child.since, now, settle) or @is_dealt_with(pupil) or is_about(skipped, pupil)
+    }
   }
 
-  // Nothing is held back once the marks have all settled.
+  // Nothing else is held back once the marks have all settled.
   claim if result is none and (every _, child in @children { now - child.since >= settle }) {
-    every pupil: Pupil { @is_dealt_with(pupil) }
+    every pupil: Pupil { @is_dealt_with(pupil) or is_about(skipped, pupil) }
   }
 
-  // A draft that's held back has a time to be tried again.
+  // A draft that's held back, and isn't skipped, has a time to be tried again.
   claim if result is none {
-    @drafts().is_empty() or @time_to_settle(now, settle) is not none
+    (every draft in @drafts() { skipped.has(draft) }) or @time_to_settle(now, settle) is not none
   }
 
   drafts = @drafts()
-  letter = drafts.first_where(draft => not @is_settling(draft, now, settle)) else {
-    prove every draft in @absence_drafts() { @is_settling(draft, now, settle) }
+  letter = drafts.first_where(
+    draft => not skipped.has(draft) and not @is_settling(draft, now, settle)
+  ) else {
+    prove every draft in @absence_drafts() {
+      skipped.has(draft) or @is_settling(draft, now, settle)
+    }
+
+    prove every pupil, _ in @children {
+      if @away_draft(pupil) is some(draft) {
+        drafts.has(draft) and (is_about(skipped, pupil) or @is_settling(draft, now, settle))
+      }
+    }
+
+    prove every pupil, _ in @children {
+      if not @has_notice() and @is_missing(pupil) {
+        is_about(skipped, pupil) or @notice_must_wait(now, settle)
+      }
+    }
 
     prove every pupil, child in @children {
       if @has_notice() {
-        @is_dealt_with(pupil) or (@is_missing(pupil) and is_fresh(child.since, now, settle))
+        @is_dealt_with(pupil)
+          or (@is_missing(pupil)
+            and (is_fresh(child.since, now, settle) or is_about(skipped, pupil)))
       }
     }
 
@@ -493,8 +529,8 @@ pub fn Day.seal(edit self, now: Moment, settle: Duration) -> Letter? {
       }
     }
 
-    prove if not drafts.is_empty() {
-      @is_settling(drafts[0], now, settle) and @is_warranted(drafts[0])
+    prove every draft in drafts {
+      skipped.has(draft) or (@is_settling(draft, now, settle) and @is_warranted(draft))
     }
 
     return none

@@ -1892,6 +1892,47 @@ test "only a letter that needs a claimed or damaged section waits, and the rest 
   })
 }
 
+test "a watching sender posts an alert on time beside a notice whose page is damaged"
+    with scenarios {
+  with_office(() => {
+    _ = import_timed(["rivera,south,2002,Ben Rivera,absent,"])
+    _ = cut_page(ben_page, 1)
+    wait(1m)
+    sender = start_command("send office --settle 20s --watch")
+    wait(1s)
+    _ = import_timed(ana_leaves)
+    wait(19s)
+    expect sender.stdout() == "" and sender.stderr().contains("is damaged")
+    wait(2s)
+    expect sender.stdout() == "{ana_alert}\n"
+  })
+}
+
+test "a stand-down counts the marks that its damaged page still shows" with scenarios {
+  with_office(() => {
+    _ = import_timed(ana_leaves)
+    expect send_alerts() == ["alert-1"]
+    _ = import_timed([ana_back])
+    strand(["rivera,north,1,Ana,absent,15:00"])
+    _ = cut_page(ana_page, 1)
+    expect output(send_now) == "" and output(list_missing).contains("away since 15:00")
+  })
+}
+
+test "whatever stops a sender that skips a notice, each letter goes once" with scenarios {
+  with_office(() => {
+    owe_notice_and_stand_down()
+    whole = read_file(ben_page) else panic("the import saved it")
+    _ = cut_page(ben_page, 1)
+    expect simulate(() => run_command(send_now)).exit_code != 0
+    was_posted = read_file("office/{ana_1001_stand_down}") is not none
+    if was_posted { remove_file("office/{ana_1001_stand_down}") }
+    write_file(ben_page, whole)
+    expect output(send_now)
+      == "{notice}\n" + if was_posted { "" } else { "{ana_1001_stand_down}\n" }
+  })
+}
+
 test "a return that races senders cancels the alert or stands it down" with scenarios {
   with_office(() => {
     _ = import_timed(ana_leaves)

@@ -342,15 +342,28 @@ pub fn Office.add_marks(self, case: Case, reported: [Mark]) -> Int? {
 }
 
 pub type Outcome =
-  | posted(Text)          // A letter is now at this place, and there may be more to send.
-  | settling(Duration)    // Nothing will be due sooner than this, unless a mark comes in.
+  | posted(Text)  // A letter is now at this place, and there may be more to send.
+  | settling(Duration)  // Nothing will be due sooner than this, unless a mark comes in.
   | outdated(List<Mark>)  // Nothing went, since the Day lacks these marks from the register.
+  | claimed(Letter)  // It didn't go, since another process has claimed a section that it needs.
+  | unreadable(Letter, LogLine)  // It didn't go, since a page that it needs has this problem.
+  | all_skipped  // The only letters that are owed were skipped.
   | finished
-  | busy  // Another process has claimed the household, or a section that has one of its children.
+  | busy  // Another process has claimed the household.
 
-// Claims a household, and posts the case's next letter if one is due. The lock lasts from reading
-// the marks until the letter has gone, so no mark can come in between.
-pub fn Office.post_next(self, case: Case, settle: Duration) -> Outcome {
+// Claims a household, and posts the case's next letter that's due and isn't among the `skipped`.
+// The lock lasts from reading the marks until the letter has gone, so no mark can come in between.
+pub fn Office.post_next(self, case: Case, settle: Duration, skipped: [Letter] = []) -> Outcome {
+  proved require every letter in skipped { not letter.is_good_news() }
+
+  // No section holds up good news. Only a claim on the household itself makes a case busy.
+  claim if succeeds and result is :claimed(letter) | :unreadable(letter, _) {
+    not letter.is_good_news() and not skipped.has(letter)
+  }
+
+  claim if succeeds and result is :busy { Office.recover never called }
+  claim if succeeds and result is :all_skipped { not skipped.is_empty() }
+
   // A panic would stop the sender for every household, and again each time that it was started.
   claim never panics
 
@@ -395,9 +408,9 @@ pub fn Office.post_next(self, case: Case, settle: Duration) -> Outcome {
   @recover(case)
   var state = load(@day_file(case))
   now = Clock.now()
-  letter = state.seal(now, settle) else {
+  letter = state.seal(now, settle, skipped) else {
     if not state.drafts().is_empty() {
-      return :settling(state.time_to_settle(now, settle) else panic("a draft is still settling"))
+      return :settling(state.time_to_settle(now, settle) else return :all_skipped)
     }
 
     io.remove(@flag(case), durable: false)
@@ -411,11 +424,16 @@ pub fn Office.post_next(self, case: Case, settle: Duration) -> Outcome {
 
   // Each section has many other families' children, so it isn't held during any of these syncs.
   var sections = Map<Int, io.Lock>()
-  missed = @find_missed(case, state, letter, edit sections) else return :busy
+  found = @find_missed(case, state, letter, edit sections) catch e {
+    return :unreadable(letter, "{e}")
+  }
+
+  missed = found else return :claimed(letter)
   if not missed.is_empty() { return :outdated(missed) }
   io.rename(@draft_file(tray, case), posted, durable: false)
   _ = take sections
   io.sync(@tray(tray))
+  prove has_synced_renames()
   io.rename(@next_file(case), @day_file(case))
   :posted("{tray.name}/{name}")
 }
@@ -454,19 +472,26 @@ fn Office.find_missed(
 
   // An absence isn't reported from a page that has failed its check.
   claim before register.find_stamps(_, asked, _) {
-    letter is :correction(_) | :all_clear(_) | :stand_down(_, _)
-      or last register.check_for(pupil: asked) returned _
+    letter.is_good_news() or last register.checked_extract(pupil: asked) returned _
   }
 
-  // Good news waits for no section, but it too says whether the child is away. They can't be, once
-  // a mark without a time accounts for them.
-  is_good_news = letter is :correction(_) | :all_clear(_) | :stand_down(_, _)
+  // Nothing that's wrong with a section holds up good news.
+  claim if letter.is_good_news() { succeeds and result is not none }
+
   var missed = List<Mark>()
   for pupil in letter.pupils() {
     child = state.children[pupil]
-    if is_good_news and child.latest_reversal()?.time is none { continue }
     section = register.section_of(pupil)
-    if not is_good_news and not held.has(section) {
+    file = @page_file(section, case.date)
+    if letter.is_good_news() {
+      // It too says whether the child is away, so it counts what it can read. They can't be, once a
+      // mark without a time accounts for them.
+      if child.latest_reversal()?.time is none { continue }
+      missed.append(@find_lacked(read_page(file), case, pupil, child) catch _ { continue })
+      continue
+    }
+
+    if not held.has(section) {
       io.make_folders(@section(section), durable: false)
       held[section] = io.lock(
         "{@section(section)}/",
@@ -477,23 +502,24 @@ fn Office.find_missed(
       }
     }
 
-    file = @page_file(section, case.date)
-    saved = read_page(file)
-    if not is_good_news {
-      register.check_for(saved, pupil) catch e {
-        fail Damaged { file: file.display(), problem: "{e}" }
-      }
+    page = read_page(file)
+    theirs = register.checked_extract(page, pupil) catch e {
+      fail Damaged { file: file.display(), problem: "{e}" }
     }
 
-    page = saved.utf8_lossy()
-    lacked = register.find_stamps(page, pupil, case.household).filter(stamp => not child.has(stamp))
-
-    // The import may have been stopped before its sync, and the other homes rely on the register.
-    if not lacked.is_empty() { io.sync(@section(section)) }
-    missed.append(lacked.map(stamp => Mark { pupil, name: child.name, stamp }))
+    missed.append(@find_lacked(theirs, case, pupil, child))
   }
 
   missed
+}
+
+fn Office.find_lacked(self, page: [u8], case: Case, pupil: Pupil, child: Child) -> List<Mark> {
+  found = register.find_stamps(page.utf8_lossy(), pupil, case.household)
+  lacked = found.filter(stamp => not child.has(stamp))
+
+  // The import may have been stopped before its sync, and the other homes rely on the register.
+  if not lacked.is_empty() { io.sync(@section(register.section_of(pupil))) }
+  lacked.map(stamp => Mark { pupil, name: child.name, stamp })
 }
 
 fn Office.has_draft(self, case: Case) -> Bool {

@@ -80,17 +80,15 @@ fn rows_about(text: Str, pupil: Pupil) -> List<Str> {
   text.split_text("\n{pupil.school},{pupil.student},")[1..].map(rest => rest.cut('\n').0)
 }
 
-// Fails if a saved page is damaged in a way that could hide one of this child's marks.
-pub fn check_for(saved: [u8], pupil: Pupil) {
+// Returns a page with just one child's rows. It fails if the saved page is damaged in a way that
+// could hide one of them.
+pub fn checked_extract(saved: [u8], pupil: Pupil) -> Text {
   claim if succeeds { saved.ends_with("\n") }
 
   rows = rows_about(checked_text(saved), pupil)
-  theirs = rows.map(row => "{pupil.school},{pupil.student},{row}\n").join("")
-  _ = csv.decode_with<Entry>(blank_page + theirs, csv.Options {
-    max_row_bytes: saved.size,
-  }) catch _ {
-    fail Flaw.bad_row
-  }
+  extract = blank_page + rows.map(row => "{pupil.school},{pupil.student},{row}\n").join("")
+  _ = csv.decode<Entry>(extract, ',') catch _ { fail Flaw.bad_row }
+  extract
 }
 
 // Returns the marks in a page's text that count in one of a child's homes, in order. In a damaged

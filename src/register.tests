@@ -52,8 +52,10 @@ test "a search of a page finds just the marks that reading it does" (rows: List<
       pupil = Pupil { school, student }
       child = page.children.get(pupil) else History.new()
       for home in ids {
-        expect find_stamps(page.text, pupil, home)
-          == (child.homes.get(home)?.stamps else child.reversals)
+        for text in [page.text, checked_extract(page.text, pupil)] {
+          expect find_stamps(text, pupil, home)
+            == (child.homes.get(home)?.stamps else child.reversals)
+        }
       }
     }
   }
@@ -64,6 +66,7 @@ test "a page keeps any name that a report can give" {
   page =
     page_of([Drawn { school: 0, student: 0, household: 0, name, stamp: Stamp { status: :absent } }])
   expect Page.read(page.text) == page
+  expect checked_extract(page.text, Pupil { school: ids[0], student: ids[0] }) == page.text
 }
 
 test "a damaged page is refused" {

@@ -1,6 +1,7 @@
 // Goes through the cases that are waiting, and posts the letters that are due.
 import io
 import tasks
+import ./day { Letter }
 import ./marks { Case }
 import ./office { Office, Round, retry_claimed, work_on_cases }
 
@@ -14,9 +15,11 @@ const busy_retry = 250ms
 // A wait of no time would read no changes.
 const shortest_wait = 10ms
 
+// A case is finished when no more of its letters can go, until a mark comes or a page is mended.
 type Visit = settling(Duration) | finished | busy | failed
 
-// Posts all of a case's letters that are due, and prints where each went.
+// Posts all of a case's letters that are due, and prints where each went. One that its section of
+// the register holds up is skipped, so that those behind it still go.
 fn visit(
   shared_folder: Office,
   case: Case,
@@ -25,20 +28,38 @@ fn visit(
 ) -> Visit {
   // Only the office ends a visit, by failing or by having no more to post.
   claim fails == (Office.post_next failed _ or Office.add_marks failed _)
-  claim not last Office.post_next returned :posted(_)
+  claim not last Office.post_next returned :posted(_) | :claimed(_) | :unreadable(_, _)
 
+  var skipped = List<Letter>(), is_claimed = false, page_problems = List<LogLine>()
+  var ending = Visit.finished
   loop {
-    match shared_folder.post_next(case, settle) {
+    match shared_folder.post_next(case, settle, skipped) {
       // A plain print would stop every task for a slow reader, while they hold their households.
       :posted(place) => io.write_stdout("{place}\n") catch e {
         problems.push("posted {place}, but couldn't print that: {e}")
       }
       :outdated(missed) => if shared_folder.add_marks(case, missed) is none { return :busy }
-      :settling(left) => return :settling(left)
-      :finished => return :finished
+      :claimed(letter) => {
+        skipped.push(letter)
+        is_claimed = true
+      }
+      :unreadable(letter, problem) => {
+        skipped.push(letter)
+        page_problems.push(problem)
+      }
+      :settling(left) => {
+        ending = :settling(left)
+        break
+      }
+      :all_skipped | :finished => break
       :busy => return :busy
     }
   }
+
+  // A busy case is tried several times a second, so its pages' problems wait for the last try.
+  if is_claimed { return :busy }
+  problems += page_problems
+  ending
 }
 
 // A failure is only logged, so that one household's trouble doesn't hold up the others.
