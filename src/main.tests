@@ -2314,6 +2314,22 @@ test "a kept record hears of its child, though its notice went during the purge"
   })
 }
 
+// An import could make a page again, but not the rows in it that have yet to reach a record.
+test "a purge keeps the pages of a record that it leaves, though that owes nothing" with scenarios {
+  with_office(() => {
+    add_dated([zoe_absent, yan_present])
+    pages = office_files().filter(((place, _)) => place.starts_with("register/"))
+    if each(false, true) {
+      _ = output(send_now)
+      remove_file("office/households/rivera/2026-12-01.json")
+      write_file("office/households/rivera/2026-12-01.json/x", "")  // This can't be removed.
+    }
+
+    expect purge_beside_sender() == 1
+    expect office_files().filter(((place, _)) => place.starts_with("register/")) == pages
+  })
+}
+
 // Leaves the office's records as if they had been saved before there was a register.
 fn remove_register() {
   for (place, _) in office_files() {
