@@ -1,5 +1,8 @@
 # Notes
 
+## Open questions about the spec
+- Should good news overtake its own import? If one report has Ana's return and a row for her brother, and his section is claimed or his page is damaged, their household's rows wait or fail together, as they always have. We take it that her stand-down isn't owed, in rule 13, until her mark has reached the home. Saving her row alone would bring it sooner, but a sender could then seal a notice from half of a household's rows.
+
 ## Rules that must always hold
 1. We get at most one notice for each school day, and it names all of our children who are missing when it's sealed.
 2. A child who was marked present, late or excused, under any household, before a notice was sealed is never listed in it.
