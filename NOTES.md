@@ -1,7 +1,7 @@
 # Notes
 
 ## Open questions about the spec
-- Should good news overtake its own import? If one report has Ana's return and a row for her brother, and his section is claimed or his page is damaged, their household's rows wait or fail together, as they always have. We take it that her stand-down isn't owed, in rule 13, until her mark has reached the home. Saving her row alone would bring it sooner, but a sender could then seal a notice from half of a household's rows.
+There are none.
 
 ## Rules that must always hold
 1. We get at most one notice for each school day, and it names all of our children who are missing when it's sealed.
@@ -16,7 +16,7 @@
 10. A purge changes nothing about its DATE or any later day.
 11. No purge stops a mark from reaching a record that still has that child.
 12. No import that succeeds leaves the register unreadable.
-13. No claimed or damaged section holds up a correction, an all-clear or a stand-down that's owed.
+13. No claimed or damaged section holds up a correction, an all-clear or a stand-down that's owed. Such good news is owed once its mark has reached the home.
 
 ## Other rules
 - A child is known by school and student number, across households, and names aren't compared. Their homes for a day are all the households that their rows for that date name.
@@ -46,9 +46,9 @@
 - A report with no `time` column is refused if it has a heading that differs from `time` only in case. Beside a real `time` column, such a heading is ignored.
 - Household, school and student ids are 1 to 64 ASCII letters, digits, hyphens or underscores, and are compared exactly, so `North` isn't `north`. A name is one line, with no tabs or marks of text direction, and each home keeps the day's first spelling from its own rows.
 - When an import exits with 0, its marks for days that aren't closed count in every home, even one that another import was naming at the same moment. So it waits for a child's other home if that's claimed, and fails if that's damaged.
-- An import saves a household's rows for a day together, but one that's interrupted may have reached only some households, and running it again finishes the job. Until then a correction, an alert or a stand-down may be missing. Once its row is in the register, a sender counts it before it seals a letter about that child, though `show` and `missing` may not.
+- A household's rows for a day wait or fail together, even if one of them is good news and only a brother's section is claimed or damaged. An import that's interrupted may have reached only some households, and running it again finishes the job. Until then a correction, an alert or a stand-down may be missing. Once its row is in the register, a sender counts it before it seals a letter about that child, though `show` and `missing` may not.
 - A mark that was saved before there were times has none, even if its report had a `time` column. Importing that report again adds its marks with their times, and one without still covers the whole day.
-- A day that was saved before there was a register is linked to a child's other homes when one of that child's rows for it is imported again.
+- A day that was saved before there was a register is linked to its children's other homes once all of its reports have been imported again. With only some, a correction can be missed.
 - An import, a purge, or a sender without `--watch`, does the free households first, and then keeps trying those that another process has claimed. After 10 s it logs which they are. A household also counts as claimed while its import, or one of its letters, waits for a section of the register, each of which has about one child in 64.
 - A sender that can't print a letter's place logs it instead, and carries on. Without `--watch` it then exits with 1. If a pipe for its output or its log is full, it waits, and holds no household meanwhile.
 - A watching sender logs a household that fails, and tries it again within a minute. It exits with 1 if it can't read waiting/.
