@@ -2731,3 +2731,35 @@ test "however purges fall, a mark reaches every record that still has its child"
     expect old_files() == []
   })
 }
+
+test "a record that's kept for one child's all-clear also gets the other's correction"
+    with scenarios {
+  with_office(() => {
+    write_file(
+      "north.csv",
+      """
+        \u{feff}mark,room,name,student,school,household,date\r
+        absent,4B,"Rivera, Ana", 1001 ,north,rivera,2024-03-04\r
+        present,4B,"Lee, Dan",1003,north,lee,2024-03-04\r
+
+        """,
+    )
+    expect output("import office north.csv") == "2 marks, 2 new\n"
+    expect output(send_now) == "outbox/2024-03-04.rivera.notice.txt\n"
+    one_new = CommandResult { stdout: "1 mark, 1 new\n" }
+    expect import_dated(["2024-03-04,rivera,south,2002,Ben Rivera,absent,"]) == one_new
+    expect output(send_now) == "officer/2024-03-04.rivera.south.2002.follow-up.txt\n"
+    expect import_dated(["2024-03-04,rivera,south,2002,Ben Rivera,excused,"]) == one_new
+
+    purged = run_command("purge office 2024-03-05")
+    expect purged.exit_code == 1 and purged.stdout == "1 record removed\n"
+    expect purged.stderr.contains("owes")
+    expect import_dated(["2024-03-04,stone,north,1001,Ana Stone,late,"])
+      == CommandResult { stdout: "1 mark, 1 new\n", stderr: left_out("2024-03-04") }
+    expect output("send office") == """
+      officer/2024-03-04.rivera.north.1001.correction.txt
+      officer/2024-03-04.rivera.south.2002.all-clear.txt
+
+      """
+  })
+}
