@@ -10,6 +10,7 @@ import server/scenarios {
 }
 
 const header = "date,household,school,student,name,mark\n"
+const timed_header = "date,household,school,student,name,mark,time\n"
 const show = "show office rivera 2027-01-06"
 const send_now = "send office --settle 0s"
 const notice = "outbox/2027-01-06.rivera.notice.txt"
@@ -25,8 +26,8 @@ const ben_all_clear = "officer/2027-01-06.rivera.south.1.all-clear.txt"
 fn with_office(scene: fn()) {
   scenarios.run(main, autostart: false, files: [("office/.keep", "")], () => {
     for status in ["absent", "present", "late", "excused"] {
-      write_file("ana-{status}.csv", "{header}2027-01-06,rivera,north,1,Ana,{status}\n")
-      write_file("ben-{status}.csv", "{header}2027-01-06,rivera,south,1,Ben,{status}\n")
+      write_report("ana-{status}.csv", [ana(status)])
+      write_report("ben-{status}.csv", [ben(status)])
     }
 
     scene()
@@ -45,7 +46,36 @@ fn output(arguments: Str) -> Text {
   outcome.stdout
 }
 
-fn add(report: Str) { _ = output("import office {report}.csv") }
+// The siblings have one number at two schools.
+fn ana(status: Str) -> Text { "rivera,north,1,Ana,{status}" }
+fn ben(status: Str) -> Text { "rivera,south,1,Ben,{status}" }
+
+// Makes a report of rows such as Ana's. A row is for 2027-01-06 unless it begins with a date, and
+// the report has a time column if its rows have a cell for one.
+fn report_of(rows: [Text]) -> Text {
+  lines = rows.map(row => {
+    if time.Date.read(row.cut(',').0) is none { "2027-01-06,{row}\n" } else { "{row}\n" }
+  })
+
+  has_times = lines.any(line => line.count(",") == timed_header.count(","))
+  "{if has_times { timed_header } else { header }}{lines.join("")}"
+}
+
+fn write_report(file: Str, rows: [Text]) { write_file(file, report_of(rows)) }
+
+// It leaves no report on the disk to name the children, which the tests of purges rely on.
+fn run_import(rows: [Text]) -> CommandResult {
+  run_command("import office -", input: report_of(rows))
+}
+
+// Imports rows that have to be accepted.
+fn add(rows: [Text]) {
+  outcome = run_import(rows)
+  expect outcome.stderr == "" and outcome.exit_code == 0
+}
+
+// What an import gives when all is well.
+fn summary(line: Str) -> CommandResult { CommandResult { stdout: "{line}\n" } }
 
 test "marks from several schools gather in one household, once each" with scenarios {
   with_office(() => {
@@ -53,8 +83,8 @@ test "marks from several schools gather in one household, once each" with scenar
     expect output(show) == "no marks\n"
     expect output("import office ana-absent.csv") == "1 mark, 1 new\n"
     expect output("import office ana-absent.csv") == "1 mark, 0 new\n"
-    add("ben-absent")
-    add("ben-late")
+    add([ben("absent")])
+    add([ben("late")])
     expect output(show)
       == "Ana (north, student 1): absent\nBen (south, student 1): absent, late\ndraft: notice about Ana\n"
     expect output("show office rivera 2027-01-07") == "no marks\n"
@@ -63,10 +93,8 @@ test "marks from several schools gather in one household, once each" with scenar
 
 test "a report that has grown since its last import adds its new marks" with scenarios {
   with_office(() => {
-    add("ana-absent")
-    rows = "2027-01-06,rivera,north,1,Ana,absent\n2027-01-06,rivera,north,1,Ana,late\n"
-    write_file("so-far.csv", header + rows)
-    expect output("import office so-far.csv") == "2 marks, 1 new\n"
+    add([ana("absent")])
+    expect run_import([ana("absent"), ana("late")]) == summary("2 marks, 1 new")
     expect output(show) == "Ana (north, student 1): absent, late\n"
     expect send_and_collect() == []
   })
@@ -74,8 +102,7 @@ test "a report that has grown since its last import adds its new marks" with sce
 
 test "a report with a bad row adds nothing" with scenarios {
   with_office(() => {
-    rows = "2027-01-06,rivera,north,1,Ana,absent\n2027-01-06,rivera,north,1,Ana,here\n"
-    outcome = run_command("import office -", input: header + rows)
+    outcome = run_import([ana("absent"), ana("here")])
     problem = "mark: must be one of the allowed values (absent, present, late, excused), on line 3"
     expect outcome == CommandResult { exit_code: 2, stderr: "absence: -: {problem}\n" }
     expect output(show) == "no marks\n"
@@ -97,7 +124,7 @@ test "a report that isn't UTF-8 adds nothing" with scenarios {
 
 test "a negative settling period is refused" with scenarios {
   with_office(() => {
-    add("ana-absent")
+    add([ana("absent")])
     problem = "--settle has to be a length of time, such as 250ms, 30s or 1h30m (see --help)"
     expect run_command("send office --settle=-10m")
       == CommandResult { exit_code: 2, stderr: "absence: {problem}\n" }
@@ -114,10 +141,9 @@ test "a mistyped folder isn't created" with scenarios {
 
 test "a damaged day is left alone, and other households still get their marks" with scenarios {
   with_office(() => {
-    add("ana-absent")
+    add([ana("absent")])
     write_file("office/households/rivera/2027-01-06.json", "oops")
-    rows = "2027-01-06,rivera,north,1,Ana,late\n2027-01-06,chen,north,2,Li,late\n"
-    outcome = run_command("import office -", input: header + rows)
+    outcome = run_import([ana("late"), "chen,north,2,Li,late"])
     expect outcome.exit_code == 1 and outcome.stderr.contains("is damaged")
     expect read_file("office/households/rivera/2027-01-06.json") == "oops"
     expect output("show office chen 2027-01-06") == "Li (north, student 2): late\n"
@@ -133,18 +159,15 @@ test "two schools can import at once" with scenarios {
 test "whatever fails, a household's marks are saved whole or not at all" with scenarios {
   with_office(() => {
     begin_office()
-    write_file(
-      "both.csv",
-      "{header}2027-01-06,rivera,north,1,Ana,absent\n2027-01-06,rivera,north,1,Ana,late\n",
-    )
+    write_report("both.csv", [ana("absent"), ana("late")])
     check_all_or_nothing("import office both.csv", reads: [show])
   })
 }
 
 test "siblings get one notice after ten minutes, and a late arrival one correction" with scenarios {
   with_office(() => {
-    add("ana-absent")
-    add("ben-absent")
+    add([ana("absent")])
+    add([ben("absent")])
     wait(9m)
     expect output("send office") == ""
     wait(1m)
@@ -162,7 +185,7 @@ test "siblings get one notice after ten minutes, and a late arrival one correcti
 
       """
 
-    add("ana-late")
+    add([ana("late")])
     expect output("send office") == "{ana_correction}\n"
     expect read_file("office/{ana_correction}") == """
       Attendance correction
@@ -174,7 +197,7 @@ test "siblings get one notice after ten minutes, and a late arrival one correcti
 
       """
 
-    for report in ["ana-absent", "ben-absent", "ana-late", "ana-present"] { add(report) }
+    for row in [ana("absent"), ben("absent"), ana("late"), ana("present")] { add([row]) }
     expect output(send_now) == ""
     expect read_file("office/waiting/2027-01-06.rivera") is none
   })
@@ -182,9 +205,9 @@ test "siblings get one notice after ten minutes, and a late arrival one correcti
 
 test "the officer hears of an absence that missed the notice, and of its end" with scenarios {
   with_office(() => {
-    add("ana-absent")
+    add([ana("absent")])
     expect output(send_now) == "{notice}\n"
-    add("ben-absent")
+    add([ben("absent")])
     expect output(send_now) == "{ben_follow_up}\n"
     expect read_file("office/{ben_follow_up}") == """
       Attendance follow-up
@@ -196,7 +219,7 @@ test "the officer hears of an absence that missed the notice, and of its end" wi
 
       """
 
-    add("ben-excused")
+    add([ben("excused")])
     expect output("send office") == "{ben_all_clear}\n"
     expect read_file("office/{ben_all_clear}")?.contains("is now marked excused.") == true
     expect output(show)
@@ -206,9 +229,9 @@ test "the officer hears of an absence that missed the notice, and of its end" wi
 
 test "the officer is given the first mark that accounted for a child" with scenarios {
   with_office(() => {
-    add("ana-absent")
+    add([ana("absent")])
     expect output(send_now) == "{notice}\n"
-    add("ben-absent")
+    add([ben("absent")])
     expect output(send_now) == "{ben_follow_up}\n"
     statuses = each(
       ["present", "late", "excused"],
@@ -216,8 +239,8 @@ test "the officer is given the first mark that accounted for a child" with scena
       ["excused", "present", "late"],
     )
     for status in statuses {
-      add("ana-{status}")
-      add("ben-{status}")
+      add([ana(status)])
+      add([ben(status)])
     }
 
     expect output("send office") == "{ana_correction}\n{ben_all_clear}\n"
@@ -238,15 +261,10 @@ test "the officer is given the first mark that accounted for a child" with scena
 
 test "a child keeps the day's first spelling of their name" with scenarios {
   with_office(() => {
-    add("ana-absent")
-    write_file(
-      "respelled.csv",
-      "{header}2027-01-06,rivera,north,1,Anna,absent\n2027-01-06,rivera,south,1,Ben,present\n",
-    )
-    expect output("import office respelled.csv") == "2 marks, 1 new\n"
+    add([ana("absent")])
+    expect run_import(["rivera,north,1,Anna,absent", ben("present")]) == summary("2 marks, 1 new")
     expect send_and_collect() == ["notice for Ana"]
-    write_file("respelled.csv", "{header}2027-01-06,rivera,north,1,Annie,late\n")
-    add("respelled")
+    add(["rivera,north,1,Annie,late"])
     expect output(send_now) == "{ana_correction}\n"
     expect read_file("office/{ana_correction}")?.contains("\nAna (north, student 1)") == true
   })
@@ -255,9 +273,8 @@ test "a child keeps the day's first spelling of their name" with scenarios {
 test "siblings at one school each get their own correction" with scenarios {
   with_office(() => {
     for status in ["absent", "late"] {
-      write_file("eva.csv", "{header}2027-01-06,rivera,north,2,Eva,{status}\n")
-      add("ana-{status}")
-      add("eva")
+      add([ana(status)])
+      add(["rivera,north,2,Eva,{status}"])
       _ = output(send_now)
     }
 
@@ -314,8 +331,8 @@ fn racing_output(arguments: Str) -> Text {
 
 test "a late arrival that races a sender changes the draft or is corrected" with scenarios {
   with_office(() => {
-    add("ana-absent")
-    add("ben-absent")
+    add([ana("absent")])
+    add([ben("absent")])
     commands = [send_now, "import office ana-late.csv", send_now, "import office ana-excused.csv"]
     printed = simulate(only: [], () => tasks.map(commands, command => racing_output(command)))
     expect printed.count(text => text.contains(notice)) == 1
@@ -326,8 +343,8 @@ test "a late arrival that races a sender changes the draft or is corrected" with
 
 test "an import and a sender act as if one ran after the other" with scenarios {
   with_office(() => {
-    add("ana-absent")
-    add("ben-absent")
+    add([ana("absent")])
+    add([ben("absent")])
     late = "import office ana-late.csv"
     (first, second) = each((late, send_now), (send_now, send_now))
     check_concurrent(first, second, reads: [show])
@@ -336,18 +353,18 @@ test "an import and a sender act as if one ran after the other" with scenarios {
 
 test "whatever stops a sender, the household gets one notice" with scenarios {
   with_office(() => {
-    add("ana-absent")
+    add([ana("absent")])
     _ = simulate(() => run_command(send_now))
     var letters = collect() + send_and_collect()
     power_loss()
-    add("ana-absent")
+    add([ana("absent")])
     expect letters + send_and_collect() == ["notice for Ana"]
   })
 }
 
 test "a notice that has been posted outlasts a power cut" with scenarios {
   with_office(() => {
-    add("ana-absent")
+    add([ana("absent")])
     _ = simulate(() => run_command(send_now))
     _ = output(send_now)
     power_loss()
@@ -357,11 +374,11 @@ test "a notice that has been posted outlasts a power cut" with scenarios {
 
 test "whatever stops a sender, a child who then turns up is left out or corrected" with scenarios {
   with_office(() => {
-    add("ana-absent")
-    add("ben-absent")
+    add([ana("absent")])
+    add([ben("absent")])
     _ = simulate(() => run_command(send_now))
     early = collect()
-    add("ana-late")
+    add([ana("late")])
     if early.is_empty() {
       expect send_and_collect() == ["notice for Ben"]
     } else {
@@ -372,7 +389,7 @@ test "whatever stops a sender, a child who then turns up is left out or correcte
 
 test "whatever stops an import or a sender, a reversal gets one correction" with scenarios {
   with_office(() => {
-    add("ana-absent")
+    add([ana("absent")])
     expect send_and_collect() == ["notice for Ana"]
     _ = simulate(() => {
       _ = run_command("import office ana-late.csv")
@@ -383,14 +400,14 @@ test "whatever stops an import or a sender, a reversal gets one correction" with
     was_saved = output(show).contains("late")
     letters = collect() + send_and_collect()
     expect letters.size == if was_saved { 1 } else { 0 }
-    add("ana-late")
+    add([ana("late")])
     expect letters + send_and_collect() == [ana_correction]
   })
 }
 
 test "a power cut while a notice is being sealed can't send it twice" with scenarios {
   with_office(() => {
-    add("ana-absent")
+    add([ana("absent")])
     _ = simulate(only: [:crash, :power_loss, :torn_power_loss], () => run_command(send_now))
     power_loss()
     letters = collect()
@@ -409,7 +426,7 @@ fn mail_outbox() -> Int {
 
 test "a notice that a mailer has taken isn't posted again after a power cut" with scenarios {
   with_office(() => {
-    add("ana-absent")
+    add([ana("absent")])
     _ = simulate(only: [:crash, :error], () => run_command(send_now))
     mailed = main_host().run_function(() => mail_outbox() catch _ { panic("the disk works") })
     power_loss()
@@ -430,7 +447,7 @@ test "a mark that has been shown outlasts a power cut" with scenarios {
 
 test "whatever stops a sender, a notice is shown as sent only if it went" with scenarios {
   with_office(() => {
-    add("ana-absent")
+    add([ana("absent")])
     _ = simulate(() => run_command(send_now))
     stage = if collect().is_empty() { "draft" } else { "sent" }
     expect output(show) == "Ana (north, student 1): absent\n{stage}: notice about Ana\n"
@@ -439,7 +456,7 @@ test "whatever stops a sender, a notice is shown as sent only if it went" with s
 
 test "a notice that has been shown as sent outlasts a power cut" with scenarios {
   with_office(() => {
-    add("ana-absent")
+    add([ana("absent")])
     _ = simulate(only: [:crash, :error], () => run_command(send_now))
     shown = output(show)
     power_loss()
@@ -449,10 +466,10 @@ test "a notice that has been shown as sent outlasts a power cut" with scenarios 
 
 test "an absence is reported if a power cut takes back the mark that canceled it" with scenarios {
   with_office(() => {
-    add("ana-absent")
+    add([ana("absent")])
     _ = simulate(only: [:crash], () => run_command("import office ana-present.csv"))
     letters = send_and_collect()
-    mark_ana(("2027-01-06", "chen"), "absent")  // This syncs waiting/, with the Riveras' flag gone.
+    add(["chen,north,1,Ana,absent"])  // This syncs waiting/, with the Riveras' flag gone.
     power_loss()
     owed = if output(show).contains("present") { 0 } else { 1 }
     expect (letters + send_and_collect()).size == owed
@@ -474,19 +491,16 @@ fn collect_cases(cases: [(Text, Text)], ending: Str) -> List<(Text, Text)> {
   taken
 }
 
-fn mark_ana(case: (Text, Text), status: Str) {
-  write_file("case.csv", "{header}{case.0},{case.1},north,1,Ana,{status}\n")
-  add("case")
-}
+fn ana_in(case: (Text, Text), status: Str) -> Text { "{case.0},{case.1},north,1,Ana,{status}" }
 
 // Stops a sender that owes a letter for each case, and expects each letter to go exactly once.
 fn check_cases_stay_apart(cases: [(Text, Text)], status: Str, ending: Str) {
-  for case in cases { mark_ana(case, status) }
+  for case in cases { add([ana_in(case, status)]) }
   _ = simulate(only: [:crash, :power_loss], () => run_command(send_now))
   early = collect_cases(cases, ending)
 
   // An import tidies up its own case, and mustn't touch the other's draft.
-  mark_ana(cases[each(0, 1)], status)
+  add([ana_in(cases[each(0, 1)], status)])
   _ = output(send_now)
   expect (early + collect_cases(cases, ending)).sorted() == cases
 }
@@ -500,7 +514,7 @@ test "after a crash, no notice passes for another day's or another home's" with 
 
 test "after a crash, no correction passes for another day's" with scenarios {
   with_office(() => {
-    for case in two_days { mark_ana(case, "absent") }
+    for case in two_days { add([ana_in(case, "absent")]) }
     _ = output(send_now)
     check_cases_stay_apart(two_days, "late", "north.1.correction")
   })
@@ -516,19 +530,14 @@ fn hold(household: Str) -> io.Lock {
 // Writes backlog.csv, with more of the Chens' days than a process works on at once, and then two of
 // the Riveras'.
 fn write_backlog() {
-  var report = copy header
-  for year in 1900..=1900 + office.cases_at_once {
-    report.add("{year}-01-06,chen,north,2,Li,absent\n")
-  }
-
-  for (date, _) in two_days { report.add("{date},rivera,north,1,Ana,absent\n") }
-  write_file("backlog.csv", report)
+  chens = List.filled_by(office.cases_at_once + 1, at => "{1900 + at}-01-06,chen,north,2,Li,absent")
+  write_report("backlog.csv", chens + two_days.map(case => ana_in(case, "absent")))
 }
 
 test "a stuck household doesn't hold up the import of another's second day" with scenarios {
   with_office(() => {
     write_backlog()
-    _ = import_rows(["chen,north,2,Li,present"])
+    add(["chen,north,2,Li,present"])
     stuck = hold("chen")
     importing = start_command("import office backlog.csv")
     wait(5s)
@@ -547,7 +556,7 @@ test "a stuck household doesn't hold up the import of another's second day" with
 test "a stuck household doesn't hold up the notice for another's second day" with scenarios {
   with_office(() => {
     write_backlog()
-    add("backlog")
+    _ = output("import office backlog.csv")
     stuck = hold("chen")
     sending = start_command(send_now)
     wait(5s)
@@ -562,15 +571,14 @@ test "a stuck household doesn't hold up the notice for another's second day" wit
 // Writes district.csv, with a mark for Ana in each of that many households, and returns their ids.
 fn write_district(households: Int, status: Str) -> List<Text> {
   ids = List.filled_by(households, number => "h{number.zero_pad(3)}")
-  rows = ids.map(id => "2027-01-06,{id},north,1,Ana,{status}\n")
-  write_file("district.csv", header + rows.join(""))
+  write_report("district.csv", ids.map(id => "{id},north,1,Ana,{status}"))
   ids
 }
 
 test "a stuck process doesn't keep a mark from a household that was only busy" with scenarios {
   with_office(() => {
     _ = write_district(office.cases_at_once + 1, "absent")
-    add("district")
+    _ = output("import office district.csv")
     ids = write_district(office.cases_at_once + 1, "present")
     var held = ids.map(id => hold(id))
     _ = start_command("import office district.csv")
@@ -585,7 +593,7 @@ test "a stuck process doesn't keep a mark from a household that was only busy" w
 test "each household is served once it's let go, however many others are held" with scenarios {
   with_office(() => {
     ids = write_district(office.cases_at_once + 3, "absent")
-    add("district")
+    _ = output("import office district.csv")
     _ = write_district(ids.size, "late")
     (arguments, served) = each(
       ("import office district.csv", "absent, late"),
@@ -607,7 +615,7 @@ test "each household is served once it's let go, however many others are held" w
 
 test "a command that's kept waiting says for whom, once" with scenarios {
   with_office(() => {
-    for case in two_days { mark_ana(case, "absent") }
+    for case in two_days { add([ana_in(case, "absent")]) }
     stuck = hold("rivera")
     command = start_command(each("import office ana-late.csv", send_now))
     expect command.wait_for_exit(9s) is none and command.stderr() == ""
@@ -620,7 +628,7 @@ test "a command that's kept waiting says for whom, once" with scenarios {
 
 test "a command fails if a household that it had to wait for does" with scenarios {
   with_office(() => {
-    add("ana-absent")
+    add([ana("absent")])
     write_file("office/households/rivera/2027-01-06.json", "oops")
     stuck = hold("rivera")
     command = start_command(each("import office ana-late.csv", send_now))
@@ -633,9 +641,9 @@ test "a command fails if a household that it had to wait for does" with scenario
 
 test "a sender whose output is lost still posts every correction, and says so" with scenarios {
   with_office(() => {
-    for report in ["ana-absent", "ben-absent"] { add(report) }
+    for row in [ana("absent"), ben("absent")] { add([row]) }
     expect send_and_collect() == ["notice for Ana and Ben"]
-    for report in ["ana-late", "ben-late"] { add(report) }
+    for row in [ana("late"), ben("late")] { add([row]) }
     is_watching = each(false, true)
     sender = start_command(if is_watching { "send office --watch" } else { "send office" })
     sender.close_output()
@@ -647,7 +655,7 @@ test "a sender whose output is lost still posts every correction, and says so" w
 
 test "a watching sender catches up within a minute when the clock is set" with scenarios {
   with_office(() => {
-    add("ana-absent")
+    add([ana("absent")])
     _ = start_command("send office --watch")
     wait(10s)
     expect collect() == []
@@ -659,15 +667,15 @@ test "a watching sender catches up within a minute when the clock is set" with s
 
 test "watching senders post a notice when it settles, and a correction at once" with scenarios {
   with_office(() => {
-    add("ana-absent")
+    add([ana("absent")])
     senders = [start_command("send office --watch"), start_command("send office --watch")]
     wait(90s)
-    add("ben-absent")
+    add([ben("absent")])
     wait(598s)
     expect collect() == []
     wait(4s)
     expect collect() == ["notice for Ana and Ben"]
-    add("ana-late")
+    add([ana("late")])
     wait(2s)
     expect collect() == [ana_correction]
     wait(20m)
@@ -680,7 +688,7 @@ test "watching senders post a notice when it settles, and a correction at once" 
 
 test "a watching sender reports a damaged day, and sends it once it's mended" with scenarios {
   with_office(() => {
-    add("ana-absent")
+    add([ana("absent")])
     file = "office/households/rivera/2027-01-06.json"
     saved = read_file(file) else panic("the import saved it")
     write_file(file, "oops")
@@ -694,22 +702,12 @@ test "a watching sender reports a damaged day, and sends it once it's mended" wi
   })
 }
 
-// Imports rows for 2027-01-06, and returns the summary.
-fn import_rows(rows: [Str]) -> Text {
-  write_rows("rows.csv", rows)
-  output("import office rows.csv")
-}
-
-fn write_rows(file: Str, rows: [Str]) {
-  write_file(file, header + rows.map(row => "2027-01-06,{row}\n").join(""))
-}
-
 fn show_home(household: Str) -> Text { output("show office {household} 2027-01-06") }
 
 // Posts what's due, and returns the letters' places in order of name.
 fn send_sorted() -> List<Text> { output(send_now).lines().map(line => copy line).sorted() }
 
-const ana_absent_twice: [Str] = [
+const ana_absent_twice: List<Text> = [
   "rivera,north,1,Ana Rivera,absent",
   "stone,north,1,Ana Stone,absent",
 ]
@@ -720,7 +718,7 @@ const stone_correction = "officer/2027-01-06.stone.north.1.correction.txt"
 
 test "a child who turns up under one home isn't announced to the other" with scenarios {
   with_office(() => {
-    expect import_rows(ana_absent_twice + [ana_late]) == "3 marks, 3 new\n"
+    expect run_import(ana_absent_twice + [ana_late]) == summary("3 marks, 3 new")
     expect output(send_now) == ""
     expect show_home("stone") == "Ana Stone (north, student 1): absent, late\n"
   })
@@ -728,9 +726,9 @@ test "a child who turns up under one home isn't announced to the other" with sce
 
 test "each home that was told gets its own correction" with scenarios {
   with_office(() => {
-    _ = import_rows(ana_absent_twice)
+    add(ana_absent_twice)
     expect send_sorted() == [notice, stone_notice]
-    expect import_rows([ana_late]) == "1 mark, 1 new\n"
+    expect run_import([ana_late]) == summary("1 mark, 1 new")
     expect send_sorted() == [ana_correction, stone_correction]
     expect read_file("office/{stone_correction}") == """
       Attendance correction
@@ -746,7 +744,7 @@ test "each home that was told gets its own correction" with scenarios {
 
 test "a mark reaches a child's homes for that school and day, and no others" with scenarios {
   with_office(() => {
-    morning: List<Str> = [
+    morning: List<Text> = [
       "rivera,north,1001,Ana Rivera,absent",
       "stone,north,1001,Ana Stone,absent",
       "stone,south,1001,Ben Stone,absent",
@@ -754,13 +752,13 @@ test "a mark reaches a child's homes for that school and day, and no others" wit
       "okafor,north,1002,Chi Okafor,excused",
     ]
 
-    expect import_rows(morning) == "5 marks, 5 new\n"
-    rows = "2027-01-06,lee,north,1002,Chi Okafor,absent\n"
-      + "2027-01-05,rivera,south,1001,Ben Stone,present\n"
-    expect run_command("import office -", input: header + rows)
-      == CommandResult { stdout: "2 marks, 2 new\n" }
+    expect run_import(morning) == summary("5 marks, 5 new")
+    expect run_import([
+      "lee,north,1002,Chi Okafor,absent",
+      "2027-01-05,rivera,south,1001,Ben Stone,present",
+    ]) == summary("2 marks, 2 new")
     expect output(send_now) == "{stone_notice}\n"
-    expect import_rows(["rivera,south,1001,Ben Stone,present"]) == "1 mark, 1 new\n"
+    expect run_import(["rivera,south,1001,Ben Stone,present"]) == summary("1 mark, 1 new")
     expect output(send_now) == "officer/2027-01-06.stone.south.1001.correction.txt\n"
     expect show_home("stone") == """
       Ana Stone (north, student 1001): absent, late
@@ -770,27 +768,27 @@ test "a mark reaches a child's homes for that school and day, and no others" wit
 
       """
 
-    expect import_rows(morning + ["stone,south,1001,Ben Stone,present"]) == "6 marks, 0 new\n"
+    expect run_import(morning + ["stone,south,1001,Ben Stone,present"]) == summary("6 marks, 0 new")
     expect output(send_now) == ""
   })
 }
 
 test "each home that had a follow-up gets its own all-clear" with scenarios {
   with_office(() => {
-    _ = import_rows(["rivera,south,1,Ben,absent", "stone,south,1,Ben,absent"])
+    add(["rivera,south,1,Ben,absent", "stone,south,1,Ben,absent"])
     _ = output(send_now)
-    _ = import_rows(ana_absent_twice)
+    add(ana_absent_twice)
     _ = output(send_now)
-    add("ana-late")
+    add([ana("late")])
     expect send_sorted() == [ana_all_clear, ana_all_clear.replace("rivera", "stone")]
   })
 }
 
 test "an absence settles in each home from when that home was named" with scenarios {
   with_office(() => {
-    _ = import_rows(ana_absent_twice[..1])
+    add(ana_absent_twice[..1])
     wait(6m)
-    _ = import_rows(ana_absent_twice[1..])
+    add(ana_absent_twice[1..])
     wait(6m)
     expect output("send office") == "{notice}\n"
     wait(6m)
@@ -800,9 +798,9 @@ test "an absence settles in each home from when that home was named" with scenar
 
 test "imports about one child's two homes act as if one ran after the other" with scenarios {
   with_office(() => {
-    if each(true, false) { add("ana-absent") }
+    if each(true, false) { add([ana("absent")]) }
     status = each("absent", "late", "excused")
-    write_rows("stone.csv", [ana_absent_twice[1], "stone,north,1,Ana Stone,{status}"])
+    write_report("stone.csv", [ana_absent_twice[1], "stone,north,1,Ana Stone,{status}"])
     (rivera, stone) = ("import office ana-late.csv", "import office stone.csv")
     (first, second) = each((rivera, stone), (stone, rivera), (stone, stone))
     check_concurrent(first, second, reads: [show, "show office stone 2027-01-06"])
@@ -811,7 +809,7 @@ test "imports about one child's two homes act as if one ran after the other" wit
 
 test "an import that exits with 0 has reached a home that another was naming" with scenarios {
   with_office(() => {
-    write_rows("stone.csv", ana_absent_twice[1..])
+    write_report("stone.csv", ana_absent_twice[1..])
     commands = ["import office stone.csv", "import office ana-late.csv"]
     outcomes = simulate(() => tasks.map(commands, command => run_command(command)))
     power_loss()
@@ -827,11 +825,11 @@ test "an import that exits with 0 has reached a home that another was naming" wi
 
 test "whatever stops an import, running it again brings each home one correction" with scenarios {
   with_office(() => {
-    _ = import_rows(ana_absent_twice)
+    add(ana_absent_twice)
     expect send_sorted() == [notice, stone_notice]
     outcome = simulate(() => run_command("import office ana-late.csv"))
     early = send_sorted()
-    if outcome.exit_code != 0 { add("ana-late") }
+    if outcome.exit_code != 0 { add([ana("late")]) }
     power_loss()
     expect (early + send_sorted()).sorted() == [ana_correction, stone_correction]
   })
@@ -839,11 +837,11 @@ test "whatever stops an import, running it again brings each home one correction
 
 test "whatever stops an import, running it again leaves the marks in order" with scenarios {
   with_office(() => {
-    write_rows("all.csv", [ana_absent_twice[0], ana_late, ana_absent_twice[1]])
+    write_report("all.csv", [ana_absent_twice[0], ana_late, ana_absent_twice[1]])
     _ = simulate(() => run_command("import office all.csv"))
-    add("all")
+    _ = output("import office all.csv")
     power_loss()
-    expect import_rows(["lee,north,1,Ana Lee,absent"]) == "1 mark, 1 new\n"
+    expect run_import(["lee,north,1,Ana Lee,absent"]) == summary("1 mark, 1 new")
     expect show_home("rivera") == "Ana Rivera (north, student 1): absent, late\n"
     expect show_home("stone") == "Ana Stone (north, student 1): late, absent\n"
     expect show_home("lee") == "Ana Lee (north, student 1): late, absent\n"
@@ -852,13 +850,13 @@ test "whatever stops an import, running it again leaves the marks in order" with
 
 test "a stuck home doesn't hold up the child's other one, but the import waits" with scenarios {
   with_office(() => {
-    _ = import_rows(ana_absent_twice)
+    add(ana_absent_twice)
     _ = output(send_now)
     stuck = hold("stone")
     importing = start_command("import office ana-late.csv")
     expect importing.wait_for_exit(5s) is none
     expect output(send_now) == "{ana_correction}\n"
-    expect import_rows(["lee,north,1,Ana Lee,absent"]) == "1 mark, 1 new\n"
+    expect run_import(["lee,north,1,Ana Lee,absent"]) == summary("1 mark, 1 new")
     _ = take stuck
     expect importing.wait_for_exit(1s) == 0
     expect output(send_now) == "{stone_correction}\n"
@@ -875,14 +873,14 @@ fn hold_section(section: Int) -> io.Lock {
 
 fn hold_ana_section() -> io.Lock { hold_section(ana_section) }
 
-const ana_ben_and_li: [Str] = [ana_late, "rivera,south,1,Ben,absent", "chen,north,2,Li,late"]
+const ana_ben_and_li: List<Text> = [ana_late, "rivera,south,1,Ben,absent", "chen,north,2,Li,late"]
 
 test "a stuck section of the register holds up only its children's households" with scenarios {
   with_office(() => {
-    add("ana-absent")
+    add([ana("absent")])
     shown = output(show)
     stuck = hold_ana_section()
-    write_rows("all.csv", ana_ben_and_li)
+    write_report("all.csv", ana_ben_and_li)
     importing = start_command("import office all.csv")
     expect importing.wait_for_exit(5s) is none
     expect show_home("chen") == "Li (north, student 2): late\n" and output(show) == shown
@@ -894,11 +892,11 @@ test "a stuck section of the register holds up only its children's households" w
 
 test "a damaged page is left alone, and fails only its children's households" with scenarios {
   with_office(() => {
-    add("ana-absent")
+    add([ana("absent")])
     shown = output(show)
     page = "office/register/{ana_section}/2027-01-06.csv"
     write_file(page, "oops")
-    write_rows("all.csv", ana_ben_and_li)
+    write_report("all.csv", ana_ben_and_li)
     outcome = run_command("import office all.csv")
     expect outcome.exit_code == 1 and outcome.stderr.contains("\"{page}\" is damaged")
     expect read_file(page) == "oops"
@@ -921,8 +919,7 @@ test "an import leaves a page alone that has lost its last line end" with scenar
     page = "office/register/47/2024-03-04.csv"
     saved = "{register.blank_page}south,2002,absent,rivera,Ben Rivera"
     write_file(page, saved)
-    row = "2024-03-04,stone,south,2002,Ben Stone,absent\n"
-    outcome = run_command("import office -", input: header + row)
+    outcome = run_import(["2024-03-04,stone,south,2002,Ben Stone,absent"])
     expect outcome.exit_code == 1 and outcome.stdout == ""
     expect outcome.stderr.contains("\"{page}\" is damaged") and read_file(page) == saved
   })
@@ -930,7 +927,7 @@ test "an import leaves a page alone that has lost its last line end" with scenar
 
 test "no notice is sealed from a page that's cut inside the child's late row" with scenarios {
   with_office(() => {
-    add("ana-absent")
+    add([ana("absent")])
     strand(["stone,north,1,Ana,late,"])
     left = cut_page(ana_page, "te,stone,Ana\n".size)
     outcome = run_command(send_now)
@@ -940,7 +937,7 @@ test "no notice is sealed from a page that's cut inside the child's late row" wi
 
     // README.md says how to recover.
     remove_file(ana_page)
-    for report in ["ana-absent", "stranded"] { add(report) }
+    for row in [ana("absent"), "stone,north,1,Ana,late,"] { add([row]) }
     expect output(send_now) == ""
   })
 }
@@ -961,12 +958,12 @@ test "wherever a page is cut within a line, no absence is reported until it's wh
   with_office(() => {
     letter = each(notice, ana_follow_up, ana_alert)
     if letter == ana_follow_up {
-      add("ben-absent")
+      add([ben("absent")])
       _ = output(send_now)
     }
 
-    if letter == ana_alert { _ = import_timed(ana_leaves[..1]) }
-    _ = import_timed([ana_leaves[1], "stone,north,1,Aña,absent,08:00"])
+    if letter == ana_alert { add(ana_leaves[..1]) }
+    add([ana_leaves[1], "stone,north,1,Aña,absent,08:00"])
     remove_file("office/waiting/2027-01-06.stone")  // So that only the Riveras' letter is due.
     whole = read_file_bytes(ana_page) else panic("the import saved it")
     for size in 0..whole.size {
@@ -983,7 +980,7 @@ test "wherever a page is cut within a line, no absence is reported until it's wh
 test "no notice is sealed from a child's row that can't be read, though it has a line end"
     with scenarios {
   with_office(() => {
-    add("ana-absent")
+    add([ana("absent")])
     row = each("north,1,la", "north,1,absent,rivera,Ananorth,1,late,stone,Ana")
     write_file(ana_page, "{register.blank_page}{row}\n")
     check_page_refused()
@@ -992,11 +989,11 @@ test "no notice is sealed from a child's row that can't be read, though it has a
 
 // Writes a day as it was saved before there was a register, with Ana in a notice that has gone.
 fn write_old_day(household: Str, statuses: Str) {
-  ana = `{"school":"north","student":"1"}`
+  pupil = `{"school":"north","student":"1"}`
   child = `{"name":"Ana Old","statuses":[` + statuses + `],"since":"2027-01-06T08:19:09.810535Z"}`
   sent = `{"notice":[ANA]}` + if statuses.contains("late") { `,{"correction":ANA}` } else { "" }
   saved = `{"children":[[ANA,` + child + `]],"sent":[` + sent + `]}`
-  write_file("office/households/{household}/2027-01-06.json", saved.replace("ANA", ana))
+  write_file("office/households/{household}/2027-01-06.json", saved.replace("ANA", pupil))
 }
 
 test "an old folder's rows aren't new, and importing them brings a missed correction"
@@ -1007,14 +1004,14 @@ test "an old folder's rows aren't new, and importing them brings a missed correc
     expect output(send_now) == ""
     rows = ana_absent_twice + [each(ana_late, "stone,north,1,Ana Stone,late")]
     if each(true, false) {
-      expect import_rows(each(rows, rows.reversed())) == "3 marks, 0 new\n"
+      expect run_import(each(rows, rows.reversed())) == summary("3 marks, 0 new")
     } else {
-      for row in rows { expect import_rows([row]) == "1 mark, 0 new\n" }
+      for row in rows { expect run_import([row]) == summary("1 mark, 0 new") }
     }
 
     expect output(send_now) == "{stone_correction}\n"
     expect show_home("stone").starts_with("Ana Old (north, student 1): absent, late\n")
-    expect import_rows(["stone,north,1,Ana Stone,present"]) == "1 mark, 1 new\n"
+    expect run_import(["stone,north,1,Ana Stone,present"]) == summary("1 mark, 1 new")
     expect output(show).starts_with("Ana Old (north, student 1): absent, late, present\n")
     expect output(send_now) == ""
   })
@@ -1022,18 +1019,18 @@ test "an old folder's rows aren't new, and importing them brings a missed correc
 
 test "a page that's removed is made again by importing the day's reports" with scenarios {
   with_office(() => {
-    _ = import_rows(ana_absent_twice)
+    add(ana_absent_twice)
     expect send_sorted() == [notice, stone_notice]
     remove_file("office/register/{ana_section}/2027-01-06.csv")
-    expect import_rows(ana_absent_twice) == "2 marks, 0 new\n"
-    add("ana-late")
+    expect run_import(ana_absent_twice) == summary("2 marks, 0 new")
+    add([ana("late")])
     expect send_sorted() == [ana_correction, stone_correction]
   })
 }
 
 test "a damaged home doesn't keep its row's mark from the child's other one" with scenarios {
   with_office(() => {
-    _ = import_rows(ana_absent_twice)
+    add(ana_absent_twice)
     write_file("office/households/rivera/2027-01-06.json", "oops")
     outcome = run_command("import office ana-late.csv")
     expect outcome.exit_code == 1 and outcome.stderr.count("is damaged") == 1
@@ -1043,7 +1040,7 @@ test "a damaged home doesn't keep its row's mark from the child's other one" wit
 
 test "whatever stops an import, a mark that one home has is in no other's notice" with scenarios {
   with_office(() => {
-    _ = import_rows(ana_absent_twice + ["stone,south,1,Ben,absent"])
+    add(ana_absent_twice + ["stone,south,1,Ben,absent"])
     _ = simulate(() => run_command("import office ana-late.csv"))
     was_marked = output(show).contains("late")
     if each(true, false) { power_loss() }
@@ -1051,7 +1048,7 @@ test "whatever stops an import, a mark that one home has is in no other's notice
     letters = collect("stone")
     expect letters == ["notice for Ben"] or not was_marked
 
-    add("ana-late")
+    add([ana("late")])
     _ = output(send_now)
     letters_in_all = letters + collect("stone")
     expect letters_in_all == ["notice for Ben"]
@@ -1061,12 +1058,12 @@ test "whatever stops an import, a mark that one home has is in no other's notice
 
 test "a sender leaves out a child whose mark is still on its way to that home" with scenarios {
   with_office(() => {
-    _ = import_rows(["stone,south,1,Ben,absent"])
+    add(["stone,south,1,Ben,absent"])
     is_follow_up = each(false, true)
     if is_follow_up { _ = output(send_now) }
-    _ = import_rows(ana_absent_twice)
+    add(ana_absent_twice)
     stuck = hold("stone")
-    write_rows("found.csv", ["rivera,north,1,Ana Rivera,excused", ana_late])
+    write_report("found.csv", ["rivera,north,1,Ana Rivera,excused", ana_late])
     importing = start_command("import office found.csv")
     wait(1s)
     importing.signal(each(:stop, :kill))
@@ -1083,7 +1080,7 @@ test "a sender leaves out a child whose mark is still on its way to that home" w
 
 test "a mark that one home's sender has acted on outlasts a power cut in the other" with scenarios {
   with_office(() => {
-    _ = import_rows(ana_absent_twice)
+    add(ana_absent_twice)
     _ = simulate(only: [:crash], () => run_command("import office ana-late.csv"))
     stuck = hold("stone")
     _ = start_command(send_now)
@@ -1097,7 +1094,7 @@ test "a mark that one home's sender has acted on outlasts a power cut in the oth
 
 test "a sender waits for a section that's claimed, and serves other households" with scenarios {
   with_office(() => {
-    _ = import_rows([ana_absent_twice[0], "chen,north,2,Li,absent"])
+    add([ana_absent_twice[0], "chen,north,2,Li,absent"])
     stuck = hold_ana_section()
     sending = start_command(send_now)
     expect sending.wait_for_exit(5s) is none
@@ -1116,7 +1113,7 @@ fn is_marked_before_seal() -> Bool {
 
 test "a notice is never sealed after a racing import has marked the other home" with scenarios {
   with_office(() => {
-    _ = import_rows(ana_absent_twice[1..])
+    add(ana_absent_twice[1..])
     commands = [send_now, "import office ana-late.csv"]
     was_marked = simulate(only: [], () => {
       sim.set_max_delay(4s)
@@ -1139,7 +1136,7 @@ test "a notice is never sealed after a racing import has marked the other home" 
 test "no mark is saved for a child once a sender has looked for them, until it seals"
     with scenarios {
   with_office(() => {
-    _ = import_rows([ana_absent_twice[1], "stone,south,1,Ben,absent"])
+    add([ana_absent_twice[1], "stone,south,1,Ben,absent"])
     ben_section = register.section_of(marks.Pupil { school: "south", student: "1" })
     expect main_host().edit_disk(disk => disk.stall("office/register/{ben_section}"))
     sending = start_command(send_now)
@@ -1211,7 +1208,7 @@ test "any morning's letters match a simple model" (steps: List<Step>) with scena
     for step in opening + steps + settle_and_send {
       match step {
         :report(child, status) => {
-          add("{child.name}-{status.name}")
+          add([if child is :ana { ana(status.name) } else { ben(status.name) }])
           model.mark(child, status)
         }
         :pass_six_minutes => {
@@ -1292,9 +1289,8 @@ test "whichever homes the rows name, marks and letters match a simple model" (re
         rows.push(row)
       }
 
-      texts = report.map(row => row.text())
-      expect import_rows(texts.map(text => text[..]))
-        == "{report.size.with_noun("mark", "marks")}, {new} new\n"
+      expect run_import(report.map(row => row.text()))
+        == summary("{report.size.with_noun("mark", "marks")}, {new} new")
       _ = output(send_now)
       for home in Household.all {
         check_shown(home, rows)
@@ -1310,21 +1306,9 @@ test "whichever homes the rows name, marks and letters match a simple model" (re
   })
 }
 
-const timed_header = "date,household,school,student,name,mark,time\n"
-
-fn write_timed(file: Str, rows: [Str]) {
-  write_file(file, timed_header + rows.map(row => "2027-01-06,{row}\n").join(""))
-}
-
-// Imports rows with times for 2027-01-06, and returns the summary.
-fn import_timed(rows: [Str]) -> Text {
-  write_timed("rows.csv", rows)
-  output("import office rows.csv")
-}
-
 test "marks reach a child's homes with their times, in the order they came" with scenarios {
   with_office(() => {
-    rows: List<Str> = [
+    rows: List<Text> = [
       "rivera,north,1,Ana,late,",
       "rivera,north,1,Ana,absent,13:00",
       "stone,north,1,Ana,present,08:30",
@@ -1332,8 +1316,8 @@ test "marks reach a child's homes with their times, in the order they came" with
       "rivera,north,1,Ana,absent,11:00",
     ]
 
-    expect import_timed(rows) == "5 marks, 4 new\n"
-    expect import_timed(rows) == "5 marks, 0 new\n"
+    expect run_import(rows) == summary("5 marks, 4 new")
+    expect run_import(rows) == summary("5 marks, 0 new")
     expect output("import office ana-late.csv") == "1 mark, 0 new\n"
     expect output(show)
       == "Ana (north, student 1): late, absent 13:00, present 08:30, absent 11:00\n"
@@ -1344,20 +1328,24 @@ test "marks reach a child's homes with their times, in the order they came" with
 test "a day from before there were times takes a mark that has one" with scenarios {
   with_office(() => {
     write_old_day("rivera", `"absent"`)
-    rows: List<Str> = ["rivera,north,1,Ana,absent,", "rivera,north,1,Ana,late,09:15"]
-    expect import_timed(rows) == "2 marks, 1 new\n"
+    rows: List<Text> = ["rivera,north,1,Ana,absent,", "rivera,north,1,Ana,late,09:15"]
+    expect run_import(rows) == summary("2 marks, 1 new")
     expect output(send_now) == "{ana_correction}\n"
     expect output(show).starts_with("Ana Old (north, student 1): absent, late 09:15\n")
   })
 }
 
 const list_missing = "missing office 2027-01-06"
-const ana_leaves: [Str] = ["rivera,north,1,Ana,present,08:30", "rivera,north,1,Ana,absent,13:00"]
+
+const ana_leaves: List<Text> = [
+  "rivera,north,1,Ana,present,08:30", "rivera,north,1,Ana,absent,13:00",
+]
+
 const ana_is_away = "Ana (north, student 1), household rivera: away since 13:00\n"
 
 test "missing lists each home where a child is away or absent, in ASCII order" with scenarios {
   with_office(() => {
-    _ = import_timed(
+    add(
       ana_leaves + [
         "a,north-2,1,Flo,absent,",
         "a,north,9,Eve,absent,08:30",
@@ -1496,7 +1484,7 @@ test "a folder is an office only once an import or a sender has been run in it" 
 test "missing logs a damaged household, and prints just the rest" with scenarios {
   with_office(() => {
     has_others = each(false, true)
-    if has_others { _ = import_timed(ana_leaves) }
+    if has_others { add(ana_leaves) }
     write_file("office/households/chen/2027-01-06.json", "oops")
     outcome = run_command(list_missing)
     expect outcome.exit_code == 1 and outcome.stdout == if has_others { ana_is_away } else { "" }
@@ -1506,7 +1494,7 @@ test "missing logs a damaged household, and prints just the rest" with scenarios
 
 test "whatever fails, missing doesn't overlook a child and call that success" with scenarios {
   with_office(() => {
-    _ = import_timed(ana_leaves)
+    add(ana_leaves)
     outcome = simulate(() => run_command(list_missing))
     expect outcome.stdout == ana_is_away or (outcome.stdout == "" and outcome.exit_code != 0)
   })
@@ -1514,7 +1502,7 @@ test "whatever fails, missing doesn't overlook a child and call that success" wi
 
 test "missing doesn't wait for a stuck household" with scenarios {
   with_office(() => {
-    _ = import_timed(ana_leaves)
+    add(ana_leaves)
     _stuck = hold("rivera")
     expect output(list_missing) == ana_is_away
   })
@@ -1525,9 +1513,7 @@ const ana_stand_down = "officer/2027-01-06.rivera.north.1.stand-down-1.txt"
 
 test "the officer is told when a child goes missing, and when they're back" with scenarios {
   with_office(() => {
-    _ = import_timed(
-      ["rivera,north,1,Ana,late,10:05", "rivera,north,1,Ana,absent,14:00"] + ana_leaves
-    )
+    add(["rivera,north,1,Ana,late,10:05", "rivera,north,1,Ana,absent,14:00"] + ana_leaves)
     expect output(send_now) == "{ana_alert}\n"
     expect read_file("office/{ana_alert}") == """
       Attendance alert 1
@@ -1546,7 +1532,7 @@ test "the officer is told when a child goes missing, and when they're back" with
       (["present,", "late,14:20"], "present"),
     )
 
-    for row in rows { _ = import_timed(["stone,north,1,Ana Stone,{row}"]) }
+    for row in rows { add(["stone,north,1,Ana Stone,{row}"]) }
     expect output("send office") == "{ana_stand_down}\n"
     expect read_file("office/{ana_stand_down}") == """
       Attendance stand-down 1
@@ -1562,15 +1548,15 @@ test "the officer is told when a child goes missing, and when they're back" with
 
 test "a watching sender posts an alert when it settles, and a stand-down at once" with scenarios {
   with_office(() => {
-    _ = import_timed(ana_leaves[..1])
+    add(ana_leaves[..1])
     sender = start_command("send office --watch")
     wait(1h + 30s)
-    _ = import_timed(ana_leaves)
+    add(ana_leaves)
     wait(598s)
     expect sender.stdout() == ""
     wait(4s)
     expect sender.stdout() == "{ana_alert}\n"
-    add("ana-late")
+    add([ana("late")])
     wait(2s)
     expect sender.stdout() == "{ana_alert}\n{ana_stand_down}\n" and sender.stderr() == ""
   })
@@ -1578,7 +1564,7 @@ test "a watching sender posts an alert when it settles, and a stand-down at once
 
 test "a day's notice, corrections, alerts and stand-downs go in order" with scenarios {
   with_office(() => {
-    morning: List<Str> = [
+    morning: List<Text> = [
       "rivera,north,1001,Ana Rivera,absent,14:00",
       "stone,north,1001,Ana Stone,present,08:30",
       "rivera,north,1001,Ana Rivera,absent,13:00",
@@ -1595,7 +1581,7 @@ test "a day's notice, corrections, alerts and stand-downs go in order" with scen
       "lee,north,1004,Eve Lee,absent,",
     ]
 
-    expect import_timed(morning) == "14 marks, 13 new\n"
+    expect run_import(morning) == summary("14 marks, 13 new")
     expect output(list_missing) == """
       Ana Rivera (north, student 1001), household rivera: away since 13:00
       Ben Rivera (south, student 2002), household rivera: absent
@@ -1603,21 +1589,21 @@ test "a day's notice, corrections, alerts and stand-downs go in order" with scen
       """
 
     expect output(send_now) == "{notice}\nofficer/2027-01-06.rivera.north.1001.alert-1.txt\n"
-    afternoon: List<Str> = [
+    afternoon: List<Text> = [
       "stone,north,1001,Ana Stone,late,14:20",
       "rivera,north,1001,Ana Rivera,absent,13:00",
       "rivera,south,2002,Ben Rivera,late,09:15",
       "rivera,south,2002,Ben Rivera,absent,11:00",
     ]
 
-    expect import_timed(afternoon) == "4 marks, 3 new\n"
+    expect run_import(afternoon) == summary("4 marks, 3 new")
     expect output("send office --settle 1h") == """
       officer/2027-01-06.rivera.south.2002.correction.txt
       officer/2027-01-06.rivera.north.1001.stand-down-1.txt
 
       """
 
-    expect import_timed(["rivera,north,1001,Ana Rivera,absent,15:00"]) == "1 mark, 1 new\n"
+    expect run_import(["rivera,north,1001,Ana Rivera,absent,15:00"]) == summary("1 mark, 1 new")
     shown = """
       Ana Rivera (north, student 1001): absent 14:00, present 08:30, absent 13:00, late 14:20, absent 15:00
       Ben Rivera (south, student 2002): absent 08:30, late 09:15, absent 11:00
@@ -1631,7 +1617,7 @@ test "a day's notice, corrections, alerts and stand-downs go in order" with scen
       """
 
     expect output(show) == shown
-    write_timed("bad.csv", [
+    write_report("bad.csv", [
       "rivera,north,1001,Ana Rivera,present,23:59",
       "rivera,south,2002,Ben Rivera,present,24:00",
     ])
@@ -1644,23 +1630,27 @@ test "a day's notice, corrections, alerts and stand-downs go in order" with scen
 
 test "a correction or an all-clear says if the child is away when it's sealed" with scenarios {
   with_office(() => {
-    (reports, letter, last_line) = each(
+    (rows, letter, last_line): (List<Text>, Str, Str) = each(
       (
-        "ana-absent",
+        [ana("absent")],
         ana_correction,
         "The notice listed this child as absent. Please tell the household.",
       ),
-      ("ben-absent ana-absent", ana_all_clear, "The follow-up about this child no longer stands."),
+      (
+        [ben("absent"), ana("absent")],
+        ana_all_clear,
+        "The follow-up about this child no longer stands.",
+      ),
     )
 
-    for report in reports.words() {
-      add(report)
+    for row in rows {
+      add([row])
       _ = output(send_now)
     }
 
-    _ = import_timed(ana_leaves)
+    add(ana_leaves)
     is_back = each(false, true)
-    if is_back { _ = import_timed(["rivera,north,1,Ana,late,14:00"]) }
+    if is_back { add(["rivera,north,1,Ana,late,14:00"]) }
     expect output("send office") == "{letter}\n"
     away = if is_back { "" } else { "But this child has been away since 13:00.\n" }
     expect read_file("office/{letter}")?.ends_with(" is now marked present.\n{last_line}\n{away}")
@@ -1670,9 +1660,9 @@ test "a correction or an all-clear says if the child is away when it's sealed" w
 
 // Gets rows as far as the register and the Stones, and kills the import before the Riveras get
 // them.
-fn strand(rows: [Str]) {
+fn strand(rows: [Text]) {
   _stuck = hold("rivera")
-  write_timed("stranded.csv", rows)
+  write_report("stranded.csv", rows)
   importing = start_command("import office stranded.csv")
   wait(1s)
   importing.signal(:kill)
@@ -1680,9 +1670,9 @@ fn strand(rows: [Str]) {
 
 test "a correction counts a mark that's still on its way to that home" with scenarios {
   with_office(() => {
-    add("ana-absent")
+    add([ana("absent")])
     _ = output(send_now)
-    _ = import_timed(ana_leaves)
+    add(ana_leaves)
     strand(["stone,north,1,Ana,late,14:00"])
     _stuck = hold_ana_section()  // It doesn't wait for that.
     expect output(send_now) == "{ana_correction}\n"
@@ -1712,7 +1702,7 @@ fn send_alerts() -> List<Text> {
 
 test "a sender counts marks that are on their way before it seals an alert" with scenarios {
   with_office(() => {
-    _ = import_timed(ana_leaves)
+    add(ana_leaves)
     strand(["stone,north,1,Ana,absent,14:30", "rivera,north,1,Ana,absent,11:00", ana_back])
     expect output(show).ends_with("absent 13:00\ndraft: alert 1 about Ana\n")
     expect output(send_now) == "{ana_alert.replace("rivera", "stone")}\n"
@@ -1723,7 +1713,7 @@ test "a sender counts marks that are on their way before it seals an alert" with
 
 test "an alert for a child who's still away gives the marks that were on their way" with scenarios {
   with_office(() => {
-    _ = import_timed(ana_leaves)
+    add(ana_leaves)
     strand([ana_back, "rivera,north,1,Ana,absent,15:00"])
     expect output(send_now) == "{ana_alert}\n"
     text = read_file("office/{ana_alert}") else panic("it was posted")
@@ -1733,13 +1723,13 @@ test "an alert for a child who's still away gives the marks that were on their w
 
 test "an alert waits for a section that's claimed, and a stand-down doesn't" with scenarios {
   with_office(() => {
-    _ = import_timed(ana_leaves)
+    add(ana_leaves)
     stuck = hold_ana_section()
     sending = start_command(send_now)
     expect sending.wait_for_exit(5s) is none and collect_alerts() == []
     _ = take stuck
     expect sending.wait_for_exit(1s) == 0 and collect_alerts() == ["alert-1"]
-    _ = import_timed([ana_back])
+    add([ana_back])
     _stuck_again = hold_ana_section()
     expect send_alerts() == ["stand-down-1"]
   })
@@ -1750,10 +1740,10 @@ const ana_1001_stand_down = "officer/2027-01-06.rivera.north.1001.stand-down-1.t
 
 // Leaves the Riveras owed a notice about Ben, and then a stand-down about Ana.
 fn owe_notice_and_stand_down() {
-  ana = "rivera,north,1001,Ana Rivera"
-  _ = import_timed(["{ana},present,08:30", "{ana},absent,10:00"])
+  her = "rivera,north,1001,Ana Rivera"
+  add(["{her},present,08:30", "{her},absent,10:00"])
   _ = output(send_now)
-  _ = import_timed(["{ana},late,11:00", "rivera,south,2002,Ben Rivera,absent,"])
+  add(["{her},late,11:00", "rivera,south,2002,Ben Rivera,absent,"])
 }
 
 test "a stand-down doesn't wait for the section that a brother's notice needs" with scenarios {
@@ -1804,7 +1794,7 @@ fn import_round(marks: [Str]) {
     for mark in theirs.words() { rows.push("rivera,north,{student},Child,{mark}") }
   }
 
-  _ = import_timed(rows.map(row => row[..]))
+  add(rows)
 }
 
 // Returns the letters that a sender has printed, without their trays and days.
@@ -1895,12 +1885,12 @@ test "only a letter that needs a claimed or damaged section waits, and the rest 
 test "a watching sender posts an alert on time beside a notice whose page is damaged"
     with scenarios {
   with_office(() => {
-    _ = import_timed(["rivera,south,2002,Ben Rivera,absent,"])
+    add(["rivera,south,2002,Ben Rivera,absent,"])
     _ = cut_page(ben_page, 1)
     wait(1m)
     sender = start_command("send office --settle 20s --watch")
     wait(1s)
-    _ = import_timed(ana_leaves)
+    add(ana_leaves)
     wait(19s)
     expect sender.stdout() == "" and sender.stderr().contains("is damaged")
     wait(2s)
@@ -1910,9 +1900,9 @@ test "a watching sender posts an alert on time beside a notice whose page is dam
 
 test "a stand-down counts the marks that its damaged page still shows" with scenarios {
   with_office(() => {
-    _ = import_timed(ana_leaves)
+    add(ana_leaves)
     expect send_alerts() == ["alert-1"]
-    _ = import_timed([ana_back])
+    add([ana_back])
     strand(["rivera,north,1,Ana,absent,15:00"])
     _ = cut_page(ana_page, 1)
     expect output(send_now) == "" and output(list_missing).contains("away since 15:00")
@@ -1935,8 +1925,8 @@ test "whatever stops a sender that skips a notice, each letter goes once" with s
 
 test "a return that races senders cancels the alert or stands it down" with scenarios {
   with_office(() => {
-    _ = import_timed(ana_leaves)
-    write_timed("back.csv", [ana_back])
+    add(ana_leaves)
+    write_report("back.csv", [ana_back])
     commands = [send_now, "import office back.csv", send_now]
     outcomes = simulate(only: [], () => tasks.map(commands, command => run_command(command)))
     expect outcomes.all(outcome => outcome.exit_code == 0)
@@ -1949,7 +1939,7 @@ test "a return that races senders cancels the alert or stands it down" with scen
 
 test "whatever stops a sender, each alert and stand-down goes once" with scenarios {
   with_office(() => {
-    steps: List<(List<Str>, Str)> = [
+    steps: List<(List<Text>, Str)> = [
       (ana_leaves, "alert-1"),
       ([ana_back], "stand-down-1"),
       (["rivera,north,1,Ana,absent,15:00"], "alert-2"),
@@ -1957,11 +1947,11 @@ test "whatever stops a sender, each alert and stand-down goes once" with scenari
 
     stopped_at = each(0..steps.size)
     for at, (rows, kind) in steps {
-      _ = import_timed(rows)
+      add(rows)
       if at == stopped_at { _ = simulate(() => run_command(send_now)) }
       letters = collect_alerts() + send_alerts()
       power_loss()
-      _ = import_timed(rows)
+      add(rows)
       expect letters + send_alerts() == [kind]
     }
   })
@@ -1970,14 +1960,14 @@ test "whatever stops a sender, each alert and stand-down goes once" with scenari
 test "whatever stops an import, a return that one home has gets no alert in the other"
     with scenarios {
   with_office(() => {
-    _ = import_timed(ana_leaves)
-    write_timed("back.csv", [ana_back])
+    add(ana_leaves)
+    write_report("back.csv", [ana_back])
     _ = simulate(() => run_command("import office back.csv"))
     was_marked = show_home("stone").contains("late")
     if each(true, false) { power_loss() }
     early = send_alerts()
     expect early == [] or (early == ["alert-1"] and not was_marked)
-    add("back")
+    _ = output("import office back.csv")
     expect send_alerts() == if early.is_empty() { List<Text>() } else { ["stand-down-1"] }
   })
 }
@@ -1985,11 +1975,11 @@ test "whatever stops an import, a return that one home has gets no alert in the 
 test "whatever stops an import, running it again brings the alert that it called for"
     with scenarios {
   with_office(() => {
-    _ = import_timed(ana_leaves[1..])
-    write_timed("seen.csv", ["stone,north,1,Ana,present,08:30"])
+    add(ana_leaves[1..])
+    write_report("seen.csv", ["stone,north,1,Ana,present,08:30"])
     outcome = simulate(() => run_command("import office seen.csv"))
     early = send_alerts()
-    if outcome.exit_code != 0 { add("seen") }
+    if outcome.exit_code != 0 { _ = output("import office seen.csv") }
     power_loss()
     expect early + send_alerts() == ["alert-1"]
   })
@@ -2089,7 +2079,7 @@ test "whatever the marks' times, letters and the missing list match a simple mod
       match event {
         :report(lesson) => {
           made = if lesson.hour == 0 { "" } else { "0{lesson.hour}:00" }
-          _ = import_timed(["{lesson.row.text()},{made}"])
+          add(["{lesson.row.text()},{made}"])
           model.rows.push((lesson, model.minute))
           rows = model.rows.map(((earlier, _)) => earlier.row)
           for home in Household.all {
@@ -2127,8 +2117,7 @@ fn left_out(date: Str) -> Text {
 test "a closed day takes no new record, and the report's other days are imported" with scenarios {
   with_office(() => {
     write_file("office/closed/2027-01-05", "")
-    rows = "2027-01-05,rivera,south,1,Ben,absent\n2027-01-06,rivera,north,1,Ana,absent\n"
-    expect run_command("import office -", input: header + rows)
+    expect run_import(["2027-01-05,{ben("absent")}", ana("absent")])
       == CommandResult { stdout: "2 marks, 1 new\n", stderr: left_out("2027-01-05") }
     expect output(send_now) == "{notice}\n"
     for status in Status.all { remove_file("ben-{status.name}.csv") }
@@ -2138,9 +2127,9 @@ test "a closed day takes no new record, and the report's other days are imported
 
 test "a closed day's record still hears of its own children, under any home" with scenarios {
   with_office(() => {
-    _ = import_rows([ana_absent_twice[0], "rivera,south,1,Ben,absent"])
+    add([ana_absent_twice[0], "rivera,south,1,Ben,absent"])
     write_file("office/closed/2027-01-06", "")
-    write_rows("more.csv", ["stone,north,1,Ana Stone,late", "rivera,north,2,Eva,absent"])
+    write_report("more.csv", ["stone,north,1,Ana Stone,late", "rivera,north,2,Eva,absent"])
     outcome = run_command("import office more.csv")
     expect outcome.exit_code == 0 and outcome.stderr == left_out("2027-01-06")
     expect show_home("stone") == "no marks\n"
@@ -2154,16 +2143,6 @@ test "a closed day's record still hears of its own children, under any home" wit
 }
 
 const purge = "purge office 2027-01-06"
-
-// Imports rows that have their own dates. It leaves no report on the disk to name the children.
-fn import_dated(rows: [Str]) -> CommandResult {
-  run_command("import office -", input: timed_header + rows.map(row => "{row}\n").join(""))
-}
-
-fn add_dated(rows: [Str]) {
-  outcome = import_dated(rows)
-  expect outcome.stderr == "" and outcome.exit_code == 0
-}
 
 // Returns the place and the text of each of the office's files.
 fn office_files() -> List<(Text, Text)> {
@@ -2184,7 +2163,7 @@ fn old_files() -> List<Text> {
 test "a purge removes the days before its date, and leaves the rest and the letters"
     with scenarios {
   with_office(() => {
-    add_dated([
+    add([
       "2024-03-04,rivera,north,1001,Ana Rivera,absent,",
       "2024-03-04,rivera,south,2002,Ben Rivera,present,",
       "2024-03-04,lee,north,1003,Dan Lee,present,",
@@ -2195,7 +2174,7 @@ test "a purge removes the days before its date, and leaves the rest and the lett
 
     posted = "outbox/2024-03-04.rivera.notice.txt"
     expect output(send_now) == "{posted}\n"
-    add_dated(["2024-03-06,lee,north,1003,Dan Lee,absent,13:00"])
+    add(["2024-03-06,lee,north,1003,Dan Lee,absent,13:00"])
     files = office_files()
     refusal = run_command("purge office 9999-12-31")
     expect refusal.exit_code == 2 and refusal.stdout == "" and refusal.stderr.contains("today")
@@ -2234,25 +2213,25 @@ const zoe_notice = "outbox/2026-12-01.rivera.notice.txt"
 
 test "a purged day's reports send nothing again, but a day that had none is open" with scenarios {
   with_office(() => {
-    add_dated([zoe_absent])
+    add([zoe_absent])
     expect output(send_now) == "{zoe_notice}\n"
     expect output(purge) == "1 record removed\n"
-    expect import_dated([zoe_absent])
+    expect run_import([zoe_absent])
       == CommandResult { stdout: "1 mark, 0 new\n", stderr: left_out("2026-12-01") }
     expect output(send_now) == "" and old_files() == []
-    add_dated([zoe_absent.replace("12-01", "11-30")])
+    add([zoe_absent.replace("12-01", "11-30")])
     expect output(send_now) == "outbox/2026-11-30.rivera.notice.txt\n"
   })
 }
 
 test "a record that owes a letter is kept until that has gone" with scenarios {
   with_office(() => {
-    add_dated([zoe_absent, yan_present, "2026-12-02,rivera,north,7007,Zoe,present,"])
+    add([zoe_absent, yan_present, "2026-12-02,rivera,north,7007,Zoe,present,"])
     correction = "officer/2026-12-01.rivera.north.7007.correction.txt"
     letter = each(zoe_notice, correction)
     if letter == correction {
       _ = output(send_now)
-      add_dated([zoe_late.replace("stone", "rivera")])
+      add([zoe_late.replace("stone", "rivera")])
     }
 
     expect run_command(purge) == CommandResult {
@@ -2274,18 +2253,18 @@ test "a record that owes a letter is kept until that has gone" with scenarios {
 test "a child who turns up isn't listed in the notice that a purge kept a record for"
     with scenarios {
   with_office(() => {
-    add_dated([zoe_absent])
+    add([zoe_absent])
     is_stranded = each(false, true)
     if is_stranded {
       _stuck = hold("rivera")
-      write_file("late.csv", "{timed_header}{zoe_late}\n")
+      write_report("late.csv", [zoe_late])
       importing = start_command("import office late.csv")
       wait(1s)
       importing.signal(:kill)
     }
 
     expect run_command(purge).exit_code == 1
-    if not is_stranded { expect import_dated([zoe_late]).exit_code == 0 }
+    if not is_stranded { expect run_import([zoe_late]).exit_code == 0 }
     expect output(send_now) == ""
     expect output(purge) == "1 record removed\n" and old_files() == []
   })
@@ -2303,9 +2282,9 @@ fn purge_beside_sender() -> Int? {
 
 test "a kept record hears of its child, though its notice went during the purge" with scenarios {
   with_office(() => {
-    add_dated([zoe_absent, zoe_absent.replace("rivera", "stone"), yan_present])
+    add([zoe_absent, zoe_absent.replace("rivera", "stone"), yan_present])
     expect purge_beside_sender() == 1
-    expect import_dated([zoe_late])
+    expect run_import([zoe_late])
       == CommandResult { stdout: "1 mark, 1 new\n", stderr: left_out("2026-12-01") }
     expect send_sorted()
       == ["rivera", "stone"].map(home => "officer/2026-12-01.{home}.north.7007.correction.txt")
@@ -2317,7 +2296,7 @@ test "a kept record hears of its child, though its notice went during the purge"
 // An import could make a page again, but not the rows in it that have yet to reach a record.
 test "a purge keeps the pages of a record that it leaves, though that owes nothing" with scenarios {
   with_office(() => {
-    add_dated([zoe_absent, yan_present])
+    add([zoe_absent, yan_present])
     pages = office_files().filter(((place, _)) => place.starts_with("register/"))
     if each(false, true) {
       _ = output(send_now)
@@ -2339,13 +2318,12 @@ fn remove_register() {
 
 test "a kept record from before the register hears of its child's other home" with scenarios {
   with_office(() => {
-    add_dated([zoe_absent])
+    add([zoe_absent])
     remove_register()
     expect run_command(purge).exit_code == 1
     for row in each([zoe_absent, zoe_late], [zoe_late, zoe_absent]) {
-      summary = "1 mark, {if row == zoe_late { 1 } else { 0 }} new\n"
-      expect import_dated([row])
-        == CommandResult { stdout: summary, stderr: left_out("2026-12-01") }
+      printed = "1 mark, {if row == zoe_late { 1 } else { 0 }} new\n"
+      expect run_import([row]) == CommandResult { stdout: printed, stderr: left_out("2026-12-01") }
     }
 
     expect output(send_now) == ""
@@ -2360,7 +2338,7 @@ const old_ana_absent = "2026-12-01,rivera,north,1,Ana,absent,"
 // Starts an import of a late mark under Ana's other home, and stops it just short of the register.
 fn stop_late_import() -> HostProcess {
   _stuck = hold_ana_section()
-  write_file("late.csv", "{timed_header}2026-12-01,stone,north,1,Ana,late,\n")
+  write_report("late.csv", ["2026-12-01,stone,north,1,Ana,late,"])
   importing = start_command("import office late.csv")
   wait(1s)
   importing.signal(:stop)
@@ -2369,7 +2347,7 @@ fn stop_late_import() -> HostProcess {
 
 test "a mark reaches a kept record, though its day was closed during the import" with scenarios {
   with_office(() => {
-    add_dated([old_ana_absent])
+    add([old_ana_absent])
     remove_register()
     importing = stop_late_import()
     expect run_command(purge).exit_code == 1
@@ -2381,7 +2359,7 @@ test "a mark reaches a kept record, though its day was closed during the import"
 
 test "an import makes no page for a kept record that a purge has since removed" with scenarios {
   with_office(() => {
-    add_dated([old_ana_absent])
+    add([old_ana_absent])
     remove_register()
     expect run_command(purge).exit_code == 1
     _ = output(send_now)
@@ -2395,11 +2373,11 @@ test "an import makes no page for a kept record that a purge has since removed" 
 
 test "whatever fails, an import that exits with 0 has reached a kept record" with scenarios {
   with_office(() => {
-    add_dated([zoe_absent])
+    add([zoe_absent])
     remove_register()
     expect run_command(purge).exit_code == 1
-    if simulate(() => import_dated([zoe_late])).exit_code != 0 {
-      expect import_dated([zoe_late]).exit_code == 0
+    if simulate(() => run_import([zoe_late])).exit_code != 0 {
+      expect run_import([zoe_late]).exit_code == 0
     }
 
     power_loss()
@@ -2410,18 +2388,18 @@ test "whatever fails, an import that exits with 0 has reached a kept record" wit
 test "another family's damaged record, or a stray file, fails no import of a closed day"
     with scenarios {
   with_office(() => {
-    add_dated([zoe_absent])
+    add([zoe_absent])
     expect run_command(purge).exit_code == 1
     write_file("office/households/{each("chen/2026-12-01.json", "notes")}", "oops")
-    expect import_dated([zoe_late])
+    expect run_import([zoe_late])
       == CommandResult { stdout: "1 mark, 1 new\n", stderr: left_out("2026-12-01") }
   })
 }
 
 test "a purge removes a record whose flag is stale, and files that have no record" with scenarios {
   with_office(() => {
-    add_dated([zoe_absent])
-    add_dated([zoe_late])
+    add([zoe_absent])
+    add([zoe_late])
     for place in [
       "households/rivera/2026-12-01.json.bak",
       "households/lee/.2026-12-02.json.0f7f6f44e98edf10.saving~",
@@ -2447,7 +2425,7 @@ test "a purge closes and removes a day from before there was a register" with sc
 
 test "a damaged record is removed, unless it may owe a letter" with scenarios {
   with_office(() => {
-    add_dated([zoe_absent, yan_present])
+    add([zoe_absent, yan_present])
     for home in ["chen", "rivera"] {
       write_file("office/households/{home}/2026-12-01.json", "oops")
     }
@@ -2461,7 +2439,7 @@ test "a damaged record is removed, unless it may owe a letter" with scenarios {
 
 test "what a purge can't remove is logged, and it goes on with the rest" with scenarios {
   with_office(() => {
-    add_dated([yan_present, yan_present.replace("12-01", "12-02"), zoe_late])
+    add([yan_present, yan_present.replace("12-01", "12-02"), zoe_late])
     (blocker, logged) = each(
       ("households/chen/2026-11-30.json/x", "absence: chen on 2026-11-30: "),
       ("register/9/2026-11-30.csv/x", "absence: \"office/register/9/2026-11-30.csv\": "),
@@ -2478,9 +2456,7 @@ test "what a purge can't remove is logged, and it goes on with the rest" with sc
 test "what a purge has removed stays gone after a power cut" with scenarios {
   with_office(() => {
     homes = each(1, 40)
-    add_dated(
-      List.filled_by(homes, home => "2026-12-01,h{home},north,7007,Zoe,late,").map(row => row[..])
-    )
+    add(List.filled_by(homes, home => "2026-12-01,h{home},north,7007,Zoe,late,"))
     expect output(purge) == "{homes.with_noun("record", "records")} removed\n"
     expect scenarios.count_files_containing("Zoe") == 0
     power_loss()
@@ -2507,17 +2483,17 @@ fn check_erased() {
 
 test "whatever stops a purge, no notice repeats, and running it again finishes" with scenarios {
   with_office(() => {
-    add_dated([zoe_absent, yan_present])
+    add([zoe_absent, yan_present])
     _ = output(send_now)
     expect take_zoe_notice() == 1
-    add("ana-absent")
+    add([ana("absent")])
     later = files_from_2027()
     outcome = simulate(() => run_command(purge))
     if each(true, false) { power_loss() }
     expect files_from_2027() == later
     if outcome.exit_code == 0 { check_erased() }
     if each(true, false) {
-      expect import_dated([zoe_absent, yan_present]).stdout == "2 marks, 0 new\n"
+      expect run_import([zoe_absent, yan_present]).stdout == "2 marks, 0 new\n"
       expect output(send_now) == "{notice}\n"
     }
 
@@ -2528,7 +2504,7 @@ test "whatever stops a purge, no notice repeats, and running it again finishes" 
 
 test "whatever stops a purge, a letter that's owed still goes" with scenarios {
   with_office(() => {
-    add_dated([zoe_absent, yan_present])
+    add([zoe_absent, yan_present])
     expect simulate(() => run_command(purge)).exit_code != 0
     expect output(send_now) == "{zoe_notice}\n"
   })
@@ -2537,7 +2513,7 @@ test "whatever stops a purge, a letter that's owed still goes" with scenarios {
 test "whatever stops an import, a purge leaves nothing of it" with scenarios {
   with_office(() => {
     begin_office()
-    _ = simulate(() => import_dated([zoe_absent, zoe_late]))
+    _ = simulate(() => run_import([zoe_absent, zoe_late]))
     _ = output(purge)
     check_erased()
   })
@@ -2545,7 +2521,7 @@ test "whatever stops an import, a purge leaves nothing of it" with scenarios {
 
 test "whatever stops a sender, a purge loses no notice and leaves no draft" with scenarios {
   with_office(() => {
-    add_dated([zoe_absent])
+    add([zoe_absent])
     _ = simulate(() => run_command(send_now))
     early = take_zoe_notice()
     expect run_command(purge).exit_code == if early == 1 { 0 } else { 1 }
@@ -2559,9 +2535,9 @@ test "whatever stops a sender, a purge loses no notice and leaves no draft" with
 
 test "a purge and an import act as if one ran after the other" with scenarios {
   with_office(() => {
-    add_dated([zoe_absent])
+    add([zoe_absent])
     _ = output(send_now)
-    write_file("again.csv", "{timed_header}{zoe_absent}\n2027-01-06,rivera,north,7007,Zoe,late,\n")
+    write_report("again.csv", [zoe_absent, "rivera,north,7007,Zoe,late,"])
     again = "import office again.csv"
     (first, second) = each((purge, again), (again, purge))
     check_concurrent(first, second, reads: [show, "show office rivera 2026-12-01"])
@@ -2570,7 +2546,7 @@ test "a purge and an import act as if one ran after the other" with scenarios {
 
 test "purges that race an import and a sender leave nothing, and repeat no letter" with scenarios {
   with_office(() => {
-    add_dated([zoe_absent, yan_present])
+    add([zoe_absent, yan_present])
     _ = output(send_now)
     expect take_zoe_notice() == 1
     rows = [zoe_absent, yan_present.replace("chen", "lee"), "2027-01-06,rivera,north,1,Ana,absent,"]
@@ -2586,9 +2562,9 @@ test "purges that race an import and a sender leave nothing, and repeat no lette
 
 test "an import that was waiting for a household brings nothing back after a purge" with scenarios {
   with_office(() => {
-    add_dated([yan_present])
+    add([yan_present])
     stuck = hold("chen")
-    write_file("zoe.csv", "{timed_header}{zoe_absent.replace("rivera", "chen")}\n")
+    write_report("zoe.csv", [zoe_absent.replace("rivera", "chen")])
     importing = start_command("import office zoe.csv")
     wait(1s)
     importing.signal(:stop)
@@ -2603,13 +2579,13 @@ test "an import that was waiting for a household brings nothing back after a pur
 
 test "a purge waits for what's claimed, and holds up nothing meanwhile" with scenarios {
   with_office(() => {
-    add_dated([yan_present, "2026-12-01,rivera,north,1,Ana,late,"])
+    add([yan_present, "2026-12-01,rivera,north,1,Ana,late,"])
     is_section = each(false, true)
     stuck = if is_section { hold_ana_section() } else { hold("chen") }
     purging = start_command(purge)
     expect purging.wait_for_exit(9s) is none and purging.stderr() == ""
     expect output("show office rivera 2026-12-01") == "no marks\n"
-    add("ben-absent")
+    add([ben("absent")])
     expect output(send_now) == "{notice}\n"
     expect purging.wait_for_exit(30s) is none
     _ = take stuck
@@ -2622,11 +2598,11 @@ test "a purge waits for what's claimed, and holds up nothing meanwhile" with sce
 
 test "a purge doesn't call it success if an old day is first reported behind it" with scenarios {
   with_office(() => {
-    add_dated([yan_present])
+    add([yan_present])
     stuck = hold("chen")
     purging = start_command(purge)
     wait(1s)
-    add_dated([zoe_late.replace("12-01", "12-02")])
+    add([zoe_late.replace("12-01", "12-02")])
     _ = take stuck
     expect purging.wait_for_exit(1s) == 1
     expect purging.stderr() == "absence: the register still has 2026-12-02\n"
@@ -2651,7 +2627,7 @@ test "any week's purges remove just the old records, and repeat no letter" (chor
     for chore in chores + ending + chores + ending {
       match chore {
         :report(day, row) => {
-          expect import_dated(["2026-12-0{day},{row.text()},"]).exit_code == 0
+          expect run_import(["2026-12-0{day},{row.text()},"]).exit_code == 0
           if not closed.has(day) { records.add((day, row.home)) }
         }
         :send => posted += output(send_now).lines().map(line => copy line)
@@ -2699,9 +2675,9 @@ test "however purges fall, a mark reaches every record that still has its child"
   errands: List<Errand>,
 ) with scenarios {
   with_office(() => {
-    _ = import_rows(["chen,north,2,Li,present"])
+    add(["chen,north,2,Li,present"])
     var rows = Household.all[..2].map(home => Reported { home, child: :ana, status: :absent })
-    for row in rows { add_dated(["2026-12-01,{row.text()},"]) }
+    for row in rows { add(["2026-12-01,{row.text()},"]) }
 
     // Rows from before the register link a child's homes only once they're imported again.
     var linked = copy rows
@@ -2715,7 +2691,7 @@ test "however purges fall, a mark reaches every record that still has its child"
     for errand in opening + errands + again {
       match errand {
         :report(row) => {
-          expect import_dated(["2026-12-01,{row.text()},"]).exit_code == 0
+          expect run_import(["2026-12-01,{row.text()},"]).exit_code == 0
           rows.push(row)
           linked.push(row)
           for home in Household.all { check_kept_record(home, linked, rows) }
@@ -2746,15 +2722,16 @@ test "a record that's kept for one child's all-clear also gets the other's corre
     )
     expect output("import office north.csv") == "2 marks, 2 new\n"
     expect output(send_now) == "outbox/2024-03-04.rivera.notice.txt\n"
-    one_new = CommandResult { stdout: "1 mark, 1 new\n" }
-    expect import_dated(["2024-03-04,rivera,south,2002,Ben Rivera,absent,"]) == one_new
+    expect run_import(["2024-03-04,rivera,south,2002,Ben Rivera,absent"])
+      == summary("1 mark, 1 new")
     expect output(send_now) == "officer/2024-03-04.rivera.south.2002.follow-up.txt\n"
-    expect import_dated(["2024-03-04,rivera,south,2002,Ben Rivera,excused,"]) == one_new
+    expect run_import(["2024-03-04,rivera,south,2002,Ben Rivera,excused"])
+      == summary("1 mark, 1 new")
 
     purged = run_command("purge office 2024-03-05")
     expect purged.exit_code == 1 and purged.stdout == "1 record removed\n"
     expect purged.stderr.contains("owes")
-    expect import_dated(["2024-03-04,stone,north,1001,Ana Stone,late,"])
+    expect run_import(["2024-03-04,stone,north,1001,Ana Stone,late"])
       == CommandResult { stdout: "1 mark, 1 new\n", stderr: left_out("2024-03-04") }
     expect output("send office") == """
       officer/2024-03-04.rivera.north.1001.correction.txt
