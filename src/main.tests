@@ -263,7 +263,7 @@ test "a child keeps the day's first spelling of their name" with scenarios {
   with_office(() => {
     add([ana("absent")])
     expect run_import(["rivera,north,1,Anna,absent", ben("present")]) == summary("2 marks, 1 new")
-    expect send_and_collect() == ["notice for Ana"]
+    expect send_and_collect() == [listing(notice, "Ana")]
     add(["rivera,north,1,Annie,late"])
     expect output(send_now) == "{ana_correction}\n"
     expect read_file("office/{ana_correction}")?.contains("\nAna (north, student 1)") == true
@@ -285,34 +285,30 @@ test "siblings at one school each get their own correction" with scenarios {
 }
 
 // Takes the letters away, as a mailer would, so that one that's posted again is seen again. Returns
-// their places, as if they were the Riveras', with the names that a notice lists.
-fn collect(household: Str = "rivera") -> List<Text> {
+// their places in order of name, outbox first, and a notice's as `listing` does. Given a household,
+// it leaves the others' letters.
+fn collect(household: Str? = none) -> List<Text> {
   var taken = List<Text>()
-  for place in [
-    notice,
-    ana_correction,
-    ana_follow_up,
-    ana_all_clear,
-    ben_correction,
-    ben_follow_up,
-    ben_all_clear,
-  ] {
-    file = "office/{place.replace("rivera", household)}"
-    text = read_file(file) else continue
-    remove_file(file)
-    taken.push(
-      if place == notice {
-        notice_for(["Ana", "Ben"].filter(name => text.contains(name)))
-      } else {
-        place
-      }
-    )
+  for tray in ["outbox", "officer"] {
+    for name in names_below("office/{tray}").sorted() {
+      [date, home, ..] = name.split('.').list() else continue
+      if name.starts_with(".") or home != (household else home) { continue }
+      place = "{tray}/{name}"
+      text = read_file("office/{place}") else panic("it was listed")
+      expect text.contains("Household: {home}\nDate: {date}\n")
+      remove_file("office/{place}")
+      listed = text.lines().filter_map(line => line.strip_prefix("- ")?.cut(' ').0)
+      taken.push(
+        if tray == "outbox" { listing(place, listed.sorted().join(" and ")) } else { place }
+      )
+    }
   }
 
   taken
 }
 
-fn notice_for(names: [Str]) -> Text { "notice for {names.join(" and ")}" }
+// A notice's place, and the first names of the children in it, such as "Ana and Ben".
+fn listing(place: Str, names: Str) -> Text { "{place} for {names}" }
 
 fn send_and_collect() -> List<Text> {
   _ = output(send_now)
@@ -337,7 +333,8 @@ test "a late arrival that races a sender changes the draft or is corrected" with
     printed = simulate(only: [], () => tasks.map(commands, command => racing_output(command)))
     expect printed.count(text => text.contains(notice)) == 1
     letters = collect() + send_and_collect()
-    expect letters == ["notice for Ben"] or letters == ["notice for Ana and Ben", ana_correction]
+    expect letters == [listing(notice, "Ben")]
+      or letters == [listing(notice, "Ana and Ben"), ana_correction]
   })
 }
 
@@ -358,7 +355,7 @@ test "whatever stops a sender, the household gets one notice" with scenarios {
     var letters = collect() + send_and_collect()
     power_loss()
     add([ana("absent")])
-    expect letters + send_and_collect() == ["notice for Ana"]
+    expect letters + send_and_collect() == [listing(notice, "Ana")]
   })
 }
 
@@ -368,7 +365,7 @@ test "a notice that has been posted outlasts a power cut" with scenarios {
     _ = simulate(() => run_command(send_now))
     _ = output(send_now)
     power_loss()
-    expect collect() == ["notice for Ana"]
+    expect collect() == [listing(notice, "Ana")]
   })
 }
 
@@ -380,9 +377,9 @@ test "whatever stops a sender, a child who then turns up is left out or correcte
     early = collect()
     add([ana("late")])
     if early.is_empty() {
-      expect send_and_collect() == ["notice for Ben"]
+      expect send_and_collect() == [listing(notice, "Ben")]
     } else {
-      expect early == ["notice for Ana and Ben"] and send_and_collect() == [ana_correction]
+      expect early == [listing(notice, "Ana and Ben")] and send_and_collect() == [ana_correction]
     }
   })
 }
@@ -390,7 +387,7 @@ test "whatever stops a sender, a child who then turns up is left out or correcte
 test "whatever stops an import or a sender, a reversal gets one correction" with scenarios {
   with_office(() => {
     add([ana("absent")])
-    expect send_and_collect() == ["notice for Ana"]
+    expect send_and_collect() == [listing(notice, "Ana")]
     _ = simulate(() => {
       _ = run_command("import office ana-late.csv")
       run_command(send_now)
@@ -411,7 +408,7 @@ test "a power cut while a notice is being sealed can't send it twice" with scena
     _ = simulate(only: [:crash, :power_loss, :torn_power_loss], () => run_command(send_now))
     power_loss()
     letters = collect()
-    expect letters + send_and_collect() == ["notice for Ana"]
+    expect letters + send_and_collect() == [listing(notice, "Ana")]
   })
 }
 
@@ -472,51 +469,42 @@ test "an absence is reported if a power cut takes back the mark that canceled it
     add(["chen,north,1,Ana,absent"])  // This syncs waiting/, with the Riveras' flag gone.
     power_loss()
     owed = if output(show).contains("present") { 0 } else { 1 }
-    expect (letters + send_and_collect()).size == owed
+    _ = output(send_now)
+    expect (letters + collect("rivera")).size == owed
   })
-}
-
-// Takes one kind of letter about Ana for each date and household, and returns whose it found.
-fn collect_cases(cases: [(Text, Text)], ending: Str) -> List<(Text, Text)> {
-  var taken = List<(Text, Text)>()
-  for (date, household) in cases {
-    tray = if ending == "notice" { "outbox" } else { "officer" }
-    file = "office/{tray}/{date}.{household}.{ending}.txt"
-    text = read_file(file) else continue
-    expect text.contains("Household: {household}\nDate: {date}\n")
-    remove_file(file)
-    taken.push((date, household))
-  }
-
-  taken
 }
 
 fn ana_in(case: (Text, Text), status: Str) -> Text { "{case.0},{case.1},north,1,Ana,{status}" }
 
-// Stops a sender that owes a letter for each case, and expects each letter to go exactly once.
-fn check_cases_stay_apart(cases: [(Text, Text)], status: Str, ending: Str) {
+fn notice_in(case: (Text, Text)) -> Text { listing("outbox/{case.0}.{case.1}.notice.txt", "Ana") }
+
+// Stops a sender that owes these letters, one for each case, and expects each to go exactly once.
+fn check_cases_stay_apart(cases: [(Text, Text)], status: Str, letters: [Text]) {
   for case in cases { add([ana_in(case, status)]) }
   _ = simulate(only: [:crash, :power_loss], () => run_command(send_now))
-  early = collect_cases(cases, ending)
+  early = collect()
 
   // An import tidies up its own case, and mustn't touch the other's draft.
   add([ana_in(cases[each(0, 1)], status)])
-  _ = output(send_now)
-  expect (early + collect_cases(cases, ending)).sorted() == cases
+  expect (early + send_and_collect()).sorted() == letters
 }
 
 const two_days: List<(Text, Text)> = [("2027-01-06", "rivera"), ("2027-01-07", "rivera")]
 const two_homes: List<(Text, Text)> = [("2027-01-06", "chen"), ("2027-01-06", "rivera")]
 
 test "after a crash, no notice passes for another day's or another home's" with scenarios {
-  with_office(() => check_cases_stay_apart(each(two_days, two_homes), "absent", "notice"))
+  with_office(() => {
+    cases = each(two_days, two_homes)
+    check_cases_stay_apart(cases, "absent", cases.map(case => notice_in(case)))
+  })
 }
 
 test "after a crash, no correction passes for another day's" with scenarios {
   with_office(() => {
     for case in two_days { add([ana_in(case, "absent")]) }
-    _ = output(send_now)
-    check_cases_stay_apart(two_days, "late", "north.1.correction")
+    expect send_and_collect() == two_days.map(case => notice_in(case))
+    corrections = two_days.map(((date, _)) => "officer/{date}.rivera.north.1.correction.txt")
+    check_cases_stay_apart(two_days, "late", corrections)
   })
 }
 
@@ -560,7 +548,7 @@ test "a stuck household doesn't hold up the notice for another's second day" wit
     stuck = hold("chen")
     sending = start_command(send_now)
     wait(5s)
-    expect collect_cases(two_days, "notice") == two_days
+    expect collect() == two_days.map(case => notice_in(case))
     expect sending.exit_code() is none and not sending.stdout().contains("chen")
     _ = take stuck
     expect sending.wait_for_exit(5s) == 0
@@ -642,7 +630,7 @@ test "a command fails if a household that it had to wait for does" with scenario
 test "a sender whose output is lost still posts every correction, and says so" with scenarios {
   with_office(() => {
     for row in [ana("absent"), ben("absent")] { add([row]) }
-    expect send_and_collect() == ["notice for Ana and Ben"]
+    expect send_and_collect() == [listing(notice, "Ana and Ben")]
     for row in [ana("late"), ben("late")] { add([row]) }
     is_watching = each(false, true)
     sender = start_command(if is_watching { "send office --watch" } else { "send office" })
@@ -661,7 +649,7 @@ test "a watching sender catches up within a minute when the clock is set" with s
     expect collect() == []
     move_clock(each(1h, -1h))
     wait(1m)
-    expect collect() == ["notice for Ana"]
+    expect collect() == [listing(notice, "Ana")]
   })
 }
 
@@ -674,7 +662,7 @@ test "watching senders post a notice when it settles, and a correction at once" 
     wait(598s)
     expect collect() == []
     wait(4s)
-    expect collect() == ["notice for Ana and Ben"]
+    expect collect() == [listing(notice, "Ana and Ben")]
     add([ana("late")])
     wait(2s)
     expect collect() == [ana_correction]
@@ -698,7 +686,7 @@ test "a watching sender reports a damaged day, and sends it once it's mended" wi
     expect sender.stderr().contains("is damaged") and collect() == []
     write_file(file, saved)
     wait(1m)
-    expect collect() == ["notice for Ana"]
+    expect collect() == [listing(notice, "Ana")]
   })
 }
 
@@ -886,7 +874,7 @@ test "a stuck section of the register holds up only its children's households" w
     expect show_home("chen") == "Li (north, student 2): late\n" and output(show) == shown
     _ = take stuck
     expect importing.wait_for_exit(1s) == 0 and importing.stdout() == "3 marks, 3 new\n"
-    expect send_and_collect() == ["notice for Ben"]
+    expect send_and_collect() == [listing(notice, "Ben")]
   })
 }
 
@@ -1046,13 +1034,13 @@ test "whatever stops an import, a mark that one home has is in no other's notice
     if each(true, false) { power_loss() }
     _ = output(send_now)
     letters = collect("stone")
-    expect letters == ["notice for Ben"] or not was_marked
+    expect letters == [listing(stone_notice, "Ben")] or not was_marked
 
     add([ana("late")])
     _ = output(send_now)
     letters_in_all = letters + collect("stone")
-    expect letters_in_all == ["notice for Ben"]
-      or letters_in_all == ["notice for Ana and Ben", ana_correction]
+    expect letters_in_all == [listing(stone_notice, "Ben")]
+      or letters_in_all == [listing(stone_notice, "Ana and Ben"), stone_correction]
   })
 }
 
@@ -1101,7 +1089,7 @@ test "a sender waits for a section that's claimed, and serves other households" 
     expect sending.stdout() == "outbox/2027-01-06.chen.notice.txt\n"
     _ = take stuck
     expect sending.wait_for_exit(1s) == 0
-    expect collect() == ["notice for Ana"]
+    expect collect("rivera") == [listing(notice, "Ana")]
   })
 }
 
@@ -1129,7 +1117,8 @@ test "a notice is never sealed after a racing import has marked the other home" 
 
     _ = output(send_now)
     letters = collect("stone")
-    expect letters == [] or (letters == ["notice for Ana", ana_correction] and not was_marked)
+    expect letters == []
+      or (letters == [listing(stone_notice, "Ana"), stone_correction] and not was_marked)
   })
 }
 
@@ -1147,7 +1136,7 @@ test "no mark is saved for a child once a sender has looked for them, until it s
     _ = main_host().edit_disk(disk => disk.stall(none))
     expect sending.wait_for_exit(1s) == 0 and importing.wait_for_exit(1s) == 0
     _ = output(send_now)
-    expect collect("stone") == ["notice for Ana and Ben", ana_correction]
+    expect collect("stone") == [listing(stone_notice, "Ana and Ben"), stone_correction]
   })
 }
 
@@ -1156,6 +1145,7 @@ type Step = report(Sibling, Status) | pass_six_minutes | send | send_to_closed_p
 
 // Works out the letters from the spec's words and NOTES.md, with a list for each fact.
 type Model {
+  home: Household = :rivera,
   minute: Int = 0,
   absent_since: Map<Sibling, Int> = Map(),
   turned_up: Set<Sibling> = Set(),
@@ -1177,19 +1167,17 @@ fn Model.send(edit self) -> List<Text> {
   if @announced.is_empty() {
     if missing.is_empty() or settled != missing { return [] }
     @announced = missing
-    return [notice_for(missing.map(child => if child is :ana { "Ana" } else { "Ben" }))]
+    names = missing.map(child => child.first_name()).join(" and ")
+    return [listing("outbox/2027-01-06.{@home.name}.notice.txt", names)]
   }
 
   var letters = List<Text>()
   for child in Sibling.all {
-    (correction, follow_up, all_clear) = match child {
-      :ana => (ana_correction, ana_follow_up, ana_all_clear)
-      :ben => (ben_correction, ben_follow_up, ben_all_clear)
-    }
-
-    if @announced.has(child) and @turned_up.has(child) { letters.push(correction) }
+    about = "officer/2027-01-06.{@home.name}.{child.school()}.1"
+    follow_up = "{about}.follow-up.txt"
+    if @announced.has(child) and @turned_up.has(child) { letters.push("{about}.correction.txt") }
     if settled.has(child) and not @announced.has(child) { letters.push(follow_up) }
-    if @sent.has(follow_up) and @turned_up.has(child) { letters.push(all_clear) }
+    if @sent.has(follow_up) and @turned_up.has(child) { letters.push("{about}.all-clear.txt") }
   }
 
   letters.retain(letter => not @sent.has(letter))
@@ -1254,9 +1242,11 @@ fn Sibling.school(self) -> Str {
   if self is :ana { "north" } else { "south" }
 }
 
-fn Sibling.name_in(self, home: Household) -> Text {
-  "{if self is :ana { "Ana" } else { "Ben" }} {home.name}"
+fn Sibling.first_name(self) -> Str {
+  if self is :ana { "Ana" } else { "Ben" }
 }
+
+fn Sibling.name_in(self, home: Household) -> Text { "{@first_name()} {home.name}" }
 
 fn Reported.text(self) -> Text {
   "{@home.name},{@child.school()},1,{@child.name_in(@home)},{@status.name}"
@@ -1278,7 +1268,7 @@ fn check_shown(home: Household, rows: [Reported]) {
 test "whichever homes the rows name, marks and letters match a simple model" (reports: Reports)
     with scenarios {
   with_office(() => {
-    var rows = List<Reported>(), models = Household.all.map(_ => Model {})
+    var rows = List<Reported>(), models = Household.all.map(home => Model { home })
 
     // Few drawn mornings get as far as a notice, so some begin with one for two of the homes.
     told = Household.all[..2].map(home => Reported { home, child: :ana, status: :absent })
@@ -1682,24 +1672,6 @@ test "a correction counts a mark that's still on its way to that home" with scen
 
 const ana_back = "stone,north,1,Ana,late,14:00"
 
-// Takes the Riveras' first two alerts and stand-downs about Ana, and returns their kinds.
-fn collect_alerts() -> List<Text> {
-  var taken = List<Text>()
-  for kind in ["alert-1", "stand-down-1", "alert-2", "stand-down-2"] {
-    file = "office/officer/2027-01-06.rivera.north.1.{kind}.txt"
-    if read_file(file) is none { continue }
-    remove_file(file)
-    taken.push(kind)
-  }
-
-  taken
-}
-
-fn send_alerts() -> List<Text> {
-  _ = output(send_now)
-  collect_alerts()
-}
-
 test "a sender counts marks that are on their way before it seals an alert" with scenarios {
   with_office(() => {
     add(ana_leaves)
@@ -1726,12 +1698,12 @@ test "an alert waits for a section that's claimed, and a stand-down doesn't" wit
     add(ana_leaves)
     stuck = hold_ana_section()
     sending = start_command(send_now)
-    expect sending.wait_for_exit(5s) is none and collect_alerts() == []
+    expect sending.wait_for_exit(5s) is none and collect() == []
     _ = take stuck
-    expect sending.wait_for_exit(1s) == 0 and collect_alerts() == ["alert-1"]
+    expect sending.wait_for_exit(1s) == 0 and collect() == [ana_alert]
     add([ana_back])
     _stuck_again = hold_ana_section()
-    expect send_alerts() == ["stand-down-1"]
+    expect send_and_collect() == [ana_stand_down]
   })
 }
 
@@ -1901,7 +1873,7 @@ test "a watching sender posts an alert on time beside a notice whose page is dam
 test "a stand-down counts the marks that its damaged page still shows" with scenarios {
   with_office(() => {
     add(ana_leaves)
-    expect send_alerts() == ["alert-1"]
+    expect send_and_collect() == [ana_alert]
     add([ana_back])
     strand(["rivera,north,1,Ana,absent,15:00"])
     _ = cut_page(ana_page, 1)
@@ -1931,8 +1903,8 @@ test "a return that races senders cancels the alert or stands it down" with scen
     outcomes = simulate(only: [], () => tasks.map(commands, command => run_command(command)))
     expect outcomes.all(outcome => outcome.exit_code == 0)
     printed = outcomes.map(outcome => outcome.stdout).join("") + output(send_now)
-    letters = collect_alerts()
-    expect letters == [] or letters == ["alert-1", "stand-down-1"]
+    letters = collect()
+    expect letters == [] or letters == [ana_alert, ana_stand_down]
     expect printed.count("officer/") == letters.size
   })
 }
@@ -1940,19 +1912,19 @@ test "a return that races senders cancels the alert or stands it down" with scen
 test "whatever stops a sender, each alert and stand-down goes once" with scenarios {
   with_office(() => {
     steps: List<(List<Text>, Str)> = [
-      (ana_leaves, "alert-1"),
-      ([ana_back], "stand-down-1"),
-      (["rivera,north,1,Ana,absent,15:00"], "alert-2"),
+      (ana_leaves, ana_alert),
+      ([ana_back], ana_stand_down),
+      (["rivera,north,1,Ana,absent,15:00"], "officer/2027-01-06.rivera.north.1.alert-2.txt"),
     ]
 
     stopped_at = each(0..steps.size)
-    for at, (rows, kind) in steps {
+    for at, (rows, place) in steps {
       add(rows)
       if at == stopped_at { _ = simulate(() => run_command(send_now)) }
-      letters = collect_alerts() + send_alerts()
+      letters = collect() + send_and_collect()
       power_loss()
       add(rows)
-      expect letters + send_alerts() == [kind]
+      expect letters + send_and_collect() == [place]
     }
   })
 }
@@ -1965,10 +1937,10 @@ test "whatever stops an import, a return that one home has gets no alert in the 
     _ = simulate(() => run_command("import office back.csv"))
     was_marked = show_home("stone").contains("late")
     if each(true, false) { power_loss() }
-    early = send_alerts()
-    expect early == [] or (early == ["alert-1"] and not was_marked)
+    early = send_and_collect()
+    expect early == [] or (early == [ana_alert] and not was_marked)
     _ = output("import office back.csv")
-    expect send_alerts() == if early.is_empty() { List<Text>() } else { ["stand-down-1"] }
+    expect send_and_collect() == if early.is_empty() { List<Text>() } else { [ana_stand_down] }
   })
 }
 
@@ -1978,10 +1950,14 @@ test "whatever stops an import, running it again brings the alert that it called
     add(ana_leaves[1..])
     write_report("seen.csv", ["stone,north,1,Ana,present,08:30"])
     outcome = simulate(() => run_command("import office seen.csv"))
-    early = send_alerts()
+    early = send_and_collect()
     if outcome.exit_code != 0 { _ = output("import office seen.csv") }
     power_loss()
-    expect early + send_alerts() == ["alert-1"]
+
+    // Until the import has got as far as the register, Ana is simply absent.
+    was_announced = outcome.exit_code != 0 and early == [listing(notice, "Ana")]
+    expect early + send_and_collect()
+      == if was_announced { early + [ana_alert, ana_correction] } else { [ana_alert] }
   })
 }
 
@@ -2050,6 +2026,10 @@ fn AlertModel.missing(self) -> Text {
   if lines.is_empty() { "nobody is missing\n" } else { lines }
 }
 
+fn is_alert_or_stand_down(place: Str) -> Bool {
+  place.contains(".alert-") or place.contains(".stand-down-")
+}
+
 // Expects just these of a home's letters to say that a child is away, and since when.
 fn AlertModel.check_text(self, home: Household, place: Str) {
   child = Sibling.all.first_where(sibling => place.contains(sibling.school()))
@@ -2065,7 +2045,7 @@ test "whatever the marks' times, letters and the missing list match a simple mod
   events: List<Event>,
 ) with scenarios {
   with_office(() => {
-    var model = AlertModel {}, untimed = Household.all.map(_ => Model {})
+    var model = AlertModel {}, untimed = Household.all.map(home => Model { home })
     settle_and_send: List<Event> = [:pass_six_minutes, :pass_six_minutes, :send]
 
     // Few drawn days get as far as an alert, so some begin with one for each child.
@@ -2100,7 +2080,7 @@ test "whatever the marks' times, letters and the missing list match a simple mod
           for home in Household.all {
             places = printed.lines().filter(place => place.contains(home.name))
             for place in places { model.check_text(home, place) }
-            first = collect(home.name)
+            first = collect(home.name).filter(place => not is_alert_or_stand_down(place))
             expect first == untimed[Int(home)].send()
             expect places[first.size..].map(place => copy place) == model.send(home)
           }
@@ -2468,13 +2448,6 @@ fn files_from_2027() -> List<(Text, Text)> {
   office_files().filter(((place, _)) => place.contains("2027-"))
 }
 
-// Takes Zoe's notice, as a mailer would, and returns how many it found.
-fn take_zoe_notice() -> Int {
-  if read_file("office/{zoe_notice}") is none { return 0 }
-  remove_file("office/{zoe_notice}")
-  1
-}
-
 // This also looks at what a power cut could bring back.
 fn check_erased() {
   expect old_files() == []
@@ -2484,8 +2457,7 @@ fn check_erased() {
 test "whatever stops a purge, no notice repeats, and running it again finishes" with scenarios {
   with_office(() => {
     add([zoe_absent, yan_present])
-    _ = output(send_now)
-    expect take_zoe_notice() == 1
+    expect send_and_collect() == [listing(zoe_notice, "Zoe")]
     add([ana("absent")])
     later = files_from_2027()
     outcome = simulate(() => run_command(purge))
@@ -2523,11 +2495,10 @@ test "whatever stops a sender, a purge loses no notice and leaves no draft" with
   with_office(() => {
     add([zoe_absent])
     _ = simulate(() => run_command(send_now))
-    early = take_zoe_notice()
-    expect run_command(purge).exit_code == if early == 1 { 0 } else { 1 }
-    if early == 1 { check_erased() }
-    _ = output(send_now)
-    expect early + take_zoe_notice() == 1
+    early = collect()
+    expect run_command(purge).exit_code == if early.is_empty() { 1 } else { 0 }
+    if not early.is_empty() { check_erased() }
+    expect early + send_and_collect() == [listing(zoe_notice, "Zoe")]
     _ = output(purge)
     check_erased()
   })
@@ -2547,8 +2518,7 @@ test "a purge and an import act as if one ran after the other" with scenarios {
 test "purges that race an import and a sender leave nothing, and repeat no letter" with scenarios {
   with_office(() => {
     add([zoe_absent, yan_present])
-    _ = output(send_now)
-    expect take_zoe_notice() == 1
+    expect send_and_collect() == [listing(zoe_notice, "Zoe")]
     rows = [zoe_absent, yan_present.replace("chen", "lee"), "2027-01-06,rivera,north,1,Ana,absent,"]
     write_file("again.csv", timed_header + rows.join("\n"))
     commands = [purge, "import office again.csv", send_now, purge]
