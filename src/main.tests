@@ -508,11 +508,21 @@ test "after a crash, no correction passes for another day's" with scenarios {
   })
 }
 
-// Claims a household, as a process that's stuck would, until the result is dropped.
-fn hold(household: Str) -> io.Lock {
-  main_host().run_function(() => {
-    io.lock("office/households/{household}/") catch _ { panic("the household is there, and free") }
-  })
+// Claims a household's or a section's folder, as a process that's stuck would, until the result is
+// dropped.
+fn hold(folder: Path) -> io.Lock {
+  main_host().run_function(() => io.lock("{folder}/") catch _ { panic("it's there, and free") })
+}
+
+fn home_folder(household: Str) -> Path { "office/households/{household}" }
+fn section_folder(section: Int) -> Path { "office/register/{section}" }
+
+fn page_in(section: Int, date: Str = "2027-01-06") -> Text {
+  "office/register/{section}/{date}.csv"
+}
+
+fn section_of(school: Id, student: Id) -> Int {
+  register.section_of(marks.Pupil { school, student })
 }
 
 // Writes backlog.csv, with more of the Chens' days than a process works on at once, and then two of
@@ -526,7 +536,7 @@ test "a stuck household doesn't hold up the import of another's second day" with
   with_office(() => {
     write_backlog()
     add(["chen,north,2,Li,present"])
-    stuck = hold("chen")
+    stuck = hold(home_folder("chen"))
     importing = start_command("import office backlog.csv")
     wait(5s)
     for (date, _) in two_days {
@@ -545,7 +555,7 @@ test "a stuck household doesn't hold up the notice for another's second day" wit
   with_office(() => {
     write_backlog()
     _ = output("import office backlog.csv")
-    stuck = hold("chen")
+    stuck = hold(home_folder("chen"))
     sending = start_command(send_now)
     wait(5s)
     expect collect() == two_days.map(case => notice_in(case))
@@ -568,7 +578,7 @@ test "a stuck process doesn't keep a mark from a household that was only busy" w
     _ = write_district(office.cases_at_once + 1, "absent")
     _ = output("import office district.csv")
     ids = write_district(office.cases_at_once + 1, "present")
-    var held = ids.map(id => hold(id))
+    var held = ids.map(id => hold(home_folder(id)))
     _ = start_command("import office district.csv")
     wait(1s)
     _ = held.pop()
@@ -590,7 +600,7 @@ test "each household is served once it's let go, however many others are held" w
     )
 
     order = each(ids, ids.reversed())
-    var held = order.map(id => hold(id))
+    var held = order.map(id => hold(home_folder(id)))
     _ = start_command(arguments)
     wait(each(1s, 15s))
     for id in reverse order {
@@ -604,7 +614,7 @@ test "each household is served once it's let go, however many others are held" w
 test "a command that's kept waiting says for whom, once" with scenarios {
   with_office(() => {
     for case in two_days { add([ana_in(case, "absent")]) }
-    stuck = hold("rivera")
+    stuck = hold(home_folder("rivera"))
     command = start_command(each("import office ana-late.csv", send_now))
     expect command.wait_for_exit(9s) is none and command.stderr() == ""
     expect command.wait_for_exit(30s) is none
@@ -618,7 +628,7 @@ test "a command fails if a household that it had to wait for does" with scenario
   with_office(() => {
     add([ana("absent")])
     write_file("office/households/rivera/2027-01-06.json", "oops")
-    stuck = hold("rivera")
+    stuck = hold(home_folder("rivera"))
     command = start_command(each("import office ana-late.csv", send_now))
     expect command.wait_for_exit(5s) is none
     _ = take stuck
@@ -840,7 +850,7 @@ test "a stuck home doesn't hold up the child's other one, but the import waits" 
   with_office(() => {
     add(ana_absent_twice)
     _ = output(send_now)
-    stuck = hold("stone")
+    stuck = hold(home_folder("stone"))
     importing = start_command("import office ana-late.csv")
     expect importing.wait_for_exit(5s) is none
     expect output(send_now) == "{ana_correction}\n"
@@ -851,15 +861,8 @@ test "a stuck home doesn't hold up the child's other one, but the import waits" 
   })
 }
 
-const ana_section = register.section_of(marks.Pupil { school: "north", student: "1" })
-
-fn hold_section(section: Int) -> io.Lock {
-  main_host().run_function(() => {
-    io.lock("office/register/{section}/") catch _ { panic("the section is there, and free") }
-  })
-}
-
-fn hold_ana_section() -> io.Lock { hold_section(ana_section) }
+const ana_section = section_of("north", "1")
+const ben_2002_section = section_of("south", "2002")
 
 const ana_ben_and_li: List<Text> = [ana_late, "rivera,south,1,Ben,absent", "chen,north,2,Li,late"]
 
@@ -867,7 +870,7 @@ test "a stuck section of the register holds up only its children's households" w
   with_office(() => {
     add([ana("absent")])
     shown = output(show)
-    stuck = hold_ana_section()
+    stuck = hold(section_folder(ana_section))
     write_report("all.csv", ana_ben_and_li)
     importing = start_command("import office all.csv")
     expect importing.wait_for_exit(5s) is none
@@ -882,17 +885,16 @@ test "a damaged page is left alone, and fails only its children's households" wi
   with_office(() => {
     add([ana("absent")])
     shown = output(show)
-    page = "office/register/{ana_section}/2027-01-06.csv"
-    write_file(page, "oops")
+    write_file(ana_page, "oops")
     write_report("all.csv", ana_ben_and_li)
     outcome = run_command("import office all.csv")
-    expect outcome.exit_code == 1 and outcome.stderr.contains("\"{page}\" is damaged")
-    expect read_file(page) == "oops"
+    expect outcome.exit_code == 1 and outcome.stderr.contains("\"{ana_page}\" is damaged")
+    expect read_file(ana_page) == "oops"
     expect show_home("chen") == "Li (north, student 2): late\n" and output(show) == shown
   })
 }
 
-const ana_page = "office/register/{ana_section}/2027-01-06.csv"
+const ana_page = page_in(ana_section)
 
 // Cuts a page short by that many bytes, and returns what's left.
 fn cut_page(page: Str, lost: Int) -> List<u8> {
@@ -904,7 +906,7 @@ fn cut_page(page: Str, lost: Int) -> List<u8> {
 
 test "an import leaves a page alone that has lost its last line end" with scenarios {
   with_office(() => {
-    page = "office/register/47/2024-03-04.csv"
+    page = page_in(ben_2002_section, "2024-03-04")
     saved = "{register.blank_page}south,2002,absent,rivera,Ben Rivera"
     write_file(page, saved)
     outcome = run_import(["2024-03-04,stone,south,2002,Ben Stone,absent"])
@@ -1009,7 +1011,7 @@ test "a page that's removed is made again by importing the day's reports" with s
   with_office(() => {
     add(ana_absent_twice)
     expect send_sorted() == [notice, stone_notice]
-    remove_file("office/register/{ana_section}/2027-01-06.csv")
+    remove_file(ana_page)
     expect run_import(ana_absent_twice) == summary("2 marks, 0 new")
     add([ana("late")])
     expect send_sorted() == [ana_correction, stone_correction]
@@ -1050,7 +1052,7 @@ test "a sender leaves out a child whose mark is still on its way to that home" w
     is_follow_up = each(false, true)
     if is_follow_up { _ = output(send_now) }
     add(ana_absent_twice)
-    stuck = hold("stone")
+    stuck = hold(home_folder("stone"))
     write_report("found.csv", ["rivera,north,1,Ana Rivera,excused", ana_late])
     importing = start_command("import office found.csv")
     wait(1s)
@@ -1070,7 +1072,7 @@ test "a mark that one home's sender has acted on outlasts a power cut in the oth
   with_office(() => {
     add(ana_absent_twice)
     _ = simulate(only: [:crash], () => run_command("import office ana-late.csv"))
-    stuck = hold("stone")
+    stuck = hold(home_folder("stone"))
     _ = start_command(send_now)
     wait(1s)
     was_marked = output(show).contains("late")
@@ -1083,7 +1085,7 @@ test "a mark that one home's sender has acted on outlasts a power cut in the oth
 test "a sender waits for a section that's claimed, and serves other households" with scenarios {
   with_office(() => {
     add([ana_absent_twice[0], "chen,north,2,Li,absent"])
-    stuck = hold_ana_section()
+    stuck = hold(section_folder(ana_section))
     sending = start_command(send_now)
     expect sending.wait_for_exit(5s) is none
     expect sending.stdout() == "outbox/2027-01-06.chen.notice.txt\n"
@@ -1126,7 +1128,7 @@ test "no mark is saved for a child once a sender has looked for them, until it s
     with scenarios {
   with_office(() => {
     add([ana_absent_twice[1], "stone,south,1,Ben,absent"])
-    ben_section = register.section_of(marks.Pupil { school: "south", student: "1" })
+    ben_section = section_of("south", "1")
     expect main_host().edit_disk(disk => disk.stall("office/register/{ben_section}"))
     sending = start_command(send_now)
     wait(1s)
@@ -1223,7 +1225,8 @@ type Household = rivera | stone | lee
 type Reported { home: Household, child: Sibling, status: Status }
 type Reports = List<List<Reported>> where it.size <= 6
 
-// Works out a child's marks in one home from the ticket's words, given all the rows so far.
+// Works out a child's marks in one home, given all the rows so far. An absence counts only in its
+// row's home, and any other mark in every home that the child's rows name.
 fn marks_in(home: Household, child: Sibling, rows: [Reported]) -> List<Status> {
   theirs = rows.filter(row => row.child == child)
   if not theirs.any(row => row.home == home) { return [] }
@@ -1493,7 +1496,7 @@ test "whatever fails, missing doesn't overlook a child and call that success" wi
 test "missing doesn't wait for a stuck household" with scenarios {
   with_office(() => {
     add(ana_leaves)
-    _stuck = hold("rivera")
+    _stuck = hold(home_folder("rivera"))
     expect output(list_missing) == ana_is_away
   })
 }
@@ -1651,7 +1654,7 @@ test "a correction or an all-clear says if the child is away when it's sealed" w
 // Gets rows as far as the register and the Stones, and kills the import before the Riveras get
 // them.
 fn strand(rows: [Text]) {
-  _stuck = hold("rivera")
+  _stuck = hold(home_folder("rivera"))
   write_report("stranded.csv", rows)
   importing = start_command("import office stranded.csv")
   wait(1s)
@@ -1664,7 +1667,7 @@ test "a correction counts a mark that's still on its way to that home" with scen
     _ = output(send_now)
     add(ana_leaves)
     strand(["stone,north,1,Ana,late,14:00"])
-    _stuck = hold_ana_section()  // It doesn't wait for that.
+    _stuck = hold(section_folder(ana_section))  // It doesn't wait for that.
     expect output(send_now) == "{ana_correction}\n"
     expect read_file("office/{ana_correction}")?.contains("away") == false
   })
@@ -1696,18 +1699,18 @@ test "an alert for a child who's still away gives the marks that were on their w
 test "an alert waits for a section that's claimed, and a stand-down doesn't" with scenarios {
   with_office(() => {
     add(ana_leaves)
-    stuck = hold_ana_section()
+    stuck = hold(section_folder(ana_section))
     sending = start_command(send_now)
     expect sending.wait_for_exit(5s) is none and collect() == []
     _ = take stuck
     expect sending.wait_for_exit(1s) == 0 and collect() == [ana_alert]
     add([ana_back])
-    _stuck_again = hold_ana_section()
+    _stuck_again = hold(section_folder(ana_section))
     expect send_and_collect() == [ana_stand_down]
   })
 }
 
-const ben_page = "office/register/47/2027-01-06.csv"
+const ben_2002_page = page_in(ben_2002_section)
 const ana_1001_stand_down = "officer/2027-01-06.rivera.north.1001.stand-down-1.txt"
 
 // Leaves the Riveras owed a notice about Ben, and then a stand-down about Ana.
@@ -1721,7 +1724,7 @@ fn owe_notice_and_stand_down() {
 test "a stand-down doesn't wait for the section that a brother's notice needs" with scenarios {
   with_office(() => {
     owe_notice_and_stand_down()
-    stuck = hold_section(47)
+    stuck = hold(section_folder(ben_2002_section))
     sending = start_command(send_now)
     expect sending.wait_for_exit(5s) is none and sending.stdout() == "{ana_1001_stand_down}\n"
     _ = take stuck
@@ -1733,8 +1736,11 @@ test "a stand-down doesn't wait for the section that a brother's notice needs" w
 test "a stand-down doesn't fail with the page that a brother's notice needs" with scenarios {
   with_office(() => {
     owe_notice_and_stand_down()
-    write_file(ben_page, "{register.blank_page}south,2002,absent,rivera,Ben Rivera\nsouth,2002,la")
-    problem = "\"{ben_page}\" is damaged: it doesn't end with a line end"
+    write_file(
+      ben_2002_page,
+      "{register.blank_page}south,2002,absent,rivera,Ben Rivera\nsouth,2002,la",
+    )
+    problem = "\"{ben_2002_page}\" is damaged: it doesn't end with a line end"
     expect run_command(send_now) == CommandResult {
       exit_code: 1,
       stdout: "{ana_1001_stand_down}\n",
@@ -1810,13 +1816,13 @@ test "only a letter that needs a claimed or damaged section waits, and the rest 
     owed += about_away
     var held = List<io.Lock>(), spoiled = List<(Text, Text)>()
     for student, (_, obstacle) in children {
-      section = register.section_of(marks.Pupil { school: "north", student: "{student}" })
-      page = "office/register/{section}/2027-01-06.csv"
+      section = section_of("north", "{student}")
+      page = page_in(section)
       saved = read_file(page) else panic("an import saved it")
       if obstacle is not :clear | :claimed { spoiled.push((page, saved)) }
       match obstacle {
         :clear => {}
-        :claimed => held.push(hold_section(section))
+        :claimed => held.push(hold(section_folder(section)))
         :cut_short => _ = cut_page(page, 1)
         :not_utf8 => write_file(page, concat([saved, [u8(0xc3)], "\n"]))
         :unreadable => {
@@ -1858,7 +1864,7 @@ test "a watching sender posts an alert on time beside a notice whose page is dam
     with scenarios {
   with_office(() => {
     add(["rivera,south,2002,Ben Rivera,absent,"])
-    _ = cut_page(ben_page, 1)
+    _ = cut_page(ben_2002_page, 1)
     wait(1m)
     sender = start_command("send office --settle 20s --watch")
     wait(1s)
@@ -1884,12 +1890,12 @@ test "a stand-down counts the marks that its damaged page still shows" with scen
 test "whatever stops a sender that skips a notice, each letter goes once" with scenarios {
   with_office(() => {
     owe_notice_and_stand_down()
-    whole = read_file(ben_page) else panic("the import saved it")
-    _ = cut_page(ben_page, 1)
+    whole = read_file(ben_2002_page) else panic("the import saved it")
+    _ = cut_page(ben_2002_page, 1)
     expect simulate(() => run_command(send_now)).exit_code != 0
     was_posted = read_file("office/{ana_1001_stand_down}") is not none
     if was_posted { remove_file("office/{ana_1001_stand_down}") }
-    write_file(ben_page, whole)
+    write_file(ben_2002_page, whole)
     expect output(send_now)
       == "{notice}\n" + if was_posted { "" } else { "{ana_1001_stand_down}\n" }
   })
@@ -1966,7 +1972,8 @@ type Hour = Int where 0 <= it <= 9
 type Lesson { row: Reported, hour: Hour }
 type Event = report(Lesson) | pass_six_minutes | send
 
-// Works out alerts from the ticket's words. `rows` has the minute that each was imported.
+// Works out alerts from README.md's rule for when a child is away, and from NOTES.md. `rows`
+// has the minute that each was imported.
 type AlertModel {
   minute: Int = 0,
   rows: List<(Lesson, Int)> = [],
@@ -2236,7 +2243,7 @@ test "a child who turns up isn't listed in the notice that a purge kept a record
     add([zoe_absent])
     is_stranded = each(false, true)
     if is_stranded {
-      _stuck = hold("rivera")
+      _stuck = hold(home_folder("rivera"))
       write_report("late.csv", [zoe_late])
       importing = start_command("import office late.csv")
       wait(1s)
@@ -2252,7 +2259,7 @@ test "a child who turns up isn't listed in the notice that a purge kept a record
 
 // Runs a purge that's kept waiting for the Chens until a sender has posted all that's owed.
 fn purge_beside_sender() -> Int? {
-  stuck = hold("chen")
+  stuck = hold(home_folder("chen"))
   purging = start_command(purge)
   wait(1s)
   _ = output(send_now)
@@ -2317,7 +2324,7 @@ const old_ana_absent = "2026-12-01,rivera,north,1,Ana,absent,"
 
 // Starts an import of a late mark under Ana's other home, and stops it just short of the register.
 fn stop_late_import() -> HostProcess {
-  _stuck = hold_ana_section()
+  _stuck = hold(section_folder(ana_section))
   write_report("late.csv", ["2026-12-01,stone,north,1,Ana,late,"])
   importing = start_command("import office late.csv")
   wait(1s)
@@ -2533,7 +2540,7 @@ test "purges that race an import and a sender leave nothing, and repeat no lette
 test "an import that was waiting for a household brings nothing back after a purge" with scenarios {
   with_office(() => {
     add([yan_present])
-    stuck = hold("chen")
+    stuck = hold(home_folder("chen"))
     write_report("zoe.csv", [zoe_absent.replace("rivera", "chen")])
     importing = start_command("import office zoe.csv")
     wait(1s)
@@ -2551,7 +2558,7 @@ test "a purge waits for what's claimed, and holds up nothing meanwhile" with sce
   with_office(() => {
     add([yan_present, "2026-12-01,rivera,north,1,Ana,late,"])
     is_section = each(false, true)
-    stuck = if is_section { hold_ana_section() } else { hold("chen") }
+    stuck = if is_section { hold(section_folder(ana_section)) } else { hold(home_folder("chen")) }
     purging = start_command(purge)
     expect purging.wait_for_exit(9s) is none and purging.stderr() == ""
     expect output("show office rivera 2026-12-01") == "no marks\n"
@@ -2569,7 +2576,7 @@ test "a purge waits for what's claimed, and holds up nothing meanwhile" with sce
 test "a purge doesn't call it success if an old day is first reported behind it" with scenarios {
   with_office(() => {
     add([yan_present])
-    stuck = hold("chen")
+    stuck = hold(home_folder("chen"))
     purging = start_command(purge)
     wait(1s)
     add([zoe_late.replace("12-01", "12-02")])

@@ -23,7 +23,9 @@ test "a page from before there were times takes a mark that has one" {
   expect page.text == "{saved}north,1001,late 09:15,rivera,Ana\n"
 }
 
+// Saved pages are found by these numbers, so they can never change.
 expect section_of(ana) == 58
+expect section_of(Pupil { school: "south", student: "2002" }) == 47
 
 // Ids that are part of one another, or that look like other cells.
 const ids: List<Id> = ["1", "11", "-1", "late"]

@@ -5,6 +5,8 @@ set -eu
 export LC_ALL=C
 households=${HOUSEHOLDS:-400}
 
+. "$(dirname "$0")/helpers.sh"
+
 # Prints a school's report, with a row for every Nth household.
 report() {
   awk -v school="$1" -v mark="$2" -v step="$3" -v count="$households" 'BEGIN {
@@ -21,12 +23,6 @@ import_all() {
     imports="$imports $!"
   done
   for id in $imports; do wait "$id"; done
-}
-
-# Takes the letters to a new folder, so that one that's posted twice is there twice.
-collect() {
-  bag=$(mktemp -d mailed/XXXXXX)
-  find office/outbox office/officer -name '[!.]*.txt' -exec mv -t "$bag" {} +
 }
 
 mkdir office mailed

@@ -5,6 +5,8 @@ set -eu
 export LC_ALL=C
 children=${CHILDREN:-2000}
 
+. "$(dirname "$0")/helpers.sh"
+
 # Prints a report with a row in this home for every Nth child.
 report() {
   awk -v home="$1" -v mark="$2" -v time="$3" -v step="$4" -v count="$children" 'BEGIN {
@@ -12,11 +14,6 @@ report() {
     for (i = 0; i < count; i += step)
       printf "2027-01-06,%s%d,north,%d,Child,%s,%s\n", home, i, i, mark, time
   }'
-}
-
-# Takes the letters to a new folder, so that one that's posted twice is there twice.
-collect() {
-  find office/officer -name '[!.]*.txt' -exec mv -t "$(mktemp -d mailed/XXXXXX)" {} +
 }
 
 # Prints the students who have had this letter.
