@@ -1,5 +1,5 @@
 // Whether a child has gone missing during the day, going by the times on their marks.
-part of day
+part of record
 
 // The terms that the claims use.
 

@@ -3,7 +3,7 @@
 // The register puts racing imports in order. Of one that reverses an absence and one that names
 // another home, the later sees what the earlier did, and takes the child's marks to that home.
 import time
-import ./day { Child }
+import ./record { Child }
 import ./history { History }
 import ./marks { Case, Mark, Pupil, Row }
 import ./office { Batch, Damaged, Office, retry_claimed, work_on_cases }
@@ -63,10 +63,10 @@ fn Import.batch_for(edit self, row: Row) -> edit Batch {
   @unentered.get_or_insert(section_of(row.mark.pupil), Map()).get_or_insert(row.case.date, Batch {})
 }
 
-// A day that was saved before there was a register has marks that it lacks. They go in ahead of the
-// report's rows, so that they aren't counted as new.
+// A record that was saved before there was a register has marks that it lacks. They go in ahead of
+// the report's rows, so that they aren't counted as new.
 fn Import.find_saved_marks(edit self, shared_folder: Office, case: Case) {
-  // A day that can't be read is reported when it's delivered to, and its rows still count
+  // A record that can't be read is reported when it's delivered to, and its rows still count
   // elsewhere.
   children = shared_folder.saved_children(case) catch _ { return }
   for pupil in Set.of(@undelivered[case]) {

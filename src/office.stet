@@ -1,11 +1,11 @@
 // The folder that all imports, senders and purges share.
 //
 //   households/HOUSEHOLD/            is locked by whoever works on that household
-//   households/HOUSEHOLD/DATE.json   is the Day
-//   households/HOUSEHOLD/DATE.next   is the Day as it will be once a draft has gone
+//   households/HOUSEHOLD/DATE.json   is the Record
+//   households/HOUSEHOLD/DATE.next   is the Record as it will be once a draft has gone
 //   register/SECTION/                is locked by whoever works on that section's children
-//   register/SECTION/DATE.csv        is a Page, which gets each row before any Day does
-//   waiting/DATE.HOUSEHOLD           is an empty file, there whenever the Day owes a letter
+//   register/SECTION/DATE.csv        is a Page, which gets each row before any Record does
+//   waiting/DATE.HOUSEHOLD           is an empty file, there whenever the Record owes a letter
 //   closed/DATE                      is an empty file, there once a purge has begun on that day
 //   TRAY/                            has the letters, until somebody takes them
 //   TRAY/.DATE.HOUSEHOLD.draft       is a letter that's about to go
@@ -15,9 +15,9 @@
 // draft has to be in the tray already, since a power cut can leave a move between folders with both
 // names.
 //
-// A closed day gets no new Day, since those that it had may be gone, along with what they knew of
-// its letters. It gets a new Page only while one of its Days has a child who belongs there. That's
-// checked under each folder's lock, so neither can appear behind a purge.
+// A closed day gets no new Record, since those that it had may be gone, along with what they knew
+// of its letters. It gets a new Page only while one of its Records has a child who belongs there.
+// That's checked under each folder's lock, so neither can appear behind a purge.
 part removal
 
 import backoff
@@ -27,7 +27,7 @@ import json
 import system
 import tasks
 import time
-import ./day { Child, Day, Letter }
+import ./record { Child, Record, Letter }
 import ./history { History }
 import ./marks { Case, Id, Mark, Pupil, Row }
 import ./register { Page }
@@ -116,7 +116,7 @@ fn tray_for(letter: Letter) -> Tray {
   if letter is :notice(_) { :outbox } else { :officer }
 }
 
-// A saved Day or Page can't be read. It's left as it is, since starting afresh could repeat a
+// A saved Record or Page can't be read. It's left as it is, since starting afresh could repeat a
 // notice or lose a child's home.
 pub data Damaged { file: Text, problem: Text }
 
@@ -154,14 +154,15 @@ pub fn Office.open(top: Path) -> Office {
   // been tidied away.
   opened = Office.at(top)
   is_office = is_folder("{top}/households")
-    and (is_folder(opened.waiting()) or opened.households().any(home => opened.has_any_day(home)))
+    and (is_folder(opened.waiting())
+      or opened.households().any(home => opened.has_any_record(home)))
   if not is_office { fail NotAnOffice { folder: top.display() } }
   opened
 }
 
 fn is_folder(path: Path) -> Bool { io.stat(path)?.kind == :folder }
 
-fn Office.has_any_day(self, household: Id) -> Bool {
+fn Office.has_any_record(self, household: Id) -> Bool {
   folder = @household_folder(household)
   is_folder(folder) and io.list_names(folder).any(name => date_in(name) is not none)
 }
@@ -175,7 +176,7 @@ pub fn Office.prepare(self) {
 
 fn Office.household_folder(self, household: Id) -> Path { "{@top}/households/{household}" }
 fn Office.household(self, case: Case) -> Path { @household_folder(case.household) }
-fn Office.day_file(self, case: Case) -> Path { "{@household(case)}/{case.date}.json" }
+fn Office.record_file(self, case: Case) -> Path { "{@household(case)}/{case.date}.json" }
 fn Office.next_file(self, case: Case) -> Path { "{@household(case)}/{case.date}.next" }
 fn Office.section(self, section: Int) -> Path { "{@top}/register/{section}" }
 fn Office.waiting(self) -> Path { "{@top}/waiting" }
@@ -205,7 +206,7 @@ pub fn Office.households(self) -> List<Id> {
 }
 
 pub fn Office.is_closed(self, date: time.Date) -> Bool { io.exists(@closed_file(date)) }
-pub fn Office.has_record(self, case: Case) -> Bool { io.exists(@day_file(case)) }
+pub fn Office.has_record(self, case: Case) -> Bool { io.exists(@record_file(case)) }
 
 // Returns the cases that may owe a letter.
 pub fn Office.waiting_cases(self) -> List<Case> { flagged_cases(@waiting()) }
@@ -293,25 +294,26 @@ spec fn has_synced_household(case: Case) -> Bool {
 // Saves a case's marks, all or none, and returns how many it lacked. Returns none if another
 // process has claimed the household.
 pub fn Office.add_marks(self, case: Case, reported: [Mark]) -> Int? {
-  // The Day is read only after its household has been claimed, and a stopped sender's work tidied.
+  // The Record is read only after its household has been claimed, and a stopped sender's work
+  // tidied.
   claim before Office.recover(_, _) { io.lock(shared: false) returned _ }
   claim before load(_) { Office.recover(case: case) returned _ }
   claim before load(_) { has_synced_household(case) }
 
-  // A Day that owes a letter is never saved before its flag.
+  // A Record that owes a letter is never saved before its flag.
   claim before io.save(_, _, _) {
-    last Day.drafts returned owed
+    last Record.drafts returned owed
       and (owed.is_empty() or io.open_to_write(durable: true) returned _)
   }
 
   // A closed day takes marks only for the children that it has, and that's asked under the lock.
   claim before Office.is_closed(_, _) { io.lock(shared: false) returned _ }
-  claim before Day.record(state, mark, _) {
-    Office.is_closed(date: case.date) returned false or state.children.has(mark.pupil)
+  claim before Record.add_mark(record, mark, _) {
+    Office.is_closed(date: case.date) returned false or record.children.has(mark.pupil)
   }
 
   // What's owed is worked out from all of the marks.
-  claim before Day.record(_, _, _) { Day.drafts never called }
+  claim before Record.add_mark(_, _, _) { Record.drafts never called }
 
   // A mark that's counted as new has been saved, even among others that aren't.
   claim if succeeds and result is some(count) and count > 0 { io.save(durable: true) returned _ }
@@ -327,24 +329,24 @@ pub fn Office.add_marks(self, case: Case, reported: [Mark]) -> Int? {
   _lock = io.lock("{@household(case)}/", 0s) catch io.Error { reason: :busy, .. } { return none }
   io.sync_parent(@household(case))  // After the lock, so that a busy household costs no sync.
   @recover(case)
-  var state = load(@day_file(case)), added = 0
+  var record = load(@record_file(case)), added = 0
   (now, is_closed) = (Clock.now(), @is_closed(case.date))
   for mark in reported {
-    // A Day that outlasts a purge may owe a letter, so it still has to hear of its own children.
-    if is_closed and not state.children.has(mark.pupil) { continue }
-    if state.record(mark, now) { added += 1 }
+    // A Record that outlasts a purge may owe a letter, so it still has to hear of its own children.
+    if is_closed and not record.children.has(mark.pupil) { continue }
+    if record.add_mark(mark, now) { added += 1 }
   }
 
   // The flag comes first, so that a crash can't leave a letter that no sender will look for.
-  if not state.drafts().is_empty() { io.open_to_write(@flag(case)).close() }
-  if added > 0 { io.save(@day_file(case), encode(state)) }
+  if not record.drafts().is_empty() { io.open_to_write(@flag(case)).close() }
+  if added > 0 { io.save(@record_file(case), encode(record)) }
   added
 }
 
 pub type Outcome =
   | posted(Text)  // A letter is now at this place, and there may be more to send.
   | settling(Duration)  // Nothing will be due sooner than this, unless a mark comes in.
-  | outdated(List<Mark>)  // Nothing went, since the Day lacks these marks from the register.
+  | outdated(List<Mark>)  // Nothing went, since the Record lacks these marks from the register.
   | claimed(Letter)  // It didn't go, since another process has claimed a section that it needs.
   | unreadable(Letter, LogLine)  // It didn't go, since a page that it needs has this problem.
   | all_skipped  // The only letters that are owed were skipped.
@@ -367,17 +369,18 @@ pub fn Office.post_next(self, case: Case, settle: Duration, skipped: [Letter] = 
   // A panic would stop the sender for every household, and again each time that it was started.
   claim never panics
 
-  // The Day is read only after its household has been claimed, and a stopped sender's work tidied.
+  // The Record is read only after its household has been claimed, and a stopped sender's work
+  // tidied.
   claim before Office.recover(_, _) { io.lock(shared: false) returned _ }
   claim before load(_) { Office.recover(case: case) returned _ }
   claim before load(_) { has_synced_household(case) }
 
   // A case is finished only once it owes nothing.
-  claim if succeeds and result is :finished { last Day.drafts returned owed and owed.is_empty() }
+  claim if succeeds and result is :finished { last Record.drafts returned owed and owed.is_empty() }
 
-  // What's written is the text of the letter that the Day sealed.
+  // What's written is the text of the letter that the Record sealed.
   claim before io.stage(_, written, _, _) {
-    last Day.seal(settle: settle) returned some(sealed)
+    last Record.seal(settle: settle) returned some(sealed)
       and last wording.letter_text(case: case, letter: sealed) returned text
       and written == text.bytes
   }
@@ -395,7 +398,7 @@ pub fn Office.post_next(self, case: Case, settle: Duration, skipped: [Letter] = 
   // A letter goes only if the register has no mark against it.
   claim before io.rename(_, _, _) {
     if Office.recover returned _ {
-      last Day.seal returned some(sealed)
+      last Record.seal returned some(sealed)
         and last Office.find_missed(letter: sealed) returned some(missed)
         and missed.is_empty()
     }
@@ -406,11 +409,11 @@ pub fn Office.post_next(self, case: Case, settle: Duration, skipped: [Letter] = 
 
   _lock = io.lock("{@household(case)}/", 0s) catch io.Error { reason: :busy, .. } { return :busy }
   @recover(case)
-  var state = load(@day_file(case))
+  var record = load(@record_file(case))
   now = Clock.now()
-  letter = state.seal(now, settle, skipped) else {
-    if not state.drafts().is_empty() {
-      return :settling(state.time_to_settle(now, settle) else return :all_skipped)
+  letter = record.seal(now, settle, skipped) else {
+    if not record.drafts().is_empty() {
+      return :settling(record.time_to_settle(now, settle) else return :all_skipped)
     }
 
     io.remove(@flag(case), durable: false)
@@ -419,12 +422,12 @@ pub fn Office.post_next(self, case: Case, settle: Duration, skipped: [Letter] = 
 
   (tray, name) = (tray_for(letter), wording.file_name(case, letter))
   posted: Path = "{@tray(tray)}/{name}"
-  io.stage(posted, wording.letter_text(case, state, letter), at: @draft_file(tray, case))
-  io.save(@next_file(case), encode(state))
+  io.stage(posted, wording.letter_text(case, record, letter), at: @draft_file(tray, case))
+  io.save(@next_file(case), encode(record))
 
   // Each section has many other families' children, so it isn't held during any of these syncs.
   var sections = Map<Int, io.Lock>()
-  found = @find_missed(case, state, letter, edit sections) catch e {
+  found = @find_missed(case, record, letter, edit sections) catch e {
     return :unreadable(letter, "{e}")
   }
 
@@ -434,7 +437,7 @@ pub fn Office.post_next(self, case: Case, settle: Duration, skipped: [Letter] = 
   _ = take sections
   io.sync(@tray(tray))
   prove has_synced_renames()
-  io.rename(@next_file(case), @day_file(case))
+  io.rename(@next_file(case), @record_file(case))
   :posted("{tray.name}/{name}")
 }
 
@@ -444,17 +447,17 @@ spec fn has_synced_renames() -> Bool {
   }
 }
 
-// Returns the register's marks that the Day lacks, for the children in a letter. An import has yet
-// to bring those here, and may have been stopped. If the letter reports an absence, their sections
-// are left in `held`, so that no more can come. Returns none if an import has claimed one.
+// Returns the register's marks that the Record lacks, for the children in a letter. An import has
+// yet to bring those here, and may have been stopped. If the letter reports an absence, their
+// sections are left in `held`, so that no more can come. Returns none if an import has claimed one.
 fn Office.find_missed(
   self,
   case: Case,
-  state: Day,
+  record: Record,
   letter: Letter,
   edit held: Map<Int, io.Lock>,
 ) -> List<Mark>? {
-  proved require every pupil in letter.pupils() { state.children.has(pupil) }
+  proved require every pupil in letter.pupils() { record.children.has(pupil) }
 
   // It returns no marks only if it has looked for each of those children, and found nothing new.
   claim if succeeds
@@ -465,7 +468,7 @@ fn Office.find_missed(
       any register.find_stamps(_, asked, home) returned found {
         asked == pupil
           and home == case.household
-          and every stamp in found { state.children[pupil].has(stamp) }
+          and every stamp in found { record.children[pupil].has(stamp) }
       }
     }
   }
@@ -480,7 +483,7 @@ fn Office.find_missed(
 
   var missed = List<Mark>()
   for pupil in letter.pupils() {
-    child = state.children[pupil]
+    child = record.children[pupil]
     section = register.section_of(pupil)
     file = @page_file(section, case.date)
     if letter.is_good_news() {
@@ -526,7 +529,7 @@ fn Office.has_draft(self, case: Case) -> Bool {
   Tray.all.any(tray => io.exists(@draft_file(tray, case)))
 }
 
-// Says whether a sender posted a letter, and was stopped before it could update the Day.
+// Says whether a sender posted a letter, and was stopped before it could update the Record.
 fn Office.has_unrecorded_letter(self, case: Case) -> Bool {
   io.exists(@next_file(case)) and not @has_draft(case)
 }
@@ -548,31 +551,31 @@ fn Office.recover(self, case: Case) {
     io.remove(@next_file(case))  // In the other order, a crash would make the letter look sent.
     for tray in Tray.all { io.remove(@draft_file(tray, case)) }
   } else if io.exists(@next_file(case)) {
-    io.rename(@next_file(case), @day_file(case))
+    io.rename(@next_file(case), @record_file(case))
   }
 }
 
 // Returns a case as it stands, and changes nothing.
-pub fn Office.look_up(self, case: Case) -> Day {
+pub fn Office.look_up(self, case: Case) -> Record {
   claim never uses files except [files.read, io.lock, io.sync]
   claim before load(_) { io.lock returned _ }
   claim before load(_) { has_synced_household(case) }
 
-  if not io.exists(@household(case)) { return Day.new() }
+  if not io.exists(@household(case)) { return Record.new() }
   _lock = io.lock("{@household(case)}/", shared: true)
   @finish_syncs(case)
-  load(if @has_unrecorded_letter(case) { @next_file(case) } else { @day_file(case) })
+  load(if @has_unrecorded_letter(case) { @next_file(case) } else { @record_file(case) })
 }
 
 // Returns a case as it was last saved, without waiting for its household. Its letters may be out of
 // date, so it's only good for finding marks.
 pub fn Office.saved_children(self, case: Case) -> Map<Pupil, Child> {
-  load(@day_file(case)).children
+  load(@record_file(case)).children
 }
 
-fn load(file: Path) -> Day {
-  saved = io.read(file) catch io.Error { reason: :missing, .. } { return Day.new() }
-  json.decode_saved<Day>(saved) catch e { fail Damaged { file: file.display(), problem: "{e}" } }
+fn load(file: Path) -> Record {
+  saved = io.read(file) catch io.Error { reason: :missing, .. } { return Record.new() }
+  json.decode_saved<Record>(saved) catch e { fail Damaged { file: file.display(), problem: "{e}" } }
 }
 
-fn encode(state: Day) -> Text { json.encode(state) + "\n" }
+fn encode(record: Record) -> Text { json.encode(record) + "\n" }

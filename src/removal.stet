@@ -45,7 +45,7 @@ fn drafted_case(name: Str) -> Case? {
   flagged_case(try (try name.strip_prefix(".")).strip_suffix(".draft"))
 }
 
-// Returns the cases that have a flag or a draft. Such a case may have no Day.
+// Returns the cases that have a flag or a draft. Such a case may have no Record.
 pub fn Office.unfinished_cases(self) -> List<Case> {
   names = Tray.all.flat_map(tray => io.list_names(@tray(tray)))
   @waiting_cases() + names.filter_map(name => drafted_case(name))
@@ -64,7 +64,7 @@ pub fn Office.purge_household(self, household: Id, plan: Plan, edit tally: Tally
   ]
   claim never uses Log except [io.lock]
 
-  // It looks only once it has the lock, so it can't miss a Day that an import was saving.
+  // It looks only once it has the lock, so it can't miss a Record that an import was saving.
   claim before old_files(_, _) { io.lock(shared: false) returned _ }
 
   // It removes only days before the cutoff, and files that are named for them, once they're closed.
@@ -111,24 +111,24 @@ OwesLetter is Shown {
   }
 }
 
-// Removes a case's flag and drafts, and these files from its household. Says if it had a Day.
+// Removes a case's flag and drafts, and these files from its household. Says if it had a Record.
 fn Office.remove_record(self, case: Case, names: [Text]) -> Bool {
   // Apart from recovery, nothing goes while the case has a flag and owes a letter.
   claim never uses files except [files.read, Office.recover, Office.discard]
   claim before load(_) { Office.recover(case: case) returned _ }
   claim before Office.discard(_, _, _) {
     Office.is_flagged(case: case) returned false
-      or (last Day.drafts returned owed and owed.is_empty())
+      or (last Record.drafts returned owed and owed.is_empty())
   }
 
   is_flagged = @is_flagged(case)
   if is_flagged or @has_draft(case) { @recover(case) }
 
   // Without a flag it owes nothing, so it needn't be read, and may be damaged.
-  if is_flagged and not load(@day_file(case)).drafts().is_empty() { fail OwesLetter {} }
-  has_day = @has_record(case)
+  if is_flagged and not load(@record_file(case)).drafts().is_empty() { fail OwesLetter {} }
+  had_record = @has_record(case)
   @discard(case, names)
-  has_day
+  had_record
 }
 
 fn Office.discard(self, case: Case, names: [Text]) {

@@ -1,7 +1,7 @@
 // Goes through the cases that are waiting, and posts the letters that are due.
 import io
 import tasks
-import ./day { Letter }
+import ./record { Letter }
 import ./marks { Case }
 import ./office { Office, Round, retry_claimed, work_on_cases }
 

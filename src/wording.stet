@@ -1,5 +1,5 @@
 // The text that people read.
-import ./day { Day, Letter }
+import ./record { Record, Letter }
 import ./marks { Case, Name, Pupil }
 import ./roll_call { RollCall }
 import ./stamps { Stamp, Time }
@@ -31,54 +31,55 @@ pub fn file_name(case: Case, letter: Letter) -> Text {
 
 fn identify(name: Name, pupil: Pupil) -> Text { "{name} ({pupil.school}, student {pupil.student})" }
 
-fn describe(state: Day, pupil: Pupil) -> Text { identify(state.children[pupil].name, pupil) }
+fn describe(record: Record, pupil: Pupil) -> Text { identify(record.children[pupil].name, pupil) }
 
-fn reversal(state: Day, pupil: Pupil) -> Str {
-  status = state.children[pupil].reversal() else panic("the letter is about a child who turned up")
+fn first_reversal(record: Record, pupil: Pupil) -> Str {
+  status =
+    record.children[pupil].first_reversal() else panic("the letter is about a child who turned up")
   status.name
 }
 
-fn latest_reversal(state: Day, pupil: Pupil) -> Stamp {
-  state.children[pupil].latest_reversal()
+fn latest_reversal(record: Record, pupil: Pupil) -> Stamp {
+  record.children[pupil].latest_reversal()
     else panic("the letter is about a child who had been seen")
 }
 
-fn away_since(state: Day, pupil: Pupil) -> Time {
-  state.children[pupil].away_since() else panic("the letter is about a child who's away")
+fn away_since(record: Record, pupil: Pupil) -> Time {
+  record.children[pupil].away_since() else panic("the letter is about a child who's away")
 }
 
 // Keeps good news from reading as if the child were in school now.
-fn away_line(state: Day, pupil: Pupil) -> Text {
-  since = state.children[pupil].away_since() else return ""
+fn away_line(record: Record, pupil: Pupil) -> Text {
+  since = record.children[pupil].away_since() else return ""
   "\nBut this child has been away since {since}."
 }
 
-pub fn letter_text(case: Case, state: Day, letter: Letter) -> Text {
+pub fn letter_text(case: Case, record: Record, letter: Letter) -> Text {
   body = match letter {
     :notice(listed) => """
       Marked absent from school, with no excuse on record:
-      {listed.map(pupil => "- {describe(state, pupil)}").join("\n")}
+      {listed.map(pupil => "- {describe(record, pupil)}").join("\n")}
 
       Please contact the attendance office.
       """
     :correction(pupil) => """
-      {describe(state, pupil)} is now marked {reversal(state, pupil)}.
-      The notice listed this child as absent. Please tell the household.{away_line(state, pupil)}
+      {describe(record, pupil)} is now marked {first_reversal(record, pupil)}.
+      The notice listed this child as absent. Please tell the household.{away_line(record, pupil)}
       """
     :follow_up(pupil) => """
-      {describe(state, pupil)} is marked absent.
+      {describe(record, pupil)} is marked absent.
       The notice had already gone without this child. Please tell the household.
       """
     :all_clear(pupil) => """
-      {describe(state, pupil)} is now marked {reversal(state, pupil)}.
-      The follow-up about this child no longer stands.{away_line(state, pupil)}
+      {describe(record, pupil)} is now marked {first_reversal(record, pupil)}.
+      The follow-up about this child no longer stands.{away_line(record, pupil)}
       """
     :alert(pupil, _) => """
-      {describe(state, pupil)} has been away since {away_since(state, pupil)}.
-      Before that, this child was last marked {latest_reversal(state, pupil)}.
+      {describe(record, pupil)} has been away since {away_since(record, pupil)}.
+      Before that, this child was last marked {latest_reversal(record, pupil)}.
       """
     :stand_down(pupil, number) => """
-      {describe(state, pupil)} is now marked {latest_reversal(state, pupil)}.
+      {describe(record, pupil)} is now marked {latest_reversal(record, pupil)}.
       Alert {number} about this child no longer stands.
       """
   }
@@ -86,21 +87,21 @@ pub fn letter_text(case: Case, state: Day, letter: Letter) -> Text {
   "Attendance {kind(letter)}\nHousehold: {case.household}\nDate: {case.date}\n\n{body}\n"
 }
 
-fn headline(state: Day, letter: Letter) -> Text {
-  "{kind(letter)} about {letter.pupils().map(pupil => state.children[pupil].name).join("; ")}"
+fn headline(record: Record, letter: Letter) -> Text {
+  "{kind(letter)} about {letter.pupils().map(pupil => record.children[pupil].name).join("; ")}"
 }
 
 // Returns a line for each child, and for each letter that has been sent or is owed.
-pub fn summary(state: Day) -> Text {
-  if state.children.is_empty() { return "no marks\n" }
+pub fn summary(record: Record) -> Text {
+  if record.children.is_empty() { return "no marks\n" }
   var lines = ""
-  for pupil, child in state.children {
+  for pupil, child in record.children {
     stamps = child.marks.map(mark => "{mark.stamp}")
-    lines.add("{describe(state, pupil)}: {stamps.join(", ")}\n")
+    lines.add("{describe(record, pupil)}: {stamps.join(", ")}\n")
   }
 
-  for letter in state.sent { lines.add("sent: {headline(state, letter)}\n") }
-  for letter in state.drafts() { lines.add("draft: {headline(state, letter)}\n") }
+  for letter in record.sent { lines.add("sent: {headline(record, letter)}\n") }
+  for letter in record.drafts() { lines.add("draft: {headline(record, letter)}\n") }
   lines
 }
 

@@ -156,8 +156,8 @@ pub fn cut_page(page: Str, lost: Int) -> List<u8> {
   left
 }
 
-// Writes a day as it was saved before there was a register, with Ana in a notice that has gone.
-pub fn write_old_day(household: Str, statuses: Str) {
+// Writes a record as it was saved before there was a register, with Ana in a notice that has gone.
+pub fn write_old_record(household: Str, statuses: Str) {
   pupil = `{"school":"north","student":"1"}`
   child = `{"name":"Ana Old","statuses":[` + statuses + `],"since":"2027-01-06T08:19:09.810535Z"}`
   sent = `{"notice":[ANA]}` + if statuses.contains("late") { `,{"correction":ANA}` } else { "" }

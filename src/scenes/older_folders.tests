@@ -3,7 +3,7 @@ import server/scenarios { CommandResult, run_command }
 import ../main { with_office }
 import ./helpers {
   add, check_erased, left_out, output, purge, remove_register, run_import, send_now, show,
-  show_home, summary, write_old_day,
+  show_home, summary, write_old_record,
 }
 import ./samples {
   ana_absent_twice, ana_correction, ana_late, stone_correction, zoe_absent, zoe_late,
@@ -12,8 +12,8 @@ import ./samples {
 test "an old folder's rows aren't new, and importing them brings a missed correction"
     with scenarios {
   with_office(() => {
-    write_old_day("rivera", `"absent","late"`)
-    write_old_day("stone", `"absent"`)
+    write_old_record("rivera", `"absent","late"`)
+    write_old_record("stone", `"absent"`)
     expect output(send_now) == ""
     rows = ana_absent_twice + [each(ana_late, "stone,north,1,Ana Stone,late")]
     if each(true, false) {
@@ -32,7 +32,7 @@ test "an old folder's rows aren't new, and importing them brings a missed correc
 
 test "a day from before there were times takes a mark that has one" with scenarios {
   with_office(() => {
-    write_old_day("rivera", `"absent"`)
+    write_old_record("rivera", `"absent"`)
     rows: List<Text> = ["rivera,north,1,Ana,absent,", "rivera,north,1,Ana,late,09:15"]
     expect run_import(rows) == summary("2 marks, 1 new")
     expect output(send_now) == "{ana_correction}\n"
@@ -42,7 +42,7 @@ test "a day from before there were times takes a mark that has one" with scenari
 
 test "a purge closes and removes a day from before there was a register" with scenarios {
   with_office(() => {
-    write_old_day("rivera", `"absent"`)
+    write_old_record("rivera", `"absent"`)
     expect output("purge office 2027-01-07") == "1 record removed\n"
     expect run_command("import office ana-absent.csv").stderr == left_out("2027-01-06")
     expect output(send_now) == "" and output(show) == "no marks\n"

@@ -1,5 +1,6 @@
-// One household's school day: the marks that have come in, and the letters that have gone out.
-// This module decides what's sent. It knows nothing of files or clocks, so its rules can be proved.
+// A record is one household's school day: the marks that have come in, and the letters that have
+// gone out. This module decides what's sent. It knows nothing of files or clocks, so its rules can
+// be proved.
 part away
 
 import json { Json }
@@ -47,7 +48,7 @@ pub fn Letter.is_good_news(self) -> Bool {
   self is :correction(_) | :all_clear(_) | :stand_down(_, _)
 }
 
-pub type Day { pub readonly children: Map<Pupil, Child>, pub readonly sent: List<Letter> }
+pub type Record { pub readonly children: Map<Pupil, Child>, pub readonly sent: List<Letter> }
   // A household gets at most one notice.
   claim @sent.count(letter => letter is :notice(_)) <= 1
   // Until that has gone, the officer gets only alerts and stand-downs.
@@ -64,19 +65,19 @@ pub type Day { pub readonly children: Map<Pupil, Child>, pub readonly sent: List
   // allow(slow-guard): it only goes through one household's children and letters.
   claim every letter in @sent { has_grounds(letter, @children, @sent) }
 
-pub Day is Json { is_saved = true }
+pub Record is Json { is_saved = true }
 
-pub fn Day.new() -> Day {
+pub fn Record.new() -> Record {
   claim result.children.is_empty() and result.sent.is_empty()
 
-  Day { children: Map(), sent: [] }
+  Record { children: Map(), sent: [] }
 }
 
 // The terms that the claims use. The code has its own, so that one slip can't change both.
 
 // What stays true of a letter for the rest of the day. So no child gets both a correction and an
 // all-clear, or is in both the notice and a follow-up, and only a child's last alert can be open.
-// This also runs on each Day that's read.
+// This also runs on each Record that's read.
 fn has_grounds(letter: Letter, children: Map<Pupil, Child>, sent: [Letter]) -> Bool {
   match letter {
     :notice(listed) =>
@@ -110,45 +111,45 @@ fn is_accounted_for(children: Map<Pupil, Child>, pupil: Pupil) -> Bool {
     or has_status(children, pupil, :excused)
 }
 
-spec fn Day.was_marked(self, pupil: Pupil, status: Status) -> Bool {
+spec fn Record.was_marked(self, pupil: Pupil, status: Status) -> Bool {
   has_status(@children, pupil, status)
 }
 
-spec fn Day.has_stamp(self, pupil: Pupil, stamp: Stamp) -> Bool {
+spec fn Record.has_stamp(self, pupil: Pupil, stamp: Stamp) -> Bool {
   @children.get(pupil) is some(child) and any mark in child.marks { mark.stamp == stamp }
 }
 
-spec fn Day.turned_up(self, pupil: Pupil) -> Bool { is_accounted_for(@children, pupil) }
+spec fn Record.turned_up(self, pupil: Pupil) -> Bool { is_accounted_for(@children, pupil) }
 
-spec fn Day.is_missing(self, pupil: Pupil) -> Bool {
+spec fn Record.is_missing(self, pupil: Pupil) -> Bool {
   @was_marked(pupil, :absent) and not @turned_up(pupil)
 }
 
-spec fn Day.was_announced(self, pupil: Pupil) -> Bool {
+spec fn Record.was_announced(self, pupil: Pupil) -> Bool {
   any letter in @sent { letter is :notice(listed) and listed.has(pupil) }
 }
 
-spec fn Day.is_away(self, pupil: Pupil) -> Bool {
+spec fn Record.is_away(self, pupil: Pupil) -> Bool {
   @children.get(pupil) is some(child) and child.is_away()
 }
 
-spec fn Day.is_open(self, pupil: Pupil, number: Int) -> Bool {
+spec fn Record.is_open(self, pupil: Pupil, number: Int) -> Bool {
   @sent.has(:alert(pupil, number)) and not @sent.has(:stand_down(pupil, number))
 }
 
-spec fn Day.has_open_alert(self, pupil: Pupil) -> Bool {
+spec fn Record.has_open_alert(self, pupil: Pupil) -> Bool {
   any letter in @sent {
     letter is :alert(about, number) and about == pupil and @is_open(pupil, number)
   }
 }
 
 // No child has two alerts open at once.
-pub proof fn one_open_alert(day: Day, pupil: Pupil, first: Int, second: Int) {
-  claim if day.is_open(pupil, first) and day.is_open(pupil, second) { first == second }
+pub proof fn one_open_alert(record: Record, pupil: Pupil, first: Int, second: Int) {
+  claim if record.is_open(pupil, first) and record.is_open(pupil, second) { first == second }
 }
 
 // What the letter says is true, and its reader has reason to hear it.
-spec fn Day.is_warranted(self, letter: Letter) -> Bool {
+spec fn Record.is_warranted(self, letter: Letter) -> Bool {
   match letter {
     // A notice lists each child who is missing once, and so nobody who has turned up.
     :notice(listed) => not listed.is_empty()
@@ -165,7 +166,7 @@ spec fn Day.is_warranted(self, letter: Letter) -> Bool {
 }
 
 // Nothing is left to say about this child, apart from alerts and stand-downs.
-spec fn Day.is_dealt_with(self, pupil: Pupil) -> Bool {
+spec fn Record.is_dealt_with(self, pupil: Pupil) -> Bool {
   if @is_missing(pupil) { return @was_announced(pupil) or @sent.has(:follow_up(pupil)) }
   if not @turned_up(pupil) { return true }
   if @was_announced(pupil) { return @sent.has(:correction(pupil)) }
@@ -188,7 +189,7 @@ spec fn Child.began_period(self, start: Moment) -> Bool {
   }
 }
 
-spec fn Day.began_period(self, start: Moment) -> Bool {
+spec fn Record.began_period(self, start: Moment) -> Bool {
   any _, child in @children { child.began_period(start) }
 }
 
@@ -200,14 +201,14 @@ spec fn Child.is_overdue(self, now: Moment, settle: Duration) -> Bool {
 }
 
 // The notice hasn't gone, and has to wait for an absence that would be in it.
-spec fn Day.notice_must_wait(self, now: Moment, settle: Duration) -> Bool {
+spec fn Record.notice_must_wait(self, now: Moment, settle: Duration) -> Bool {
   (every letter in @sent { letter is not :notice(_) })
     and any pupil, child in @children { @is_missing(pupil) and is_fresh(child.since, now, settle) }
 }
 
 // Adds a mark, and returns whether it was new. No mark replaces another, so the order that reports
 // arrive in can't bring back an absence.
-pub fn Day.record(edit self, mark: Mark, now: Moment) -> Bool {
+pub fn Record.add_mark(edit self, mark: Mark, now: Moment) -> Bool {
   // It adds this mark and no other, and forgets none.
   claim every pupil: Pupil, stamp: Stamp {
     @has_stamp(pupil, stamp)
@@ -243,7 +244,7 @@ pub fn Day.record(edit self, mark: Mark, now: Moment) -> Bool {
 
   // So is the first mark that accounted for a child.
   claim every pupil, child in old @children {
-    child.reversal() is none or @children[pupil].reversal() == child.reversal()
+    child.first_reversal() is none or @children[pupil].first_reversal() == child.first_reversal()
   }
 
   edit child = @children.get_or_insert(mark.pupil, Child { name: mark.name, marks: [], since: now })
@@ -259,7 +260,7 @@ pub fn Child.has(self, stamp: Stamp) -> Bool {
 }
 
 // Returns the first status that accounts for the child.
-pub fn Child.reversal(self) -> Status? {
+pub fn Child.first_reversal(self) -> Status? {
   claim (result is none) == every mark in @marks { mark.stamp.status == :absent }
   claim every at, mark in @marks {
     if mark.stamp.status != :absent
@@ -274,7 +275,7 @@ pub fn Child.reversal(self) -> Status? {
 pub fn Child.is_absent(self) -> Bool {
   claim result == (not @marks.is_empty() and every mark in @marks { mark.stamp.status == :absent })
 
-  not @marks.is_empty() and @reversal() is none
+  not @marks.is_empty() and @first_reversal() is none
 }
 
 // The distance counts in both directions. Otherwise a mark that came in while the clock was set
@@ -288,14 +289,14 @@ fn Child.period_starts(self) -> List<Moment> {
   timed.map(mark => mark.came) + [@since]
 }
 
-fn Day.period_starts(self) -> List<Moment> {
+fn Record.period_starts(self) -> List<Moment> {
   claim every start: Moment { result.has(start) == @began_period(start) }
 
   @children.values().flat_map(child => child.period_starts())
 }
 
 // Returns how long it is until another settling period ends, or none if they all have.
-pub fn Day.time_to_settle(self, now: Moment, settle: Duration) -> Duration? {
+pub fn Record.time_to_settle(self, now: Moment, settle: Duration) -> Duration? {
   claim (result is none)
     == every start: Moment { not (@began_period(start) and is_fresh(start, now, settle)) }
 
@@ -331,7 +332,7 @@ fn Child.has_settled_away(self, now: Moment, settle: Duration) -> Bool {
 }
 
 // Says whether the letter has to wait. Good news never does.
-fn Day.is_settling(self, letter: Letter, now: Moment, settle: Duration) -> Bool {
+fn Record.is_settling(self, letter: Letter, now: Moment, settle: Duration) -> Bool {
   // A letter that waits has a period to wait for.
   claim if result and @is_warranted(letter) {
     any start: Moment { @began_period(start) and is_fresh(start, now, settle) }
@@ -345,14 +346,14 @@ fn Day.is_settling(self, letter: Letter, now: Moment, settle: Duration) -> Bool 
   }
 }
 
-fn Day.has_notice(self) -> Bool { @sent.any(letter => letter is :notice(_)) }
+fn Record.has_notice(self) -> Bool { @sent.any(letter => letter is :notice(_)) }
 
-fn Day.is_in_notice(self, pupil: Pupil) -> Bool {
+fn Record.is_in_notice(self, pupil: Pupil) -> Bool {
   @sent.any(letter => letter is :notice(listed) and listed.has(pupil))
 }
 
 // Returns what the officer has yet to be told about a child, now that the notice has gone.
-fn Day.officer_draft(self, pupil: Pupil) -> Letter? {
+fn Record.officer_draft(self, pupil: Pupil) -> Letter? {
   claim if result is some(letter) {
     @is_warranted(letter) and not @sent.has(letter)
   } else {
@@ -367,7 +368,7 @@ fn Day.officer_draft(self, pupil: Pupil) -> Letter? {
   letter: Letter = if child.is_absent() {
     if @is_in_notice(pupil) { return none }
     :follow_up(pupil)
-  } else if child.reversal() is none {
+  } else if child.first_reversal() is none {
     return none
   } else if @is_in_notice(pupil) {
     :correction(pupil)
@@ -381,7 +382,7 @@ fn Day.officer_draft(self, pupil: Pupil) -> Letter? {
 }
 
 // Returns the alert or the stand-down that's owed about a child.
-fn Day.away_draft(self, pupil: Pupil) -> Letter? {
+fn Record.away_draft(self, pupil: Pupil) -> Letter? {
   claim if result is some(letter) { @is_warranted(letter) and not @sent.has(letter) }
   claim if result is some(letter) {
     letter is :alert(about, _) | :stand_down(about, _) and about == pupil
@@ -400,7 +401,7 @@ fn Day.away_draft(self, pupil: Pupil) -> Letter? {
 }
 
 // Returns the notice that's owed, or else the letters that come after it.
-fn Day.absence_drafts(self) -> List<Letter> {
+fn Record.absence_drafts(self) -> List<Letter> {
   claim every letter in result {
     @is_warranted(letter)
       and not @sent.has(letter)
@@ -425,7 +426,7 @@ fn Day.absence_drafts(self) -> List<Letter> {
 }
 
 // Returns the letters that are owed, whether or not they've settled.
-pub fn Day.drafts(self) -> List<Letter> {
+pub fn Record.drafts(self) -> List<Letter> {
   claim every letter in result { @is_warranted(letter) and not @sent.has(letter) }
 
   // When there are none, every absence has been reported, and every reversal corrected. The open
@@ -441,7 +442,7 @@ pub fn Day.drafts(self) -> List<Letter> {
 
 // Adds a draft to the letters that were sent and returns it, unless they're all still settling. It
 // passes over the `skipped` letters, which report absences and can't go just now.
-pub fn Day.seal(edit self, now: Moment, settle: Duration, skipped: [Letter] = []) -> Letter? {
+pub fn Record.seal(edit self, now: Moment, settle: Duration, skipped: [Letter] = []) -> Letter? {
   proved require every letter in skipped { letter is :notice(_) | :follow_up(_) | :alert(_, _) }
 
   claim identical(@children, old @children)
