@@ -154,7 +154,7 @@ pub fn Office.open(top: Path) -> Office {
   // been tidied away.
   opened = Office.at(top)
   is_office = is_folder("{top}/households")
-    and (is_folder(opened.waiting())
+    and (is_folder(opened.waiting_folder())
       or opened.households().any(home => opened.has_any_record(home)))
   if not is_office { fail NotAnOffice { folder: top.display() } }
   opened
@@ -171,25 +171,25 @@ fn Office.has_any_record(self, household: Id) -> Bool {
 // only the deepest of those that an interrupted run has left.
 pub fn Office.prepare(self) {
   for name in ["households", "register", "waiting", "closed"] { io.make_folders("{@top}/{name}") }
-  for tray in Tray.all { io.make_folders(@tray(tray)) }
+  for tray in Tray.all { io.make_folders(@tray_folder(tray)) }
 }
 
 fn Office.household_folder(self, household: Id) -> Path { "{@top}/households/{household}" }
-fn Office.household(self, case: Case) -> Path { @household_folder(case.household) }
-fn Office.record_file(self, case: Case) -> Path { "{@household(case)}/{case.date}.json" }
-fn Office.next_file(self, case: Case) -> Path { "{@household(case)}/{case.date}.next" }
-fn Office.section(self, section: Int) -> Path { "{@top}/register/{section}" }
-fn Office.waiting(self) -> Path { "{@top}/waiting" }
-fn Office.flag(self, case: Case) -> Path { "{@waiting()}/{case.date}.{case.household}" }
+fn Office.case_folder(self, case: Case) -> Path { @household_folder(case.household) }
+fn Office.record_file(self, case: Case) -> Path { "{@case_folder(case)}/{case.date}.json" }
+fn Office.next_file(self, case: Case) -> Path { "{@case_folder(case)}/{case.date}.next" }
+fn Office.section_folder(self, section: Int) -> Path { "{@top}/register/{section}" }
+fn Office.waiting_folder(self) -> Path { "{@top}/waiting" }
+fn Office.flag_file(self, case: Case) -> Path { "{@waiting_folder()}/{case.date}.{case.household}" }
 fn Office.closed_file(self, date: time.Date) -> Path { "{@top}/closed/{date}" }
-fn Office.tray(self, tray: Tray) -> Path { "{@top}/{tray.name}" }
+fn Office.tray_folder(self, tray: Tray) -> Path { "{@top}/{tray.name}" }
 
 fn Office.draft_file(self, tray: Tray, case: Case) -> Path {
-  "{@tray(tray)}/.{case.date}.{case.household}.draft"
+  "{@tray_folder(tray)}/.{case.date}.{case.household}.draft"
 }
 
 fn Office.page_file(self, section: Int, date: time.Date) -> Path {
-  "{@section(section)}/{date}.csv"
+  "{@section_folder(section)}/{date}.csv"
 }
 
 fn flagged_case(name: Str) -> Case? {
@@ -209,14 +209,14 @@ pub fn Office.is_closed(self, date: time.Date) -> Bool { io.exists(@closed_file(
 pub fn Office.has_record(self, case: Case) -> Bool { io.exists(@record_file(case)) }
 
 // Returns the cases that may owe a letter.
-pub fn Office.waiting_cases(self) -> List<Case> { flagged_cases(@waiting()) }
+pub fn Office.waiting_cases(self) -> List<Case> { flagged_cases(@waiting_folder()) }
 
 // Tells a sender of the cases that imports flag. An import opens and closes the flag even if it's
 // there already, since a new mark may make a letter due sooner.
 pub type FlagWatch { folder: Path, changes: file_watch.TreeWatch }
 
 pub fn Office.watch_flags(self) -> FlagWatch {
-  FlagWatch { folder: @waiting(), changes: file_watch.watch_tree(@waiting(), []) }
+  FlagWatch { folder: @waiting_folder(), changes: file_watch.watch_tree(@waiting_folder(), []) }
 }
 
 // Waits up to `limit` for cases to be flagged. If the system has dropped some changes, it returns
@@ -243,15 +243,20 @@ pub fn Office.enter(self, section: Int, days: Map<time.Date, Batch>) -> List<Ent
     io.lock(shared: false) returned _ and has_synced_section(section)
   }
 
-  io.make_folders(@section(section), durable: false)
-  _lock = io.lock("{@section(section)}/", 0s) catch io.Error { reason: :busy, .. } { return none }
-  io.sync_parent(@section(section))
-  io.sync(@section(section))
+  io.make_folders(@section_folder(section), durable: false)
+  _lock = io.lock("{@section_folder(section)}/", 0s) catch io.Error { reason: :busy, .. } {
+    return none
+  }
+
+  io.sync_parent(@section_folder(section))
+  io.sync(@section_folder(section))
   tasks.map(days.keys(), max_tasks: cases_at_once, date => @enter_day(section, date, days[date]))
 }
 
 spec fn has_synced_section(section: Int) -> Bool {
-  any Office.section(_, asked) returned folder { asked == section and io.sync(folder) returned _ }
+  any Office.section_folder(_, asked) returned folder {
+    asked == section and io.sync(folder) returned _
+  }
 }
 
 fn Office.enter_day(self, section: Int, date: time.Date, batch: Batch) -> Entered {
@@ -288,7 +293,7 @@ fn read_page(file: Path) -> List<u8> {
 // Whoever last held the household may have been stopped before a sync. Nothing may be decided or
 // shown from what it left until a power cut can no longer take that back.
 spec fn has_synced_household(case: Case) -> Bool {
-  any Office.household(_, asked) returned folder { asked == case and io.sync(folder) returned _ }
+  any Office.case_folder(_, asked) returned folder { asked == case and io.sync(folder) returned _ }
 }
 
 // Saves a case's marks, all or none, and returns how many it lacked. Returns none if another
@@ -325,9 +330,9 @@ pub fn Office.add_marks(self, case: Case, reported: [Mark]) -> Int? {
 
   claim if succeeds { io.save never failed and io.open_to_write never failed }
 
-  io.make_folders(@household(case), durable: false)
-  _lock = io.lock("{@household(case)}/", 0s) catch io.Error { reason: :busy, .. } { return none }
-  io.sync_parent(@household(case))  // After the lock, so that a busy household costs no sync.
+  io.make_folders(@case_folder(case), durable: false)
+  _lock = io.lock("{@case_folder(case)}/", 0s) catch io.Error { reason: :busy, .. } { return none }
+  io.sync_parent(@case_folder(case))  // After the lock, so that a busy household costs no sync.
   @recover(case)
   var record = load(@record_file(case)), added = 0
   (now, is_closed) = (Clock.now(), @is_closed(case.date))
@@ -338,7 +343,7 @@ pub fn Office.add_marks(self, case: Case, reported: [Mark]) -> Int? {
   }
 
   // The flag comes first, so that a crash can't leave a letter that no sender will look for.
-  if not record.drafts().is_empty() { io.open_to_write(@flag(case)).close() }
+  if not record.drafts().is_empty() { io.open_to_write(@flag_file(case)).close() }
   if added > 0 { io.save(@record_file(case), encode(record)) }
   added
 }
@@ -407,7 +412,7 @@ pub fn Office.post_next(self, case: Case, settle: Duration, skipped: [Letter] = 
   // It never waits inside a lock, even a shared one.
   claim before io.lock(_, wait, _) { wait == 0s }
 
-  _lock = io.lock("{@household(case)}/", 0s) catch io.Error { reason: :busy, .. } { return :busy }
+  _lock = io.lock("{@case_folder(case)}/", 0s) catch io.Error { reason: :busy, .. } { return :busy }
   @recover(case)
   var record = load(@record_file(case))
   now = Clock.now()
@@ -416,12 +421,12 @@ pub fn Office.post_next(self, case: Case, settle: Duration, skipped: [Letter] = 
       return :settling(record.time_to_settle(now, settle) else return :all_skipped)
     }
 
-    io.remove(@flag(case), durable: false)
+    io.remove(@flag_file(case), durable: false)
     return :finished
   }
 
   (tray, name) = (tray_for(letter), wording.file_name(case, letter))
-  posted: Path = "{@tray(tray)}/{name}"
+  posted: Path = "{@tray_folder(tray)}/{name}"
   io.stage(posted, wording.letter_text(case, record, letter), at: @draft_file(tray, case))
   io.save(@next_file(case), encode(record))
 
@@ -435,7 +440,7 @@ pub fn Office.post_next(self, case: Case, settle: Duration, skipped: [Letter] = 
   if not missed.is_empty() { return :outdated(missed) }
   io.rename(@draft_file(tray, case), posted, durable: false)
   _ = take sections
-  io.sync(@tray(tray))
+  io.sync(@tray_folder(tray))
   prove has_synced_renames()
   io.rename(@next_file(case), @record_file(case))
   :posted("{tray.name}/{name}")
@@ -443,7 +448,7 @@ pub fn Office.post_next(self, case: Case, settle: Duration, skipped: [Letter] = 
 
 spec fn has_synced_renames() -> Bool {
   after io.rename(_, _, durable) returned _ {
-    durable or any Office.tray(_, _) returned folder { io.sync(folder) returned _ }
+    durable or any Office.tray_folder(_, _) returned folder { io.sync(folder) returned _ }
   }
 }
 
@@ -495,9 +500,9 @@ fn Office.find_missed(
     }
 
     if not held.has(section) {
-      io.make_folders(@section(section), durable: false)
+      io.make_folders(@section_folder(section), durable: false)
       held[section] = io.lock(
-        "{@section(section)}/",
+        "{@section_folder(section)}/",
         0s,
         shared: true,
       ) catch io.Error { reason: :busy, .. } {
@@ -521,7 +526,7 @@ fn Office.find_lacked(self, page: [u8], case: Case, pupil: Pupil, child: Child) 
   lacked = found.filter(stamp => not child.has(stamp))
 
   // The import may have been stopped before its sync, and the other homes rely on the register.
-  if not lacked.is_empty() { io.sync(@section(register.section_of(pupil))) }
+  if not lacked.is_empty() { io.sync(@section_folder(register.section_of(pupil))) }
   lacked.map(stamp => Mark { pupil, name: child.name, stamp })
 }
 
@@ -537,9 +542,9 @@ fn Office.has_unrecorded_letter(self, case: Case) -> Bool {
 // Makes the syncs that a stopped process may have left out. Otherwise a power cut could undo a mark
 // that has been acted on, or bring back an old DATE.next, which a new draft would make look unsent.
 fn Office.finish_syncs(self, case: Case) {
-  io.sync(@household(case))
+  io.sync(@case_folder(case))
   if @has_unrecorded_letter(case) {
-    for tray in Tray.all { io.sync(@tray(tray)) }
+    for tray in Tray.all { io.sync(@tray_folder(tray)) }
   }
 }
 
@@ -561,8 +566,8 @@ pub fn Office.look_up(self, case: Case) -> Record {
   claim before load(_) { io.lock returned _ }
   claim before load(_) { has_synced_household(case) }
 
-  if not io.exists(@household(case)) { return Record.new() }
-  _lock = io.lock("{@household(case)}/", shared: true)
+  if not io.exists(@case_folder(case)) { return Record.new() }
+  _lock = io.lock("{@case_folder(case)}/", shared: true)
   @finish_syncs(case)
   load(if @has_unrecorded_letter(case) { @next_file(case) } else { @record_file(case) })
 }

@@ -24,12 +24,12 @@ fn Purge.run(edit self, shared_folder: Office, cutoff: time.Date) {
   closed = registered_days(shared_folder, cutoff)
   for date in closed { shared_folder.close(date) }
 
-  var plan = Plan { cutoff, closed, unfinished: Map() }
-  for case in shared_folder.unfinished_cases() {
-    plan.unfinished.get_or_insert(case.household, Set()).add(case.date)
+  var plan = Plan { cutoff, closed, pending: Map() }
+  for case in shared_folder.pending_cases() {
+    plan.pending.get_or_insert(case.household, Set()).add(case.date)
   }
 
-  households = Set.of(shared_folder.households() + plan.unfinished.keys()).keys()
+  households = Set.of(shared_folder.households() + plan.pending.keys()).keys()
   uncleared = @sweep(
     households,
     household => household,
@@ -40,15 +40,15 @@ fn Purge.run(edit self, shared_folder: Office, cutoff: time.Date) {
 
   // A record that's left needs its day's pages, even if it owes nothing by now. Marks reach it
   // through them.
-  var finished = closed
-  finished.retain(date => not uncleared.any(household => {
+  var emptied = closed
+  emptied.retain(date => not uncleared.any(household => {
     shared_folder.has_record(Case { date, household }) catch _ { true }
   }))
 
   _ = @sweep(
     shared_folder.sections(),
     section => "section {section} of the register",
-    (section, edit tally) => shared_folder.purge_section(section, cutoff, finished, edit tally),
+    (section, edit tally) => shared_folder.purge_section(section, cutoff, emptied, edit tally),
   )
 
   // This also finds a day whose first report came while the purge was running.

@@ -2,8 +2,8 @@
 part of office
 
 // A purge removes the days before `cutoff`. `closed` has those that it has closed already, and
-// `unfinished` has the days that each household had a flag or a draft for.
-pub data Plan { cutoff: time.Date, closed: Set<time.Date>, unfinished: Map<Id, Set<time.Date>> }
+// `pending` has the days that each household had a flag or a draft for.
+pub data Plan { cutoff: time.Date, closed: Set<time.Date>, pending: Map<Id, Set<time.Date>> }
 
 // How many records have gone, and what went wrong.
 pub data Tally { removed: Int = 0, problems: List<LogLine> = [] }
@@ -38,7 +38,7 @@ pub fn Office.sections(self) -> List<Int> {
 }
 
 pub fn Office.old_pages(self, section: Int, cutoff: time.Date) -> List<time.Date> {
-  old_files(@section(section), cutoff).keys()
+  old_files(@section_folder(section), cutoff).keys()
 }
 
 fn drafted_case(name: Str) -> Case? {
@@ -46,8 +46,8 @@ fn drafted_case(name: Str) -> Case? {
 }
 
 // Returns the cases that have a flag or a draft. Such a case may have no Record.
-pub fn Office.unfinished_cases(self) -> List<Case> {
-  names = Tray.all.flat_map(tray => io.list_names(@tray(tray)))
+pub fn Office.pending_cases(self) -> List<Case> {
+  names = Tray.all.flat_map(tray => io.list_names(@tray_folder(tray)))
   @waiting_cases() + names.filter_map(name => drafted_case(name))
 }
 
@@ -75,10 +75,10 @@ pub fn Office.purge_household(self, household: Id, plan: Plan, edit tally: Tally
   }
 
   folder = @household_folder(household)
-  if plan.unfinished.has(household) { io.make_folders(folder, durable: false) }
+  if plan.pending.has(household) { io.make_folders(folder, durable: false) }
   _lock = io.lock("{folder}/", 0s) catch io.Error { reason: :busy, .. } { return false }
   var days = old_files(folder, plan.cutoff)
-  if plan.unfinished.get(household) is some(dates) {
+  if plan.pending.get(household) is some(dates) {
     for date in dates {
       invariant are_old(days, plan.cutoff)
 
@@ -101,7 +101,7 @@ pub fn Office.purge_household(self, household: Id, plan: Plan, edit tally: Tally
   true
 }
 
-fn Office.is_flagged(self, case: Case) -> Bool { io.exists(@flag(case)) }
+fn Office.is_flagged(self, case: Case) -> Bool { io.exists(@flag_file(case)) }
 
 data OwesLetter {}
 
@@ -132,15 +132,15 @@ fn Office.remove_record(self, case: Case, names: [Text]) -> Bool {
 }
 
 fn Office.discard(self, case: Case, names: [Text]) {
-  io.remove(@flag(case), durable: false)
-  for name in names { io.remove("{@household(case)}/{name}", durable: false) }
+  io.remove(@flag_file(case), durable: false)
+  for name in names { io.remove("{@case_folder(case)}/{name}", durable: false) }
 }
 
 // Makes it last that records, flags and drafts have gone, even if a purge that was stopped removed
 // them. A sync for each household would take as long as importing did.
 pub fn Office.sync_removals(self, households: [Id]) {
   folders = households.map(household => @household_folder(household))
-  io.sync_all(folders + Tray.all.map(tray => @tray(tray)) + [@waiting()])
+  io.sync_all(folders + Tray.all.map(tray => @tray_folder(tray)) + [@waiting_folder()])
 }
 
 // Removes a section's pages for these old days. Returns false if another process has claimed it.
@@ -154,7 +154,7 @@ pub fn Office.purge_section(
   claim never uses Log except [io.lock]
   claim before old_files(_, _) { io.lock(shared: false) returned _ }
 
-  folder = @section(section)
+  folder = @section_folder(section)
   _lock = io.lock("{folder}/", 0s) catch io.Error { reason: :busy, .. } { return false }
   for date, names in old_files(folder, cutoff) {
     if not dates.has(date) { continue }
