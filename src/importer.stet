@@ -6,8 +6,9 @@ import time
 import ./record { Child }
 import ./history { History }
 import ./marks { Case, Mark, Pupil, Row }
-import ./office { Batch, Damaged, Office, retry_claimed, work_on_cases }
+import ./office { Batch, Damaged, Office }
 import ./register { section_of }
+import ./rounds { retry_claimed, work_on_cases }
 
 type Import {
   unentered: Map<Int, Map<time.Date, Batch>> = Map(),  // by section

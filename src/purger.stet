@@ -4,7 +4,8 @@ import cores
 import system
 import time
 import ./marks { Case }
-import ./office { Office, Plan, Tally, retry_claimed }
+import ./office { Office, Plan, Tally }
+import ./rounds { retry_claimed }
 
 // It isn't complete if something of an old day may be left, which has been logged.
 pub data Purge { removed: Int = 0, is_complete: Bool = true }

@@ -1,7 +1,8 @@
 // Goes through every household, and finds the children who are missing on one day.
 import time
 import ./marks { Case, Id, Name, Pupil }
-import ./office { Office, work_on_cases }
+import ./office { Office }
+import ./rounds { work_on_cases }
 import ./stamps { Time }
 
 // `away_since` is none for a child who's absent with no other kind of mark.

@@ -3,7 +3,8 @@ import io
 import tasks
 import ./record { Letter }
 import ./marks { Case }
-import ./office { Office, Round, retry_claimed, work_on_cases }
+import ./office { Office }
+import ./rounds { Round, retry_claimed, work_on_cases }
 
 // A watching sender also looks at every waiting case this often. That retries the ones that failed,
 // and catches up after the clock has been set or the machine has slept.

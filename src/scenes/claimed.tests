@@ -1,7 +1,7 @@
 // Households and sections that another process has claimed.
 import server/scenarios { start_command, wait, write_file }
 import ../main { with_office }
-import ../office
+import ../rounds { cases_at_once }
 import ./helpers {
   add, collect, hold, home_folder, listing, output, run_import, section_folder, send_and_collect,
   send_now, show, show_home, summary, write_report,
@@ -14,7 +14,7 @@ import ./samples {
 // Writes backlog.csv, with more of the Chens' days than a process works on at once, and then two of
 // the Riveras'.
 fn write_backlog() {
-  chens = List.filled_by(office.cases_at_once + 1, at => "{1900 + at}-01-06,chen,north,2,Li,absent")
+  chens = List.filled_by(cases_at_once + 1, at => "{1900 + at}-01-06,chen,north,2,Li,absent")
   write_report("backlog.csv", chens + two_days.map(case => ana_in(case, "absent")))
 }
 
@@ -39,7 +39,7 @@ test "a stuck household doesn't hold up the import of another's second day" with
     expect importing.exit_code() is none
     _ = take stuck
     expect importing.wait_for_exit(5s) == 0
-    marks_added = office.cases_at_once + 3
+    marks_added = cases_at_once + 3
     expect importing.stdout() == "{marks_added} marks, {marks_added} new\n"
   })
 }
@@ -55,28 +55,28 @@ test "a stuck household doesn't hold up the notice for another's second day" wit
     expect sending.exit_code() is none and not sending.stdout().contains("chen")
     _ = take stuck
     expect sending.wait_for_exit(5s) == 0
-    expect sending.stdout().count("chen") == office.cases_at_once + 1
+    expect sending.stdout().count("chen") == cases_at_once + 1
   })
 }
 
 test "a stuck process doesn't keep a mark from a household that was only busy" with scenarios {
   with_office(() => {
-    _ = write_district(office.cases_at_once + 1, "absent")
+    _ = write_district(cases_at_once + 1, "absent")
     _ = output("import office district.csv")
-    ids = write_district(office.cases_at_once + 1, "present")
+    ids = write_district(cases_at_once + 1, "present")
     var held = ids.map(id => hold(home_folder(id)))
     _ = start_command("import office district.csv")
     wait(1s)
     _ = held.pop()
     wait(5s)
-    expect output("show office {ids[office.cases_at_once]} 2027-01-06")
+    expect output("show office {ids[cases_at_once]} 2027-01-06")
       == "Ana (north, student 1): absent, present\n"
   })
 }
 
 test "each household is served once it's let go, however many others are held" with scenarios {
   with_office(() => {
-    ids = write_district(office.cases_at_once + 3, "absent")
+    ids = write_district(cases_at_once + 3, "absent")
     _ = output("import office district.csv")
     _ = write_district(ids.size, "late")
     (arguments, served) = each(
