@@ -8,10 +8,6 @@ pub data Plan { cutoff: time.Date, closed: Set<time.Date>, pending: Map<Id, Set<
 // How many records have gone, and what went wrong.
 pub data Tally { removed: Int = 0, problems: List<LogLine> = [] }
 
-// Returns the day that a file belongs to. A save that was killed leaves a hidden copy, whose name
-// begins with a dot and then the name of the file.
-fn date_in(name: Str) -> time.Date? { time.Date.read(name.trim_prefix(".").cut('.').0) }
-
 spec fn are_old(days: Map<time.Date, List<Text>>, cutoff: time.Date) -> Bool {
   every date, names in days {
     date < cutoff and every name in names { date_in(name) == date }
@@ -31,10 +27,6 @@ fn old_files(folder: Path, cutoff: time.Date) -> Map<time.Date, List<Text>> {
   }
 
   found
-}
-
-pub fn Office.sections(self) -> List<Int> {
-  io.list_names("{@top}/register").filter_map(name => name.parse_digits(10))
 }
 
 pub fn Office.old_pages(self, section: Int, cutoff: time.Date) -> List<time.Date> {
@@ -100,8 +92,6 @@ pub fn Office.purge_household(self, household: Id, plan: Plan, edit tally: Tally
 
   true
 }
-
-fn Office.is_flagged(self, case: Case) -> Bool { io.exists(@flag_file(case)) }
 
 data OwesLetter {}
 

@@ -1,0 +1,184 @@
+// Posts a household's letters, one at a time. recovery.stet says why the steps come in this order.
+part of office
+
+pub type Outcome =
+  | posted(Text)  // A letter is now at this place, and there may be more to send.
+  | settling(Duration)  // Nothing will be due sooner than this, unless a mark comes in.
+  | outdated(List<Mark>)  // Nothing went, since the Record lacks these marks from the register.
+  | claimed(Letter)  // It didn't go, since another process has claimed a section that it needs.
+  | unreadable(Letter, LogLine)  // It didn't go, since a page that it needs has this problem.
+  | all_skipped  // The only letters that are owed were skipped.
+  | finished
+  | busy  // Another process has claimed the household.
+
+// Claims a household, and posts the case's next letter that's due and isn't among the `skipped`.
+// The lock lasts from reading the marks until the letter has gone, so no mark can come in between.
+pub fn Office.post_next(self, case: Case, settle: Duration, skipped: [Letter] = []) -> Outcome {
+  proved require every letter in skipped { not letter.is_good_news() }
+
+  // No section holds up good news. Only a claim on the household itself makes a case busy.
+  claim if succeeds and result is :claimed(letter) | :unreadable(letter, _) {
+    not letter.is_good_news() and not skipped.has(letter)
+  }
+
+  claim if succeeds and result is :busy { Office.recover never called }
+  claim if succeeds and result is :all_skipped { not skipped.is_empty() }
+
+  // A panic would stop the sender for every household, and again each time that it was started.
+  claim never panics
+
+  // The Record is read only after its household has been claimed, and a stopped sender's work
+  // tidied.
+  claim before Office.recover(_, _) { io.lock(shared: false) returned _ }
+  claim before load(_) { Office.recover(case: case) returned _ }
+  claim before load(_) { has_synced_household(case) }
+
+  // A case is finished only once it owes nothing.
+  claim if succeeds and result is :finished { last Record.drafts returned owed and owed.is_empty() }
+
+  // What's written is the text of the letter that the Record sealed.
+  claim before io.stage(_, written, _, _) {
+    last Record.seal(settle: settle) returned some(sealed)
+      and last wording.letter_text(case: case, letter: sealed) returned text
+      and written == text.bytes
+  }
+
+  // `recover` relies on this order: the draft, then DATE.next, and only then the renames.
+  claim before io.save(_, _, _) { io.stage(durable: true) returned _ }
+  claim before io.rename(_, _, _) {
+    if Office.recover returned _ { io.save(durable: true) returned _ }
+  }
+
+  // Each rename is synced before the next, and before the letter is called posted.
+  claim before io.rename(_, _, _) { has_synced_renames() }
+  claim if succeeds { has_synced_renames() }
+
+  // A letter goes only if the register has no mark against it.
+  claim before io.rename(_, _, _) {
+    if Office.recover returned _ {
+      last Record.seal returned some(sealed)
+        and last Office.find_missed(letter: sealed) returned some(missed)
+        and missed.is_empty()
+    }
+  }
+
+  // It never waits inside a lock, even a shared one.
+  claim before io.lock(_, wait, _) { wait == 0s }
+
+  _lock = io.lock("{@case_folder(case)}/", 0s) catch io.Error { reason: :busy, .. } { return :busy }
+  @recover(case)
+  var record = load(@record_file(case))
+  now = Clock.now()
+  letter = record.seal(now, settle, skipped) else {
+    if not record.drafts().is_empty() {
+      return :settling(record.time_to_settle(now, settle) else return :all_skipped)
+    }
+
+    io.remove(@flag_file(case), durable: false)
+    return :finished
+  }
+
+  (tray, name) = (tray_for(letter), wording.file_name(case, letter))
+  posted: Path = "{@tray_folder(tray)}/{name}"
+  io.stage(posted, wording.letter_text(case, record, letter), at: @draft_file(tray, case))
+  io.save(@next_file(case), encode(record))
+
+  // Each section has many other families' children, so it isn't held during any of these syncs.
+  var sections = Map<Int, io.Lock>()
+  found = @find_missed(case, record, letter, edit sections) catch e {
+    return :unreadable(letter, "{e}")
+  }
+
+  missed = found else return :claimed(letter)
+  if not missed.is_empty() { return :outdated(missed) }
+  io.rename(@draft_file(tray, case), posted, durable: false)
+  _ = take sections
+  io.sync(@tray_folder(tray))
+  prove has_synced_renames()
+  io.rename(@next_file(case), @record_file(case))
+  :posted("{tray.name}/{name}")
+}
+
+spec fn has_synced_renames() -> Bool {
+  after io.rename(_, _, durable) returned _ {
+    durable or any Office.tray_folder(_, _) returned folder { io.sync(folder) returned _ }
+  }
+}
+
+// Returns the register's marks that the Record lacks, for the children in a letter. An import has
+// yet to bring those here, and may have been stopped. If the letter reports an absence, their
+// sections are left in `held`, so that no more can come. Returns none if an import has claimed one.
+fn Office.find_missed(
+  self,
+  case: Case,
+  record: Record,
+  letter: Letter,
+  edit held: Map<Int, io.Lock>,
+) -> List<Mark>? {
+  proved require every pupil in letter.pupils() { record.children.has(pupil) }
+
+  // It returns no marks only if it has looked for each of those children, and found nothing new.
+  claim if succeeds
+      and result is some(missed)
+      and missed.is_empty()
+      and letter is :notice(_) | :follow_up(_) | :alert(_, _) {
+    every pupil in letter.pupils() {
+      any register.find_stamps(_, asked, home) returned found {
+        asked == pupil
+          and home == case.household
+          and every stamp in found { record.children[pupil].has(stamp) }
+      }
+    }
+  }
+
+  // An absence isn't reported from a page that has failed its check.
+  claim before register.find_stamps(_, asked, _) {
+    letter.is_good_news() or last register.checked_extract(pupil: asked) returned _
+  }
+
+  // Nothing that's wrong with a section holds up good news.
+  claim if letter.is_good_news() { succeeds and result is not none }
+
+  var missed = List<Mark>()
+  for pupil in letter.pupils() {
+    child = record.children[pupil]
+    section = register.section_of(pupil)
+    file = @page_file(section, case.date)
+    if letter.is_good_news() {
+      // It too says whether the child is away, so it counts what it can read. They can't be, once a
+      // mark without a time accounts for them.
+      if child.latest_reversal()?.time is none { continue }
+      missed.append(@find_lacked(read_page(file), case, pupil, child) catch _ { continue })
+      continue
+    }
+
+    if not held.has(section) {
+      io.make_folders(@section_folder(section), durable: false)
+      held[section] = io.lock(
+        "{@section_folder(section)}/",
+        0s,
+        shared: true,
+      ) catch io.Error { reason: :busy, .. } {
+        return none
+      }
+    }
+
+    page = read_page(file)
+    theirs = register.checked_extract(page, pupil) catch e {
+      fail Damaged { file: file.display(), problem: "{e}" }
+    }
+
+    missed.append(@find_lacked(theirs, case, pupil, child))
+  }
+
+  missed
+}
+
+fn Office.find_lacked(self, page: [u8], case: Case, pupil: Pupil, child: Child) -> List<Mark> {
+  found = register.find_stamps(page.utf8_lossy(), pupil, case.household)
+  lacked = found.filter(stamp => not child.has(stamp))
+
+  // The import may have been stopped before its sync, and the other homes rely on the register.
+  if not lacked.is_empty() { io.sync(@section_folder(register.section_of(pupil))) }
+  lacked.map(stamp => Mark { pupil, name: child.name, stamp })
+}
