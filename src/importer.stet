@@ -118,7 +118,7 @@ fn Import.enter(edit self, shared_folder: Office, section: Int) {
     return
   }
 
-  days = take entered else return
+  :done(days) = take entered else return
   batches = @unentered.swap_remove(section) else panic("the section was still to be entered")
   for day in take days {
     date = day.date
@@ -144,32 +144,32 @@ fn Import.enter(edit self, shared_folder: Office, section: Int) {
 
 // Tries once to save each case's marks.
 fn Import.deliver(edit self, shared_folder: Office) {
-  attempts = work_on_cases(@undelivered.keys(), (case, edit problems) => {
-    @attempt(shared_folder, case) catch e {
+  deliveries = work_on_cases(@undelivered.keys(), (case, edit problems) => {
+    @deliver_to(shared_folder, case) catch e {
       problems.push("{e}")
-      Attempt.failed
+      Delivery.failed
     }
   })
 
-  for (case, outcome) in attempts.outcomes {
+  for (case, outcome) in deliveries.outcomes {
     if outcome is :failed { @has_failed = true }
-    if outcome is not :busy { _ = @undelivered.swap_remove(case) }
+    if outcome is not :claimed { _ = @undelivered.swap_remove(case) }
   }
 }
 
-type Attempt = saved | busy | failed
+type Delivery = saved | claimed | failed
 
 // A case is saved whole, so it waits for all of its children's sections, and fails with any.
-fn Import.attempt(self, shared_folder: Office, case: Case) -> Attempt {
+fn Import.deliver_to(self, shared_folder: Office, case: Case) -> Delivery {
   var counted = List<Mark>()
   for pupil in Set.of(@undelivered[case]) {
     child = @histories.get((case.date, pupil)) else {
-      return if @unentered.has(section_of(pupil)) { :busy } else { :failed }
+      return if @unentered.has(section_of(pupil)) { :claimed } else { :failed }
     }
 
     home = child.homes[case.household]
     for stamp in home.stamps { counted.push(Mark { pupil, name: home.name, stamp }) }
   }
 
-  if shared_folder.add_marks(case, counted) is none { :busy } else { :saved }
+  if shared_folder.add_marks(case, counted) is :claimed { :claimed } else { :saved }
 }

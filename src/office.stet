@@ -31,6 +31,16 @@ import ./wording
 
 pub type Office { top: Path }
 
+// What came of work that has to claim a household or a section. It's `claimed` if another process
+// has that folder, and then nothing was done.
+pub type Attempt<T> = done(T) | claimed
+
+// Claims a folder until the lock is dropped. It never waits, so that a task isn't kept from the
+// free folders by a stuck one.
+fn try_lock(folder: Path, shared: Bool = false) -> Attempt<io.Lock> {
+  :done(io.lock("{folder}/", 0s, shared) catch io.Error { reason: :busy, .. } { return :claimed })
+}
+
 type Tray = outbox | officer
 
 fn tray_for(letter: Letter) -> Tray {

@@ -16,7 +16,7 @@ fn case_of(household: Id) -> Case {
 fn Office.mark(self, case: Case, status: Status) {
   pupil = marks.Pupil { school: "north", student: "1" }
   added = @add_marks(case, [Mark { pupil, name: "Ana", stamp: Stamp { status } }])
-  expect added is not none
+  expect added is :done(_)
 }
 
 test "a watch tells of each import that leaves a letter owed, and of no other" {
@@ -135,7 +135,7 @@ fn Office.mark_twins(self, case: Case, status: Status) {
     }
   })
 
-  expect @add_marks(case, reported) is not none
+  expect @add_marks(case, reported) is :done(_)
 }
 
 test "a sender that's stopped before its last sync, and then a power cut, repeat no letter" {

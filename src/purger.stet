@@ -4,7 +4,7 @@ import cores
 import system
 import time
 import ./marks { Case }
-import ./office { Office, Plan, Tally }
+import ./office { Attempt, Office, Plan, Tally }
 import ./rounds { retry_claimed }
 
 // It isn't complete if something of an old day may be left, which has been logged.
@@ -64,30 +64,30 @@ fn registered_days(shared_folder: Office, cutoff: time.Date) -> Set<time.Date> {
   }))
 }
 
-// Clears each place, and comes back to those where `clear` returns false. Problems are logged after
+// Clears each place, and comes back to those that are claimed. Problems are logged after
 // each round, when no lock is held. Returns the places that had any.
 fn Purge.sweep<T: Owned + Copy, E: Shown>(
   edit self,
   places: [T],
   name: readonly fn(T) -> Text,
-  clear: concurrent fn(T, edit Tally) -> Bool fails E,
+  clear: concurrent fn(T, edit Tally) -> Attempt<()> fails E,
 ) -> List<T> {
   var uncleared = List<T>()
   retry_claimed(places, name, round => {
     // Removing a file can wait for the disk, and no other task on that core runs meanwhile.
     attempts = cores.map(round, place => {
       var tally = Tally {}
-      is_done = clear(place, edit tally) catch e {
+      attempt = clear(place, edit tally) catch e {
         tally.problems.push("{system.unquoted_line(name(place))}: {e}")
-        true
+        :done(())
       }
 
-      (is_done, tally)
+      (attempt, tally)
     })
 
     var claimed = List<T>()
-    for at, (is_done, tally) in attempts {
-      if not is_done { claimed.push(round[at]) }
+    for at, (attempt, tally) in attempts {
+      if attempt is :claimed { claimed.push(round[at]) }
       if not tally.problems.is_empty() { uncleared.push(round[at]) }
       @removed += tally.removed
       for problem in tally.problems { @report(problem) }

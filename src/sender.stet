@@ -11,13 +11,13 @@ import ./rounds { Round, retry_claimed, work_on_cases }
 const sweep_interval = 1m
 
 // Most claims last for a few syncs.
-const busy_retry = 250ms
+const claimed_retry = 250ms
 
 // A wait of no time would read no changes.
 const shortest_wait = 10ms
 
 // A case is finished when no more of its letters can go, until a mark comes or a page is mended.
-type Visit = settling(Duration) | finished | busy | failed
+type Visit = settling(Duration) | finished | claimed | failed
 
 // Posts all of a case's letters that are due, and prints where each went. One that its section of
 // the register holds up is skipped, so that those behind it still go.
@@ -29,7 +29,7 @@ fn visit(
 ) -> Visit {
   // Only the office ends a visit, by failing or by having no more to post.
   claim fails == (Office.post_next failed _ or Office.add_marks failed _)
-  claim not last Office.post_next returned :posted(_) | :claimed(_) | :unreadable(_, _)
+  claim not last Office.post_next returned :posted(_) | :section_claimed(_) | :unreadable(_, _)
 
   var skipped = List<Letter>(), is_claimed = false, page_problems = List<LogLine>()
   var ending = Visit.finished
@@ -39,8 +39,8 @@ fn visit(
       :posted(place) => io.write_stdout("{place}\n") catch e {
         problems.push("posted {place}, but couldn't print that: {e}")
       }
-      :outdated(missed) => if shared_folder.add_marks(case, missed) is none { return :busy }
-      :claimed(letter) => {
+      :outdated(missed) => if shared_folder.add_marks(case, missed) is :claimed { return :claimed }
+      :section_claimed(letter) => {
         skipped.push(letter)
         is_claimed = true
       }
@@ -53,12 +53,12 @@ fn visit(
         break
       }
       :all_skipped | :finished => break
-      :busy => return :busy
+      :claimed => return :claimed
     }
   }
 
-  // A busy case is tried several times a second, so its pages' problems wait for the last try.
-  if is_claimed { return :busy }
+  // A claimed case is tried several times a second, so its pages' problems wait for the last try.
+  if is_claimed { return :claimed }
   problems += page_problems
   ending
 }
@@ -83,7 +83,7 @@ pub fn send_due(shared_folder: Office, settle: Duration) -> Bool {
     cases => {
       visits = visit_all(shared_folder, cases, settle)
       if visits.has_problems { has_failed = true }
-      visits.outcomes.filter(((_, ending)) => ending is :busy).map(((case, _)) => case)
+      visits.outcomes.filter(((_, ending)) => ending is :claimed).map(((case, _)) => case)
     },
   )
 
@@ -107,7 +107,7 @@ pub fn watch(shared_folder: Office, settle: Duration) {
     for (case, ending) in visit_all(shared_folder, due, settle).outcomes {
       match ending {
         :settling(left) => next_visits[case] = now + left
-        :busy => next_visits[case] = Clock.monotonic() + busy_retry
+        :claimed => next_visits[case] = Clock.monotonic() + claimed_retry
         :finished | :failed => next_visits.swap_remove(case)
       }
     }

@@ -7,22 +7,23 @@ pub data Batch { saved: List<Row> = [], reported: List<Row> = [] }
 // How many of a day's rows were new, and the histories of the children that they're about.
 pub data Entered { date: time.Date, added: Int, children: Map<Pupil, History> }
 
-// Saves one section's rows in the register, and says what came of each day's. Returns none if
-// another process has claimed the section.
-pub fn Office.enter(self, section: Int, days: Map<time.Date, Batch>) -> List<Entered>? {
+// Saves one section's rows in the register, and says what came of each day's.
+pub fn Office.enter(self, section: Int, days: Map<time.Date, Batch>) -> Attempt<List<Entered>> {
   // A Page is read only once its section is claimed, and a power cut can't take it back.
   claim before read_page(_) {
     io.lock(shared: false) returned _ and has_synced_section(section)
   }
 
   io.make_folders(@section_folder(section), durable: false)
-  _lock = io.lock("{@section_folder(section)}/", 0s) catch io.Error { reason: :busy, .. } {
-    return none
-  }
+  :done(_lock) = try_lock(@section_folder(section)) else return :claimed
 
   io.sync_parent(@section_folder(section))
   io.sync(@section_folder(section))
-  tasks.map(days.keys(), max_tasks: cases_at_once, date => @enter_day(section, date, days[date]))
+  entered = tasks.map(days.keys(), max_tasks: cases_at_once, date => {
+    @enter_day(section, date, days[date])
+  })
+
+  :done(entered)
 }
 
 spec fn has_synced_section(section: Int) -> Bool {

@@ -2,26 +2,27 @@
 part of office
 
 pub type Outcome =
-  | posted(Text)  // A letter is now at this place, and there may be more to send.
-  | settling(Duration)  // Nothing will be due sooner than this, unless a mark comes in.
+  | posted(Text)          // A letter is now at this place, and there may be more to send.
+  | settling(Duration)    // Nothing will be due sooner than this, unless a mark comes in.
   | outdated(List<Mark>)  // Nothing went, since the Record lacks these marks from the register.
-  | claimed(Letter)  // It didn't go, since another process has claimed a section that it needs.
+  // It didn't go, since another process has claimed a section that it needs.
+  | section_claimed(Letter)
   | unreadable(Letter, LogLine)  // It didn't go, since a page that it needs has this problem.
-  | all_skipped  // The only letters that are owed were skipped.
+  | all_skipped                  // The only letters that are owed were skipped.
   | finished
-  | busy  // Another process has claimed the household.
+  | claimed  // Another process has claimed the household.
 
 // Claims a household, and posts the case's next letter that's due and isn't among the `skipped`.
 // The lock lasts from reading the marks until the letter has gone, so no mark can come in between.
 pub fn Office.post_next(self, case: Case, settle: Duration, skipped: [Letter] = []) -> Outcome {
   proved require every letter in skipped { not letter.is_good_news() }
 
-  // No section holds up good news. Only a claim on the household itself makes a case busy.
-  claim if succeeds and result is :claimed(letter) | :unreadable(letter, _) {
+  // No section holds up good news. A case is `claimed` only if its household itself is.
+  claim if succeeds and result is :section_claimed(letter) | :unreadable(letter, _) {
     not letter.is_good_news() and not skipped.has(letter)
   }
 
-  claim if succeeds and result is :busy { Office.recover never called }
+  claim if succeeds and result is :claimed { Office.recover never called }
   claim if succeeds and result is :all_skipped { not skipped.is_empty() }
 
   // A panic would stop the sender for every household, and again each time that it was started.
@@ -57,7 +58,7 @@ pub fn Office.post_next(self, case: Case, settle: Duration, skipped: [Letter] = 
   claim before io.rename(_, _, _) {
     if Office.recover returned _ {
       last Record.seal returned some(sealed)
-        and last Office.find_missed(letter: sealed) returned some(missed)
+        and last Office.find_missed(letter: sealed) returned :done(missed)
         and missed.is_empty()
     }
   }
@@ -65,7 +66,7 @@ pub fn Office.post_next(self, case: Case, settle: Duration, skipped: [Letter] = 
   // It never waits inside a lock, even a shared one.
   claim before io.lock(_, wait, _) { wait == 0s }
 
-  _lock = io.lock("{@case_folder(case)}/", 0s) catch io.Error { reason: :busy, .. } { return :busy }
+  :done(_lock) = try_lock(@case_folder(case)) else return :claimed
   @recover(case)
   var record = load(@record_file(case))
   now = Clock.now()
@@ -89,7 +90,7 @@ pub fn Office.post_next(self, case: Case, settle: Duration, skipped: [Letter] = 
     return :unreadable(letter, "{e}")
   }
 
-  missed = found else return :claimed(letter)
+  :done(missed) = found else return :section_claimed(letter)
   if not missed.is_empty() { return :outdated(missed) }
   io.rename(@draft_file(tray, case), posted, durable: false)
   _ = take sections
@@ -107,19 +108,19 @@ spec fn has_synced_renames() -> Bool {
 
 // Returns the register's marks that the Record lacks, for the children in a letter. An import has
 // yet to bring those here, and may have been stopped. If the letter reports an absence, their
-// sections are left in `held`, so that no more can come. Returns none if an import has claimed one.
+// sections are left in `held`, so that no more can come.
 fn Office.find_missed(
   self,
   case: Case,
   record: Record,
   letter: Letter,
   edit held: Map<Int, io.Lock>,
-) -> List<Mark>? {
+) -> Attempt<List<Mark>> {
   proved require every pupil in letter.pupils() { record.children.has(pupil) }
 
   // It returns no marks only if it has looked for each of those children, and found nothing new.
   claim if succeeds
-      and result is some(missed)
+      and result is :done(missed)
       and missed.is_empty()
       and letter is :notice(_) | :follow_up(_) | :alert(_, _) {
     every pupil in letter.pupils() {
@@ -137,7 +138,7 @@ fn Office.find_missed(
   }
 
   // Nothing that's wrong with a section holds up good news.
-  claim if letter.is_good_news() { succeeds and result is not none }
+  claim if letter.is_good_news() { succeeds and result is :done(_) }
 
   var missed = List<Mark>()
   for pupil in letter.pupils() {
@@ -154,13 +155,8 @@ fn Office.find_missed(
 
     if not held.has(section) {
       io.make_folders(@section_folder(section), durable: false)
-      held[section] = io.lock(
-        "{@section_folder(section)}/",
-        0s,
-        shared: true,
-      ) catch io.Error { reason: :busy, .. } {
-        return none
-      }
+      :done(lock) = try_lock(@section_folder(section), shared: true) else return :claimed
+      held[section] = lock
     }
 
     page = read_page(file)
@@ -171,7 +167,7 @@ fn Office.find_missed(
     missed.append(@find_lacked(theirs, case, pupil, child))
   }
 
-  missed
+  :done(missed)
 }
 
 fn Office.find_lacked(self, page: [u8], case: Case, pupil: Pupil, child: Child) -> List<Mark> {

@@ -1,9 +1,8 @@
 // Reads households' records, and adds marks to them.
 part of office
 
-// Saves a case's marks, all or none, and returns how many it lacked. Returns none if another
-// process has claimed the household.
-pub fn Office.add_marks(self, case: Case, reported: [Mark]) -> Int? {
+// Saves a case's marks, all or none, and returns how many it lacked.
+pub fn Office.add_marks(self, case: Case, reported: [Mark]) -> Attempt<Int> {
   // The Record is read only after its household has been claimed, and a stopped sender's work
   // tidied.
   claim before Office.recover(_, _) { io.lock(shared: false) returned _ }
@@ -26,17 +25,17 @@ pub fn Office.add_marks(self, case: Case, reported: [Mark]) -> Int? {
   claim before Record.add_mark(_, _, _) { Record.drafts never called }
 
   // A mark that's counted as new has been saved, even among others that aren't.
-  claim if succeeds and result is some(count) and count > 0 { io.save(durable: true) returned _ }
+  claim if succeeds and result is :done(count) and count > 0 { io.save(durable: true) returned _ }
 
   // It doesn't say that the marks are in if their save or sync has failed.
-  claim if succeeds and result is not none {
+  claim if succeeds and result is :done(_) {
     io.save(durable: true) returned _ or last io.sync returned _
   }
 
   claim if succeeds { io.save never failed and io.open_to_write never failed }
 
   io.make_folders(@case_folder(case), durable: false)
-  _lock = io.lock("{@case_folder(case)}/", 0s) catch io.Error { reason: :busy, .. } { return none }
+  :done(_lock) = try_lock(@case_folder(case)) else return :claimed
   io.sync_parent(@case_folder(case))  // After the lock, so that a busy household costs no sync.
   @recover(case)
   var record = load(@record_file(case)), added = 0
@@ -50,7 +49,7 @@ pub fn Office.add_marks(self, case: Case, reported: [Mark]) -> Int? {
   // The flag comes first, so that a crash can't leave a letter that no sender will look for.
   if not record.drafts().is_empty() { io.open_to_write(@flag_file(case)).close() }
   if added > 0 { io.save(@record_file(case), encode(record)) }
-  added
+  :done(added)
 }
 
 // Returns a case as it stands, and changes nothing.

@@ -45,8 +45,8 @@ pub fn Office.pending_cases(self) -> List<Case> {
 
 pub fn Office.close(self, date: time.Date) { io.open_to_write(@closed_file(date)).close() }
 
-// Removes a household's old records. Returns false if another process has claimed it.
-pub fn Office.purge_household(self, household: Id, plan: Plan, edit tally: Tally) -> Bool {
+// Removes a household's old records.
+pub fn Office.purge_household(self, household: Id, plan: Plan, edit tally: Tally) -> Attempt<()> {
   claim never uses files except [
     files.read,
     io.make_folders,
@@ -68,7 +68,7 @@ pub fn Office.purge_household(self, household: Id, plan: Plan, edit tally: Tally
 
   folder = @household_folder(household)
   if plan.pending.has(household) { io.make_folders(folder, durable: false) }
-  _lock = io.lock("{folder}/", 0s) catch io.Error { reason: :busy, .. } { return false }
+  :done(_lock) = try_lock(folder) else return :claimed
   var days = old_files(folder, plan.cutoff)
   if plan.pending.get(household) is some(dates) {
     for date in dates {
@@ -90,7 +90,7 @@ pub fn Office.purge_household(self, household: Id, plan: Plan, edit tally: Tally
     if had_record { tally.removed += 1 }
   }
 
-  true
+  :done(())
 }
 
 data OwesLetter {}
@@ -133,19 +133,19 @@ pub fn Office.sync_removals(self, households: [Id]) {
   io.sync_all(folders + Tray.all.map(tray => @tray_folder(tray)) + [@waiting_folder()])
 }
 
-// Removes a section's pages for these old days. Returns false if another process has claimed it.
+// Removes a section's pages for these old days.
 pub fn Office.purge_section(
   self,
   section: Int,
   cutoff: time.Date,
   dates: Set<time.Date>,
   edit tally: Tally,
-) -> Bool {
+) -> Attempt<()> {
   claim never uses Log except [io.lock]
   claim before old_files(_, _) { io.lock(shared: false) returned _ }
 
   folder = @section_folder(section)
-  _lock = io.lock("{folder}/", 0s) catch io.Error { reason: :busy, .. } { return false }
+  :done(_lock) = try_lock(folder) else return :claimed
   for date, names in old_files(folder, cutoff) {
     if not dates.has(date) { continue }
     for name in names {
@@ -154,5 +154,5 @@ pub fn Office.purge_section(
   }
 
   io.sync(folder)
-  true
+  :done(())
 }
