@@ -22,11 +22,12 @@ import json
 import system
 import tasks
 import time
-import ./record { Child, Record, Letter }
 import ./history { History }
 import ./marks { Case, Id, Mark, Pupil, Row }
+import ./record { Child, Letter, Record }
 import ./register { Page }
 import ./rounds { cases_at_once }
+import ./stamps { Stamp }
 import ./wording
 
 pub type Office { top: Path }

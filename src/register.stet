@@ -80,26 +80,35 @@ fn rows_about(text: Str, pupil: Pupil) -> List<Str> {
   text.split_text("\n{pupil.school},{pupil.student},")[1..].map(rest => rest.cut('\n').0)
 }
 
-// Returns a page with just one child's rows. It fails if the saved page is damaged in a way that
-// could hide one of them.
-pub fn checked_extract(saved: [u8], pupil: Pupil) -> Text {
-  claim if succeeds { saved.ends_with("\n") }
-
-  rows = rows_about(checked_text(saved), pupil)
-  extract = blank_page + rows.map(row => "{pupil.school},{pupil.student},{row}\n").join("")
-  _ = csv.decode<Entry>(extract, ',') catch _ { fail Flaw.bad_row }
-  extract
-}
-
-// Returns the marks in a page's text that count in one of a child's homes, in order. In a damaged
-// page, it finds those that can still be made out.
-pub fn find_stamps(text: Str, pupil: Pupil, household: Id) -> List<Stamp> {
+// Returns the marks in a child's rows that count in one of their homes, in order.
+fn stamps_in(rows: [Str], household: Id) -> List<Stamp> {
   var found = List<Stamp>()
-  for row in rows_about(text, pupil) {
+  for row in rows {
     (mark, some(rest)) = row.cut(',') else continue
     stamp = Stamp.read(mark) else continue
     if stamp.status != :absent or rest.starts_with("{household},") { found.push_unique(stamp) }
   }
 
   found
+}
+
+// Fails unless an import could read each of these rows.
+fn check_rows(rows: [Str], pupil: Pupil) {
+  lines = rows.map(row => "{pupil.school},{pupil.student},{row}\n")
+  _ = csv.decode<Entry>(blank_page + lines.join(""), ',') catch _ { fail Flaw.bad_row }
+}
+
+// Returns a saved page's marks for a child in one home. It fails if the page is damaged in a way
+// that could hide one.
+pub fn checked_stamps(saved: [u8], pupil: Pupil, household: Id) -> List<Stamp> {
+  claim if succeeds { saved.ends_with("\n") }
+
+  rows = rows_about(checked_text(saved), pupil)
+  check_rows(rows, pupil)
+  stamps_in(rows, household)
+}
+
+// Returns the same marks, or in a damaged page, those that can still be made out.
+pub fn legible_stamps(saved: [u8], pupil: Pupil, household: Id) -> List<Stamp> {
+  stamps_in(rows_about(saved.utf8_lossy(), pupil), household)
 }

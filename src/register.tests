@@ -54,10 +54,9 @@ test "a search of a page finds just the marks that reading it does" (rows: List<
       pupil = Pupil { school, student }
       child = page.children.get(pupil) else History.new()
       for home in ids {
-        for text in [page.text, checked_extract(page.text, pupil)] {
-          expect find_stamps(text, pupil, home)
-            == (child.homes.get(home)?.stamps else child.reversals)
-        }
+        counted = child.homes.get(home)?.stamps else child.reversals
+        expect checked_stamps(page.text, pupil, home) == counted
+        expect legible_stamps(page.text, pupil, home) == counted
       }
     }
   }
@@ -68,7 +67,8 @@ test "a page keeps any name that a report can give" {
   page =
     page_of([Drawn { school: 0, student: 0, household: 0, name, stamp: Stamp { status: :absent } }])
   expect Page.read(page.text) == page
-  expect checked_extract(page.text, Pupil { school: ids[0], student: ids[0] }) == page.text
+  pupil = Pupil { school: ids[0], student: ids[0] }
+  expect checked_stamps(page.text, pupil, ids[0]) == [Stamp { status: :absent }]
 }
 
 test "a damaged page is refused" {

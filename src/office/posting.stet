@@ -92,10 +92,13 @@ pub fn Office.post_next(self, case: Case, settle: Duration, skipped: [Letter] = 
 
   :done(missed) = found else return :section_claimed(letter)
   if not missed.is_empty() { return :outdated(missed) }
+
+  // This rename seals the letter, so the sections have to be held until it's done. Otherwise an
+  // import could enter a mark after the search, for a child that the letter still calls absent.
   io.rename(@draft_file(tray, case), posted, durable: false)
   _ = take sections
   io.sync(@tray_folder(tray))
-  prove has_synced_renames()
+  prove has_synced_renames()  // That sync was the one for the seal.
   io.rename(@next_file(case), @record_file(case))
   :posted("{tray.name}/{name}")
 }
@@ -107,8 +110,8 @@ spec fn has_synced_renames() -> Bool {
 }
 
 // Returns the register's marks that the Record lacks, for the children in a letter. An import has
-// yet to bring those here, and may have been stopped. If the letter reports an absence, their
-// sections are left in `held`, so that no more can come.
+// yet to bring those here, and may have been stopped. Any sections that it claims are left in
+// `held`.
 fn Office.find_missed(
   self,
   case: Case,
@@ -124,7 +127,7 @@ fn Office.find_missed(
       and missed.is_empty()
       and letter is :notice(_) | :follow_up(_) | :alert(_, _) {
     every pupil in letter.pupils() {
-      any register.find_stamps(_, asked, home) returned found {
+      any register.checked_stamps(_, asked, home) returned found {
         asked == pupil
           and home == case.household
           and every stamp in found { record.children[pupil].has(stamp) }
@@ -132,46 +135,62 @@ fn Office.find_missed(
     }
   }
 
-  // An absence isn't reported from a page that has failed its check.
-  claim before register.find_stamps(_, asked, _) {
-    letter.is_good_news() or last register.checked_extract(pupil: asked) returned _
-  }
+  // An absence isn't reported from a page that hasn't been checked.
+  claim before register.legible_stamps(_, _, _) { letter.is_good_news() }
 
   // Nothing that's wrong with a section holds up good news.
   claim if letter.is_good_news() { succeeds and result is :done(_) }
 
-  var missed = List<Mark>()
-  for pupil in letter.pupils() {
-    child = record.children[pupil]
-    section = register.section_of(pupil)
-    file = @page_file(section, case.date)
-    if letter.is_good_news() {
-      // It too says whether the child is away, so it counts what it can read. They can't be, once a
-      // mark without a time accounts for them.
-      if child.latest_reversal()?.time is none { continue }
-      missed.append(@find_lacked(read_page(file), case, pupil, child) catch _ { continue })
-      continue
-    }
+  if letter is :correction(pupil) | :all_clear(pupil) | :stand_down(pupil, _) {
+    return :done(@missed_by_good_news(case, pupil, record.children[pupil]))
+  }
 
+  @missed_by_absences(case, record, letter.pupils(), edit held)
+}
+
+// Good news also says whether the child is away, so it counts the marks that it can read. But it
+// claims no section, and goes without them if anything fails.
+fn Office.missed_by_good_news(self, case: Case, pupil: Pupil, child: Child) -> List<Mark> {
+  // A child can't be away once a mark without a time accounts for them.
+  if child.latest_reversal()?.time is none { return [] }
+  page = read_page(@page_file(register.section_of(pupil), case.date)) catch _ { return [] }
+  @lacked(register.legible_stamps(page, pupil, case.household), pupil, child) catch _ { [] }
+}
+
+// An absence can't be reported while a mark against it could be hidden, or could still come. So
+// each child's page has to pass its check, and their section stays in `held`.
+fn Office.missed_by_absences(
+  self,
+  case: Case,
+  record: Record,
+  pupils: [Pupil],
+  edit held: Map<Int, io.Lock>,
+) -> Attempt<List<Mark>> {
+  proved require every pupil in pupils { record.children.has(pupil) }
+
+  var missed = List<Mark>()
+  for pupil in pupils {
+    section = register.section_of(pupil)
     if not held.has(section) {
       io.make_folders(@section_folder(section), durable: false)
       :done(lock) = try_lock(@section_folder(section), shared: true) else return :claimed
       held[section] = lock
     }
 
+    file = @page_file(section, case.date)
     page = read_page(file)
-    theirs = register.checked_extract(page, pupil) catch e {
+    found = register.checked_stamps(page, pupil, case.household) catch e {
       fail Damaged { file: file.display(), problem: "{e}" }
     }
 
-    missed.append(@find_lacked(theirs, case, pupil, child))
+    missed.append(@lacked(found, pupil, record.children[pupil]))
   }
 
   :done(missed)
 }
 
-fn Office.find_lacked(self, page: [u8], case: Case, pupil: Pupil, child: Child) -> List<Mark> {
-  found = register.find_stamps(page.utf8_lossy(), pupil, case.household)
+// Returns those of the marks that were found in the register that a child lacks.
+fn Office.lacked(self, found: [Stamp], pupil: Pupil, child: Child) -> List<Mark> {
   lacked = found.filter(stamp => not child.has(stamp))
 
   // The import may have been stopped before its sync, and the other homes rely on the register.
