@@ -101,7 +101,7 @@ test "a second power cut, while the first is being tidied up, loses or repeats n
 
   _ = shared_folder.post_next(case, 0s)
   expect notices + take_notice() == 1
-  expect shared_folder.post_next(case, 0s) == :finished
+  expect shared_folder.post_next(case, 0s) == :nothing_owed
   expect io.list_names("office/outbox") == []
 }
 

@@ -3,7 +3,7 @@ import io
 import tasks
 import ./record { Letter }
 import ./marks { Case }
-import ./office { Office }
+import ./office { Obstacle, Office }
 import ./rounds { Round, retry_claimed, work_on_cases }
 
 // A watching sender also looks at every waiting case this often. That retries the ones that failed,
@@ -16,8 +16,11 @@ const claimed_retry = 250ms
 // A wait of no time would read no changes.
 const shortest_wait = 10ms
 
-// A case is finished when no more of its letters can go, until a mark comes or a page is mended.
-type Visit = settling(Duration) | finished | claimed | failed
+type Visit =
+  | settling(Duration)
+  | idle     // No letter can go until a mark comes or a page is mended, so one may still be owed.
+  | claimed  // Another process has the household, or a section that one of its letters needs.
+  | failed
 
 // Posts all of a case's letters that are due, and prints where each went. One that its section of
 // the register holds up is skipped, so that those behind it still go.
@@ -29,37 +32,31 @@ fn visit(
 ) -> Visit {
   // Only the office ends a visit, by failing or by having no more to post.
   claim fails == (Office.post_next failed _ or Office.add_marks failed _)
-  claim not last Office.post_next returned :posted(_) | :section_claimed(_) | :unreadable(_, _)
+  claim not last Office.post_next returned :posted(_) | :held_up(_, _)
 
-  var skipped = List<Letter>(), is_claimed = false, page_problems = List<LogLine>()
-  var ending = Visit.finished
+  var skipped = Map<Letter, Obstacle>()
   loop {
-    match shared_folder.post_next(case, settle, skipped) {
+    match shared_folder.post_next(case, settle, skipped.keys()) {
       // A plain print would stop every task for a slow reader, while they hold their households.
       :posted(place) => io.write_stdout("{place}\n") catch e {
         problems.push("posted {place}, but couldn't print that: {e}")
       }
       :outdated(missed) => if shared_folder.add_marks(case, missed) is :claimed { return :claimed }
-      :section_claimed(letter) => {
-        skipped.push(letter)
-        is_claimed = true
-      }
-      :unreadable(letter, problem) => {
-        skipped.push(letter)
-        page_problems.push(problem)
-      }
-      :settling(left) => {
-        ending = :settling(left)
-        break
-      }
-      :all_skipped | :finished => break
+      :held_up(letter, obstacle) => skipped[letter] = obstacle
+      :settling(left) => return end_visit(:settling(left), skipped.values(), edit problems)
+      :all_skipped | :nothing_owed => return end_visit(:idle, skipped.values(), edit problems)
       :claimed => return :claimed
     }
   }
+}
 
-  // A claimed case is tried several times a second, so its pages' problems wait for the last try.
-  if is_claimed { return :claimed }
-  problems += page_problems
+// A claimed case is tried several times a second, so its pages' problems wait for the last try.
+fn end_visit(take ending: Visit, obstacles: [Obstacle], edit problems: List<LogLine>) -> Visit {
+  if obstacles.any(obstacle => obstacle is :claimed_section) { return :claimed }
+  for obstacle in obstacles {
+    if obstacle is :bad_page(problem) { problems.push(problem) }
+  }
+
   ending
 }
 
@@ -108,7 +105,7 @@ pub fn watch(shared_folder: Office, settle: Duration) {
       match ending {
         :settling(left) => next_visits[case] = now + left
         :claimed => next_visits[case] = Clock.monotonic() + claimed_retry
-        :finished | :failed => next_visits.swap_remove(case)
+        :idle | :failed => next_visits.swap_remove(case)
       }
     }
 

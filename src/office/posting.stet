@@ -1,15 +1,16 @@
 // Posts a household's letters, one at a time. recovery.stet says why the steps come in this order.
 part of office
 
+// What keeps a letter from going, though it's due.
+pub type Obstacle = claimed_section | bad_page(LogLine)
+
 pub type Outcome =
-  | posted(Text)          // A letter is now at this place, and there may be more to send.
-  | settling(Duration)    // Nothing will be due sooner than this, unless a mark comes in.
+  | posted(Text)  // A letter is now at this place, and there may be more to send.
+  | settling(Duration)  // Nothing will be due sooner than this, unless a mark comes in.
   | outdated(List<Mark>)  // Nothing went, since the Record lacks these marks from the register.
-  // It didn't go, since another process has claimed a section that it needs.
-  | section_claimed(Letter)
-  | unreadable(Letter, LogLine)  // It didn't go, since a page that it needs has this problem.
-  | all_skipped                  // The only letters that are owed were skipped.
-  | finished
+  | held_up(Letter, Obstacle)  // It didn't go, but those behind it may.
+  | all_skipped  // The only letters that are owed were skipped.
+  | nothing_owed
   | claimed  // Another process has claimed the household.
 
 // Claims a household, and posts the case's next letter that's due and isn't among the `skipped`.
@@ -18,7 +19,7 @@ pub fn Office.post_next(self, case: Case, settle: Duration, skipped: [Letter] = 
   proved require every letter in skipped { not letter.is_good_news() }
 
   // No section holds up good news. A case is `claimed` only if its household itself is.
-  claim if succeeds and result is :section_claimed(letter) | :unreadable(letter, _) {
+  claim if succeeds and result is :held_up(letter, _) {
     not letter.is_good_news() and not skipped.has(letter)
   }
 
@@ -34,8 +35,10 @@ pub fn Office.post_next(self, case: Case, settle: Duration, skipped: [Letter] = 
   claim before load(_) { Office.recover(case: case) returned _ }
   claim before load(_) { has_synced_household(case) }
 
-  // A case is finished only once it owes nothing.
-  claim if succeeds and result is :finished { last Record.drafts returned owed and owed.is_empty() }
+  // It says that nothing is owed only if that's so.
+  claim if succeeds and result is :nothing_owed {
+    last Record.drafts returned owed and owed.is_empty()
+  }
 
   // What's written is the text of the letter that the Record sealed.
   claim before io.stage(_, written, _, _) {
@@ -76,7 +79,7 @@ pub fn Office.post_next(self, case: Case, settle: Duration, skipped: [Letter] = 
     }
 
     io.remove(@flag_file(case), durable: false)
-    return :finished
+    return :nothing_owed
   }
 
   (tray, name) = (tray_for(letter), wording.file_name(case, letter))
@@ -87,10 +90,10 @@ pub fn Office.post_next(self, case: Case, settle: Duration, skipped: [Letter] = 
   // Each section has many other families' children, so it isn't held during any of these syncs.
   var sections = Map<Int, io.Lock>()
   found = @find_missed(case, record, letter, edit sections) catch e {
-    return :unreadable(letter, "{e}")
+    return :held_up(letter, :bad_page("{e}"))
   }
 
-  :done(missed) = found else return :section_claimed(letter)
+  :done(missed) = found else return :held_up(letter, :claimed_section)
   if not missed.is_empty() { return :outdated(missed) }
 
   // This rename seals the letter, so the sections have to be held until it's done. Otherwise an
