@@ -46,16 +46,12 @@ fn add_rows(shared_folder: Office, report: [Row], closed: [time.Date]) -> Int? {
 
   for case in job.undelivered.keys() { job.find_saved_marks(shared_folder, case) }
   if not closed.is_empty() { job.find_kept_marks(shared_folder, report, closed) }
-  retry_claimed(
-    job.undelivered.keys(),
-    case => case.household,
-    _ => {
-      // One section at a time, since an import that's stopped keeps others out of those it holds.
-      for section in job.unentered.keys() { job.enter(shared_folder, section) }
-      job.deliver(shared_folder)
-      job.undelivered.keys()
-    },
-  )
+  retry_claimed(() => {
+    // One section at a time, since an import that's stopped keeps others out of those it holds.
+    for section in job.unentered.keys() { job.enter(shared_folder, section) }
+    job.deliver(shared_folder)
+    job.undelivered.map((case, _) => case.household)
+  })
 
   if job.has_failed { none } else { job.added }
 }

@@ -68,14 +68,14 @@ fn registered_days(shared_folder: Office, cutoff: time.Date) -> Set<time.Date> {
 // each round, when no lock is held. Returns the places that had any.
 fn Purge.sweep<T: Owned + Copy, E: Shown>(
   edit self,
-  places: [T],
+  take places: List<T>,
   name: readonly fn(T) -> Text,
   clear: concurrent fn(T, edit Tally) -> Attempt<()> fails E,
 ) -> List<T> {
-  var uncleared = List<T>()
-  retry_claimed(places, name, round => {
+  var left = places, uncleared = List<T>()
+  retry_claimed(() => {
     // Removing a file can wait for the disk, and no other task on that core runs meanwhile.
-    attempts = cores.map(round, place => {
+    attempts = cores.map(left, place => {
       var tally = Tally {}
       attempt = clear(place, edit tally) catch e {
         tally.problems.push("{system.unquoted_line(name(place))}: {e}")
@@ -87,13 +87,14 @@ fn Purge.sweep<T: Owned + Copy, E: Shown>(
 
     var claimed = List<T>()
     for at, (attempt, tally) in attempts {
-      if attempt is :claimed { claimed.push(round[at]) }
-      if not tally.problems.is_empty() { uncleared.push(round[at]) }
+      if attempt is :claimed { claimed.push(left[at]) }
+      if not tally.problems.is_empty() { uncleared.push(left[at]) }
       @removed += tally.removed
       for problem in tally.problems { @report(problem) }
     }
 
-    claimed
+    left = claimed
+    left.map(place => name(place))
   })
 
   uncleared

@@ -57,15 +57,14 @@ pub fn work_on_cases<T: Owned>(
 // Most claims last for a few syncs, so one that lasts this long is worth a line in the log.
 const stuck_after = 10s
 
-// Goes round the jobs until none is left. `try_each` returns those that another process has
-// claimed. They're all tried in every round, so one that's let go never queues behind a stuck one.
-// `place` names what a job has to claim.
-pub fn retry_claimed<T: Owned>(jobs: [T], place: fn(T) -> Text, try_each: fn([T]) -> List<T>) {
-  var claimed = try_each(jobs), rounds = 1, has_warned = false
+// Repeats `round` until it's done. Each round tries all the work that's left, so a place that's let
+// go never queues behind a stuck one. It returns the names of the places that it found claimed.
+pub fn retry_claimed(round: fn() -> List<Text>) {
+  var claimed = round(), rounds = 1, has_warned = false
   began = Clock.monotonic()
   while not claimed.is_empty() {
     if not has_warned and Clock.monotonic() - began >= stuck_after {
-      for name in Set.of(claimed.map(job => place(job))) {
+      for name in Set.of(claimed) {
         Log.line(
           "absence: waiting for {system.unquoted_line(name)}, which another process has claimed"
         )
@@ -75,7 +74,7 @@ pub fn retry_claimed<T: Owned>(jobs: [T], place: fn(T) -> Text, try_each: fn([T]
     }
 
     :woke = tasks.sleep(backoff.delay_after(rounds, 2ms, 100ms)) else fail NoAnswer {}
-    claimed = try_each(claimed)
+    claimed = round()
     rounds += 1
   }
 }

@@ -73,16 +73,13 @@ fn visit_all(shared_folder: Office, cases: [Case], settle: Duration) -> Round<Vi
 // Posts every letter that's due now, and returns false if some case had a problem.
 pub fn send_due(shared_folder: Office, settle: Duration) -> Bool {
   // Households that others have claimed are left for last, so that senders spread out.
-  var has_failed = false
-  retry_claimed(
-    shared_folder.waiting_cases(),
-    case => case.household,
-    cases => {
-      visits = visit_all(shared_folder, cases, settle)
-      if visits.has_problems { has_failed = true }
-      visits.outcomes.filter(((_, ending)) => ending is :claimed).map(((case, _)) => case)
-    },
-  )
+  var cases = shared_folder.waiting_cases(), has_failed = false
+  retry_claimed(() => {
+    visits = visit_all(shared_folder, cases, settle)
+    if visits.has_problems { has_failed = true }
+    cases = visits.outcomes.filter(((_, ending)) => ending is :claimed).map(((case, _)) => case)
+    cases.map(case => case.household)
+  })
 
   not has_failed
 }
