@@ -3,7 +3,6 @@
 // The register puts racing imports in order. Of one that reverses an absence and one that names
 // another home, the later sees what the earlier did, and takes the child's marks to that home.
 import time
-import ./record { Child }
 import ./history { History }
 import ./marks { Case, Mark, Pupil, Row }
 import ./office { Batch, Damaged, Office }
@@ -22,21 +21,13 @@ type Import {
 // Returns how many marks were new, or none if some may not have been saved. A household that fails,
 // or that a stuck process has claimed, doesn't keep the others' marks out.
 pub fn add_all(shared_folder: Office, report: [Row]) -> Int? {
-  dates = Set.of(report.map(row => row.case.date)).keys()
-  closed_at_first = dates.filter(date => shared_folder.is_closed(date))
+  closed_at_first = closed_days(shared_folder, report)
   added = add_rows(shared_folder, report, closed_at_first)
-
-  // If a purge has closed a day meanwhile, its kept records have yet to be searched.
-  closed = dates.filter(date => shared_folder.is_closed(date))
-  overtaken = closed.filter(date => not closed_at_first.has(date))
-  again = add_rows(shared_folder, report.filter(row => overtaken.has(row.case.date)), overtaken)
-  for date in closed {
-    Log.line("absence: {date} has been purged, so its marks count only in records that were kept")
-  }
-
-  (try added) + (try again)
+  added_later = catch_up_with_purge(shared_folder, report, closed_at_first)
+  (try added) + (try added_later)
 }
 
+// `closed` has those of the report's days that a purge has closed.
 fn add_rows(shared_folder: Office, report: [Row], closed: [time.Date]) -> Int? {
   var job = Import {}
   for row in report {
@@ -44,8 +35,13 @@ fn add_rows(shared_folder: Office, report: [Row], closed: [time.Date]) -> Int? {
     job.undelivered.get_or_insert(row.case, []).push(row.mark.pupil)
   }
 
-  for case in job.undelivered.keys() { job.find_saved_marks(shared_folder, case) }
-  if not closed.is_empty() { job.find_kept_marks(shared_folder, report, closed) }
+  for case in job.undelivered.keys() {
+    // A record that can't be read is reported when it's delivered to, and its rows still count
+    // elsewhere.
+    job.add_saved_marks(shared_folder, case, Set.of(job.undelivered[case])) catch _ {}
+  }
+
+  if not closed.is_empty() { job.search_kept_records(shared_folder, report, closed) }
   retry_claimed(() => {
     // One section at a time, since an import that's stopped keeps others out of those it holds.
     for section in job.unentered.keys() { job.enter(shared_folder, section) }
@@ -60,48 +56,15 @@ fn Import.batch_for(edit self, row: Row) -> edit Batch {
   @unentered.get_or_insert(section_of(row.mark.pupil), Map()).get_or_insert(row.case.date, Batch {})
 }
 
-// A record that was saved before there was a register has marks that it lacks. They go in ahead of
-// the report's rows, so that they aren't counted as new.
-fn Import.find_saved_marks(edit self, shared_folder: Office, case: Case) {
-  // A record that can't be read is reported when it's delivered to, and its rows still count
-  // elsewhere.
-  children = shared_folder.saved_children(case) catch _ { return }
-  for pupil in Set.of(@undelivered[case]) {
-    if children.get(pupil) is some(child) { @add_saved(case, pupil, child) }
-  }
-}
-
-// A closed day keeps no row for a home to find later. So every record that it still has is searched
-// for the report's children, in case the register doesn't know of that home.
-fn Import.find_kept_marks(edit self, shared_folder: Office, report: [Row], closed: [time.Date]) {
-  reported = Set.of(report.map(row => (row.case.date, row.mark.pupil)))
-  for household in shared_folder.households() {
-    for date in closed {
-      case = Case { date, household }
-      children = {
-        if not shared_folder.has_record(case) { continue }
-        shared_folder.saved_children(case)
-      } catch e {
-        // A damaged record takes no marks, and is reported if any are delivered to it.
-        if e is not Damaged(_) {
-          Log.line("absence: {household} on {date}: {e}")
-          @has_failed = true
-        }
-
-        continue
-      }
-
-      for pupil, child in children {
-        if reported.has((date, pupil)) { @add_saved(case, pupil, child) }
-      }
+// A record may have marks for these children that the register lacks, as when it was saved before
+// there was one. They go in ahead of the report's rows, so that they aren't counted as new.
+fn Import.add_saved_marks(edit self, shared_folder: Office, case: Case, pupils: Set<Pupil>) {
+  for pupil, child in shared_folder.saved_children(case) {
+    if not pupils.has(pupil) { continue }
+    for mark in child.marks {
+      row = Row { case, mark: Mark { pupil, name: child.name, stamp: mark.stamp } }
+      @batch_for(row).saved.push(row)
     }
-  }
-}
-
-fn Import.add_saved(edit self, case: Case, pupil: Pupil, child: Child) {
-  for mark in child.marks {
-    row = Row { case, mark: Mark { pupil, name: child.name, stamp: mark.stamp } }
-    @batch_for(row).saved.push(row)
   }
 }
 
@@ -168,4 +131,52 @@ fn Import.deliver_to(self, shared_folder: Office, case: Case) -> Delivery {
   }
 
   if shared_folder.add_marks(case, counted) is :claimed { :claimed } else { :saved }
+}
+
+// The rest is only for days that a purge has closed.
+
+fn closed_days(shared_folder: Office, report: [Row]) -> List<time.Date> {
+  Set.of(report.map(row => row.case.date)).keys().filter(date => shared_folder.is_closed(date))
+}
+
+// A closed day keeps no row for a home to find later. So every record that it still has is searched
+// for the report's children, in case the register doesn't know of that home.
+fn Import.search_kept_records(
+  edit self,
+  shared_folder: Office,
+  report: [Row],
+  closed: [time.Date],
+) {
+  var reported = Map.of(closed, date => (date, Set<Pupil>()))
+  for row in report {
+    if edit reported.get(row.case.date) is some(pupils) { pupils.add(row.mark.pupil) }
+  }
+
+  for household in shared_folder.households() {
+    for date, pupils in reported {
+      case = Case { date, household }
+      {
+        if shared_folder.has_record(case) { @add_saved_marks(shared_folder, case, pupils) }
+      } catch e {
+        // A damaged record takes no marks, and is reported if any are delivered to it.
+        if e is Damaged(_) { continue }
+        Log.line("absence: {household} on {date}: {e}")
+        @has_failed = true
+      }
+    }
+  }
+}
+
+// If a purge closed a day during the import, its kept records have yet to be searched, so its rows
+// are added again. Logs each closed day, and returns what `add_rows` does.
+fn catch_up_with_purge(shared_folder: Office, report: [Row], closed_at_first: [time.Date]) -> Int? {
+  closed = closed_days(shared_folder, report)
+  overtaken = closed.filter(date => not closed_at_first.has(date))
+  rows = report.filter(row => overtaken.has(row.case.date))
+  added: Int? = if rows.is_empty() { 0 } else { add_rows(shared_folder, rows, overtaken) }
+  for date in closed {
+    Log.line("absence: {date} has been purged, so its marks count only in records that were kept")
+  }
+
+  added
 }
