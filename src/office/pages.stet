@@ -47,16 +47,20 @@ fn Office.enter_day(self, section: Int, date: time.Date, batch: Batch) -> Entere
     if page.add(row.case.household, row.mark) { added += 1 }
   }
 
-  if saved == register.blank_page.bytes
-      and @is_closed(date)
-      and not batch.saved.any(row => @has_record(row.case)) {
-    added = 0
+  if saved == register.blank_page.bytes and not @may_begin_page(date, batch) {
+    added = 0  // The rows are left out, and only a saved row counts as new.
   } else if page.text.bytes != saved {
     io.save(file, page.text)
   }
 
   pupils = Set.of(batch.reported.map(row => row.mark.pupil))
   Entered { date, added, children: page.into_histories(pupils) }
+}
+
+// A new page for a closed day would bring back names that a purge has removed. It's only needed if
+// a record that was kept has one of its children, since their marks reach that record through it.
+fn Office.may_begin_page(self, date: time.Date, batch: Batch) -> Bool {
+  not @is_closed(date) or batch.saved.any(row => @has_record(row.case))
 }
 
 fn read_page(file: Path) -> List<u8> {
