@@ -1,7 +1,7 @@
 // A record is one household's school day: the marks that have come in, and the letters that have
 // gone out. This module decides what's sent. It knows nothing of files or clocks, so its rules can
 // be proved.
-part away
+part away, seal_proof
 
 import json { Json }
 import ./marks { Mark, Name, Pupil }
@@ -204,6 +204,54 @@ spec fn Child.is_overdue(self, now: Moment, settle: Duration) -> Bool {
 spec fn Record.notice_must_wait(self, now: Moment, settle: Duration) -> Bool {
   (every letter in @sent { letter is not :notice(_) })
     and any pupil, child in @children { @is_missing(pupil) and is_fresh(child.since, now, settle) }
+}
+
+// Each absence that the letter reports has had its settling period.
+spec fn Record.has_waited(self, letter: Letter, now: Moment, settle: Duration) -> Bool {
+  every pupil, child in @children {
+    match letter {
+      :notice(listed) if listed.has(pupil) => not is_fresh(child.since, now, settle)
+      :follow_up(about) if about == pupil => not is_fresh(child.since, now, settle)
+      :alert(about, _) if about == pupil => child.is_overdue(now, settle)
+      else => true
+    }
+  }
+}
+
+// A stand-down never waits, and nor does an alert that has settled, unless it's skipped.
+spec fn Record.has_no_alert_or_stand_down_due(
+  self,
+  now: Moment,
+  settle: Duration,
+  skipped: [Letter],
+) -> Bool {
+  every pupil, child in @children {
+    if @has_open_alert(pupil) {
+      child.is_away()
+    } else {
+      not child.is_overdue(now, settle) or is_about(skipped, pupil)
+    }
+  }
+}
+
+// These never wait.
+spec fn Record.has_no_correction_or_all_clear_due(self) -> Bool {
+  every pupil: Pupil {
+    if @turned_up(pupil) { @is_dealt_with(pupil) }
+  }
+}
+
+// An absence that has settled waits only to share the notice with one that hasn't, or because its
+// own letter is skipped.
+spec fn Record.has_no_notice_or_follow_up_due(
+  self,
+  now: Moment,
+  settle: Duration,
+  skipped: [Letter],
+) -> Bool {
+  @notice_must_wait(now, settle) or every pupil, child in @children {
+    is_fresh(child.since, now, settle) or @is_dealt_with(pupil) or is_about(skipped, pupil)
+  }
 }
 
 // Adds a mark, and returns whether it was new. No mark replaces another, so the order that reports
@@ -437,6 +485,17 @@ pub fn Record.drafts(self) -> List<Letter> {
     }
   }
 
+  // Neither kind of draft is left out, and the notice comes once, before the letters that follow
+  // it.
+  claim every letter in @absence_drafts() { result.has(letter) }
+  claim every pupil, _ in @children {
+    if @away_draft(pupil) is some(letter) { result.has(letter) }
+  }
+
+  claim every letter in result {
+    letter is :alert(_, _) | :stand_down(_, _) or (letter is :notice(_)) != @has_notice()
+  }
+
   @absence_drafts() + @children.keys().filter_map(pupil => @away_draft(pupil))
 }
 
@@ -450,103 +509,25 @@ pub fn Record.seal(edit self, now: Moment, settle: Duration, skipped: [Letter] =
   claim if result is some(letter) { (old self).is_warranted(letter) and not skipped.has(letter) }
 
   // No absence is reported before it has settled.
-  claim every pupil, child in @children {
-    if result == :follow_up(pupil) or (result is some(:notice(listed)) and listed.has(pupil)) {
-      now - child.since >= settle or child.since - now >= settle
-    }
-  }
+  claim if result is some(letter) { @has_waited(letter, now, settle) }
 
-  claim every pupil, child in @children {
-    if result is some(:alert(about, _)) and about == pupil { child.is_overdue(now, settle) }
-  }
-
-  // A stand-down is never held back, and nor is an alert that has settled, unless it's skipped.
-  claim if result is none {
-    every pupil, child in @children {
-      if @has_open_alert(pupil) {
-        child.is_away()
-      } else {
-        not child.is_overdue(now, settle) or is_about(skipped, pupil)
-      }
-    }
-  }
-
-  // A correction or an all-clear is never held back.
-  claim if result is none {
-    every pupil: Pupil {
-      if @turned_up(pupil) { @is_dealt_with(pupil) }
-    }
-  }
-
-  // An absence that has settled waits only to share the notice with one that hasn't, or because its
-  // own letter is skipped.
-  claim if result is none and not @notice_must_wait(now, settle) {
-    every pupil, child in @children {
-      is_fresh(child.since, now, settle) or @is_dealt_with(pupil) or is_about(skipped, pupil)
-    }
-  }
-
-  // Nothing else is held back once the marks have all settled.
-  claim if result is none and (every _, child in @children { now - child.since >= settle }) {
-    every pupil: Pupil { @is_dealt_with(pupil) or is_about(skipped, pupil) }
-  }
+  // Nothing that's due is held back.
+  claim if result is none { @has_no_alert_or_stand_down_due(now, settle, skipped) }
+  claim if result is none { @has_no_correction_or_all_clear_due() }
+  claim if result is none { @has_no_notice_or_follow_up_due(now, settle, skipped) }
 
   // A draft that's held back, and isn't skipped, has a time to be tried again.
   claim if result is none {
     (every draft in @drafts() { skipped.has(draft) }) or @time_to_settle(now, settle) is not none
   }
 
-  drafts = @drafts()
-  letter = drafts.first_where(
-    draft => not skipped.has(draft) and not @is_settling(draft, now, settle)
-  ) else {
-    prove every draft in @absence_drafts() {
-      skipped.has(draft) or @is_settling(draft, now, settle)
-    }
-
-    prove every pupil, _ in @children {
-      if @away_draft(pupil) is some(draft) {
-        drafts.has(draft) and (is_about(skipped, pupil) or @is_settling(draft, now, settle))
-      }
-    }
-
-    prove every pupil, _ in @children {
-      if not @has_notice() and @is_missing(pupil) {
-        is_about(skipped, pupil) or @notice_must_wait(now, settle)
-      }
-    }
-
-    prove every pupil, child in @children {
-      if @has_notice() {
-        @is_dealt_with(pupil)
-          or (@is_missing(pupil)
-            and (is_fresh(child.since, now, settle) or is_about(skipped, pupil)))
-      }
-    }
-
-    prove if not @has_notice() {
-      every pupil: Pupil {
-        if @turned_up(pupil) { @is_dealt_with(pupil) }
-      }
-    }
-
-    prove every draft in drafts {
-      skipped.has(draft) or (@is_settling(draft, now, settle) and @is_warranted(draft))
-    }
-
+  letter = @drafts()
+      .first_where(draft => not skipped.has(draft) and not @is_settling(draft, now, settle)) else {
+    proof nothing_is_due(self, now, settle, skipped)
     return none
   }
 
-  prove if letter is :notice(_) { not @has_notice() }
-  prove if letter is :alert(pupil, _) { @was_marked(pupil, :absent) and @turned_up(pupil) }
-  spec before = @sent
   @sent.push(letter)
-  prove every pupil: Pupil {
-    count_alerts(@sent, pupil)
-      == count_alerts(before, pupil)
-        + if letter is :alert(about, _) and about == pupil { 1 } else { 0 }
-  }
-
-  prove every earlier in before { has_grounds(earlier, @children, @sent) }
+  proof letters_keep_their_grounds(old self, letter, @sent)
   letter
 }
