@@ -64,22 +64,22 @@ fn registered_days(shared_folder: Office, cutoff: time.Date) -> Set<time.Date> {
   }))
 }
 
-// Clears each place, and comes back to those that are claimed. Problems are logged after
-// each round, when no lock is held. Returns the places that had any.
+// Clears each place, and comes back to those that are claimed. Problems are logged after each
+// round, when no lock is held. Returns the places that had any.
 fn Purge.sweep<T: Owned + Copy, E: Shown>(
   edit self,
-  take places: List<T>,
+  places: [T],
   name: readonly fn(T) -> Text,
   clear: concurrent fn(T, edit Tally) -> Attempt<()> fails E,
 ) -> List<T> {
-  var left = places, uncleared = List<T>()
+  var left = copy places, uncleared = List<T>()
   retry_claimed(() => {
     // Removing a file can wait for the disk, and no other task on that core runs meanwhile.
     attempts = cores.map(left, place => {
       var tally = Tally {}
       attempt = clear(place, edit tally) catch e {
         tally.problems.push("{system.unquoted_line(name(place))}: {e}")
-        :done(())
+        :done(())  // A place that has failed isn't tried again.
       }
 
       (attempt, tally)
