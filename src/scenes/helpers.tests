@@ -133,11 +133,7 @@ pub fn names_below(folder: Path) -> List<Text> {
 
 // Returns the place and the text of each of the office's files.
 pub fn office_files() -> List<(Text, Text)> {
-  entries = main_host().run_function(() => {
-    io.walk("office", _ => true) catch _ { panic("the disk works") }
-  })
-
-  entries.filter_map(entry => ("{entry.name}", try read_file("office/{entry.name}")))
+  names_below("office").filter_map(place => (copy place, try read_file("office/{place}")))
 }
 
 pub fn section_of(school: Id, student: Id) -> Int {

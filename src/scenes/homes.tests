@@ -10,7 +10,7 @@ import ./helpers {
   show, show_home, summary, write_report,
 }
 import ./samples {
-  ana, ana_absent_twice, ana_all_clear, ana_correction, ana_late, notice, stone_correction,
+  ana, ana_absent_twice, ana_all_clear, ana_correction, ana_rivera_late, notice, stone_correction,
   stone_notice,
 }
 
@@ -22,7 +22,7 @@ fn is_marked_before_seal() -> Bool {
 
 test "a child who turns up under one home isn't announced to the other" with scenarios {
   with_office(() => {
-    expect run_import(ana_absent_twice + [ana_late]) == summary("3 marks, 3 new")
+    expect run_import(ana_absent_twice + [ana_rivera_late]) == summary("3 marks, 3 new")
     expect output(send_now) == ""
     expect show_home("stone") == "Ana Stone (north, student 1): absent, late\n"
   })
@@ -32,7 +32,7 @@ test "each home that was told gets its own correction" with scenarios {
   with_office(() => {
     add(ana_absent_twice)
     expect send_sorted() == [notice, stone_notice]
-    expect run_import([ana_late]) == summary("1 mark, 1 new")
+    expect run_import([ana_rivera_late]) == summary("1 mark, 1 new")
     expect send_sorted() == [ana_correction, stone_correction]
     expect read_file("office/{stone_correction}") == """
       Attendance correction
@@ -151,7 +151,7 @@ test "whatever stops an import, running it again brings each home one correction
 
 test "whatever stops an import, running it again leaves the marks in order" with scenarios {
   with_office(() => {
-    write_report("all.csv", [ana_absent_twice[0], ana_late, ana_absent_twice[1]])
+    write_report("all.csv", [ana_absent_twice[0], ana_rivera_late, ana_absent_twice[1]])
     _ = simulate(() => run_command("import office all.csv"))
     _ = output("import office all.csv")
     power_loss()
@@ -187,7 +187,7 @@ test "a sender leaves out a child whose mark is still on its way to that home" w
     if is_follow_up { _ = output(send_now) }
     add(ana_absent_twice)
     stuck = hold(home_folder("stone"))
-    write_report("found.csv", ["rivera,north,1,Ana Rivera,excused", ana_late])
+    write_report("found.csv", ["rivera,north,1,Ana Rivera,excused", ana_rivera_late])
     importing = start_command("import office found.csv")
     wait(1s)
     importing.signal(each(:stop, :kill))

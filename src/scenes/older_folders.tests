@@ -6,7 +6,7 @@ import ./helpers {
   show_home, summary, write_old_record,
 }
 import ./samples {
-  ana_absent_twice, ana_correction, ana_late, stone_correction, zoe_absent, zoe_late,
+  ana_absent_twice, ana_correction, ana_rivera_late, stone_correction, zoe_absent, zoe_late,
 }
 
 test "an old folder's rows aren't new, and importing them brings a missed correction"
@@ -15,7 +15,7 @@ test "an old folder's rows aren't new, and importing them brings a missed correc
     write_old_record("rivera", `"absent","late"`)
     write_old_record("stone", `"absent"`)
     expect output(send_now) == ""
-    rows = ana_absent_twice + [each(ana_late, "stone,north,1,Ana Stone,late")]
+    rows = ana_absent_twice + [each(ana_rivera_late, "stone,north,1,Ana Stone,late")]
     if each(true, false) {
       expect run_import(each(rows, rows.reversed())) == summary("3 marks, 0 new")
     } else {

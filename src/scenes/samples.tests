@@ -12,19 +12,19 @@ pub const ben_correction = "officer/2027-01-06.rivera.south.1.correction.txt"
 pub const ana_section = section_of("north", "1")
 pub const ana_page = page_in(ana_section)
 
-// Ana's other home is the Stones'.
+// Ana's other home is the Stones', and each home has its own name for her.
 
 pub const ana_absent_twice: List<Text> = [
   "rivera,north,1,Ana Rivera,absent",
   "stone,north,1,Ana Stone,absent",
 ]
 
-pub const ana_late = "rivera,north,1,Ana Rivera,late"
+pub const ana_rivera_late = "rivera,north,1,Ana Rivera,late"
 pub const stone_notice = "outbox/2027-01-06.stone.notice.txt"
 pub const stone_correction = "officer/2027-01-06.stone.north.1.correction.txt"
 
 pub const ana_ben_and_li: List<Text> = [
-  ana_late,
+  ana_rivera_late,
   "rivera,south,1,Ben,absent",
   "chen,north,2,Li,late",
 ]
