@@ -24,7 +24,7 @@ pub Time is FromText {
 // Two of a child's marks are the same mark if they have the same stamp.
 pub data Stamp { status: Status, time: Time? = none }
 
-// `show` prints this text, and days and pages are saved with it.
+// `show` prints this text, and records and pages are saved with it.
 pub Stamp is Shown {
   fn text(self) -> Text {
     if @time is some(made) { "{@status.name} {made}" } else { "{@status.name}" }

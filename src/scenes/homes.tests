@@ -14,7 +14,8 @@ import ./samples {
   stone_notice,
 }
 
-// Says whether the Riveras' day has Ana's late mark while the Stones' notice has yet to be sealed.
+// Says whether the Riveras' record has Ana's late mark while the Stones' notice has yet to be
+// sealed.
 fn is_marked_before_seal() -> Bool {
   read_file("office/households/rivera/2027-01-06.json")?.contains("late") == true
     and read_file("office/{stone_notice}") is none

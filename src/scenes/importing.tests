@@ -100,7 +100,7 @@ test "a report whose times are headed Time is refused, and can be mended" with s
   })
 }
 
-test "a damaged day is left alone, and other households still get their marks" with scenarios {
+test "a damaged record is left alone, and other households still get their marks" with scenarios {
   with_office(() => {
     add([ana("absent")])
     write_file("office/households/rivera/2027-01-06.json", "oops")

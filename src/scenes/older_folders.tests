@@ -30,7 +30,7 @@ test "an old folder's rows aren't new, and importing them brings a missed correc
   })
 }
 
-test "a day from before there were times takes a mark that has one" with scenarios {
+test "a record from before there were times takes a mark that has one" with scenarios {
   with_office(() => {
     write_old_record("rivera", `"absent"`)
     rows: List<Text> = ["rivera,north,1,Ana,absent,", "rivera,north,1,Ana,late,09:15"]

@@ -55,7 +55,7 @@ test "a watching sender catches up within a minute when the clock is set" with s
   })
 }
 
-test "a watching sender reports a damaged day, and sends it once it's mended" with scenarios {
+test "a watching sender reports a damaged record, and sends it once it's mended" with scenarios {
   with_office(() => {
     add([ana("absent")])
     file = "office/households/rivera/2027-01-06.json"
